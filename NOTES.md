@@ -1,0 +1,16 @@
+# Notes
+
+## Open questions
+SPEC.md gives no file formats, so those in README.md are ours. Where a record could be read two ways, the program takes the reading that can't hide a lost piece.
+
+- **Does one of the museum's schemes put a hyphen between digits, as in 85-120?** We read that as a range, as museums usually write one. Such a number has to be typed as 85.120.
+- **Did a later scheme reuse an earlier one's numbers, or were objects entered again under their new numbers?** The files can't tell these apart. Entries that lead to the same current number are left in doubt, and none of them counts as found.
+- **Does a loan of 45 cover 45a, 45b and 45c?** We assume not, since a part may have been lost before the loan. The loan is listed to be checked, and counts once it's written as 45a-c.
+
+## Rules that must always hold
+1. An outfit is complete only when every registered part is found or on loan.
+2. An untagged piece is only ever given suggestions, never a confirmed number.
+3. Community names and makers' own terms are preserved exactly as each source recorded them.
+4. A piece is found only if a tag leads to it and to no other piece, under whichever of its numbers.
+5. A loan accounts for a piece only if the piece was out on the day of the survey.
+6. Nothing drops out: every registered piece and every surveyed piece is in the reconciliation.
