@@ -1,0 +1,60 @@
+fn expanded(cell: Str) -> Text { read(cell).expand().map(label => label.text()).join(" ") }
+fn number(cell: Str) -> Number { read(cell).expand()[0].number }
+
+test "a range gives every number from its first to its last" {
+  expect expanded("112-114") == "112 113 114"
+  expect expanded("7-7") == "7"
+  expect expanded("T-098-101") == "T-098 T-099 T-100 T-101"
+  expect expanded(" T-9 – t10 ") == "T-9 T-10"
+  expect expanded("1998.12.9-10") == "1998.12.9 1998.12.10"
+  expect expanded("1998.12.9-1998.12.10") == "1998.12.9 1998.12.10"
+}
+
+test "an outfit gives each lettered part" {
+  expect expanded("45a-c") == "45a 45b 45c"
+  expect expanded("T-45 A, c–e") == "T-45a T-45c T-45d T-45e"
+  expect expanded(each("1998.3.b", "1998.3-b", "1998.3B")) == "1998.3b"
+  expect read("1a-z").count() == 26
+}
+
+test "case, leading zeros and punctuation don't make a different number" {
+  expect number(each("t45b", "T 045 B", "T.45.b", "T/0045-b")) == number("T-45b")
+  expect number("1998/02/00") == number("1998.2.0")
+}
+
+test "numbers that only look alike stay apart" {
+  expect number("1998.1") != number("1998.10")
+  expect number("1.23") != number("12.3")
+  expect number(each("T-45", "45a", "450")) != number("45")
+}
+
+test "a cell that could be misread is refused" {
+  expect read(
+    each("", "s/n", "4?", "45bis", "45ñ", "-45", "45-", "45.", "45a-", "45a,")
+  ) fails :not_a_number
+  expect read(
+    each("45 al 48", "45 46", "45, 46", "45..48", "1-2-3", "45-47a", "45a-45c")
+  ) fails :not_a_number
+  expect read(each("112-18", "45c-a")) fails :backward
+  expect read(each("T-4-R-9", "1998.1.4-1998.2.9", "4-T9")) fails :mixed_series
+  expect read("45a-c,b") fails :repeated_part
+  expect read("1-99999999999999999999") fails :too_large
+}
+
+table Fragment | text: Str {
+  zero         | "0"
+  seven        | "7"
+  letter       | "b"
+  dash         | "-"
+  long         | "–"
+  dot          | "."
+  comma        | ","
+  space        | " "
+  accent       | "é"
+}
+
+test "each number that's shown reads back as itself" (fragments: List<Fragment>) {
+  span = read(fragments.first_items(7).map(each => each.text).join("")) catch _ { return }
+  if span.count() > 1000 { return }
+  for label in span.expand() { expect read(label.text()).expand() == [label] }
+}
