@@ -1,0 +1,37 @@
+import ./sheets { Mistakes }
+
+fn mistakes(text: Str) -> List<Text> {
+  _ = read(text, 100) catch Mistakes(e) { return e.list.map(each => "{each.row}: {each.message}") }
+  []
+}
+
+test "each piece of an entry has that entry's row and words" {
+  pieces = read("number,community\n1-2,Mitla\n\n,\n3a-b, Yalálag \n", 100).rows
+  expect pieces.map(
+    each => "{each.label.text()}|{each.entry.row}|{each.entry.description.community}"
+  ) == ["1|2|Mitla", "2|2|Mitla", "3a|5| Yalálag ", "3b|5| Yalálag "]
+}
+
+test "a sheet from a Spanish spreadsheet is read" {
+  sheet = read("\u{feff}Number; Length_cm ;Donante\r\n7;85,5;x\r\n", 100)
+  expect sheet.rows[0].entry.description.length == 85.5
+  expect sheet.ignored_columns == ["donante"]
+}
+
+test "every bad row is reported" {
+  expect mistakes("number,width_cm\n9-3,\n1,\n,4\n2,0\n3,\"1,200\"\n1-101,\n1-100,\n") == [
+    `2: number "9-3" runs backward`,
+    "4: number is blank",
+    `5: width_cm "0" isn't a size like 85 or 85.5`,
+    `6: width_cm "1,200" isn't a size like 85 or 85.5`,
+    `7: number "1-101" covers 101 numbers; if that's right, raise --longest-range`,
+  ]
+}
+
+test "a file that isn't a register is refused" {
+  expect mistakes(each("", "tag,location\n")) == ["1: there's no column named number"]
+  expect mistakes("number,Number\n") == ["1: two columns have the same name"]
+  expect mistakes("number,term\n1,a\n\n2,b,c\n")
+    == ["4: a row has a different number of cells than the header"]
+  expect mistakes("number,term\n1,a\n2,\"b\n") == ["3: a quote isn't closed"]
+}

@@ -1,0 +1,26 @@
+// The storeroom survey, which has a row for each piece that was seen.
+import ./descriptions { Description }
+import ./numbers { Number }
+import ./sheets { Columns, Sheet }
+
+pub data Find { row: Size, tag: Text, location: Text, description: Description }
+
+// Returns none unless the tag has exactly one number on it. A tag that says 45a-c is tied to one
+// piece of cloth, and doesn't say which of the three that is.
+pub fn Find.number(self) -> Number? {
+  claim if @tag.is_empty() { result is none }
+
+  span = numbers.read(@tag) catch _ { return none }
+  if span.count() != 1 { return none }
+  span.expand()[0].number
+}
+
+pub fn read(text: Str) -> Sheet<Find> {
+  columns = Columns { required: ["tag", "location"], optional: descriptions.columns }
+  sheets.read(text, columns, row => Find {
+    row: row.number(),
+    tag: row.cell("tag"),
+    location: row.filled_cell("location"),
+    description: descriptions.read(row),
+  })
+}
