@@ -1,0 +1,45 @@
+// Says what became of each registered piece.
+import ./catalog { Catalog, Lookup, Unmatched }
+import ./register { Piece }
+import ./survey { Find }
+
+pub table Status | text: Str  | is_accounted_for: Bool {
+  found          | "found"    | true
+  in_doubt       | "in doubt" | false
+  missing        | "missing"  | false
+}
+
+pub data Account { piece: Piece, is_number_shared: Bool, finds: List<Find> = [] }
+
+// A surveyed piece that no tag ties to the register.
+pub data Stray { find: Find, why: Unmatched }
+
+pub data Ledger { accounts: List<Account>, strays: List<Stray> }
+
+pub fn Account.status(self) -> Status {
+  if not @finds.is_empty() { return :found }
+  if @is_number_shared { :in_doubt } else { :missing }
+}
+
+pub fn draw_up(catalog: Catalog, finds: [Find]) -> Ledger {
+  var accounts = catalog.pieces.map(piece => Account {
+    piece,
+    is_number_shared: catalog.is_shared(piece.label.number),
+  })
+
+  var strays = List<Stray>()
+  for find in finds {
+    match identify(catalog, find) {
+      :piece(at) => accounts[at].finds.push(find)
+      :unmatched(why) => strays.push(Stray { find, why })
+    }
+  }
+
+  Ledger { accounts, strays }
+}
+
+// Only the tag is looked at. However well a piece fits a description, that confirms nothing.
+fn identify(catalog: Catalog, find: Find) -> Lookup {
+  number = find.number() else return :unmatched(:not_one_number)
+  catalog.look_up(number)
+}

@@ -1,0 +1,31 @@
+import ./register
+import ./survey
+
+// Gives each piece's status, and then why each stray is one.
+fn outcome(entries: Str, tags: Str) -> Text {
+  pieces = register.read("number\n{entries.replace(" ", "\n")}\n", 100).rows
+  finds = survey.read("location,tag\nD,{tags.replace(" ", "\nD,")}\n").rows
+  ledger = draw_up(Catalog.new(pieces), finds)
+  statuses = ledger.accounts.map(each => "{each.piece.label.text()}:{each.status().name}")
+  (statuses + ledger.strays.map(stray => "{stray.why.name}")).join(" ")
+}
+
+test "a tag finds its own piece and no other" {
+  expect outcome("1-3 4a-b", "02 4B") == "1:missing 2:found 3:missing 4a:missing 4b:found"
+}
+
+test "a tag that the register doesn't have finds nothing" {
+  expect outcome("1 4a", "2 1a 4b") == "1:missing 4a:missing unregistered unregistered unregistered"
+}
+
+test "an outfit's number doesn't say which part was found" {
+  expect outcome("4a-b", "4 4a-b") == "4a:missing 4b:missing needs_letter not_one_number"
+}
+
+test "an untagged piece isn't taken for the only missing one" {
+  expect outcome("1", "") == "1:missing not_one_number"
+}
+
+test "one tag doesn't settle two entries with the same number" {
+  expect outcome("1-2 2", "1 2") == "1:found 2:in_doubt 2:in_doubt in_doubt"
+}
