@@ -21,6 +21,18 @@ pub fn Account.status(self) -> Status {
   if @is_number_shared { :in_doubt } else { :missing }
 }
 
+// A piece can only be in one place.
+pub fn Account.has_conflict(self) -> Bool { @finds.size > 1 }
+
+pub fn Ledger.with_status(self, status: Status) -> List<Account> {
+  @accounts.filter(account => account.status() == status)
+}
+
+pub fn Ledger.is_settled(self) -> Bool {
+  @strays.is_empty()
+    and @accounts.all(account => account.status().is_accounted_for and not account.has_conflict())
+}
+
 pub fn draw_up(catalog: Catalog, finds: [Find]) -> Ledger {
   var accounts = catalog.pieces.map(piece => Account {
     piece,

@@ -1,15 +1,17 @@
 // The storeroom survey, which has a row for each piece that was seen.
+import unicode
 import ./descriptions { Description }
 import ./numbers { Number }
 import ./sheets { Columns, Sheet }
 
 pub data Find { row: Size, tag: Text, location: Text, description: Description }
 
+pub fn Find.is_untagged(self) -> Bool { unicode.trim(@tag).is_empty() }
+
 // Returns none unless the tag has exactly one number on it. A tag that says 45a-c is tied to one
 // piece of cloth, and doesn't say which of the three that is.
 pub fn Find.number(self) -> Number? {
-  claim if @tag.is_empty() { result is none }
-
+  if @is_untagged() { return none }
   span = numbers.read(@tag) catch _ { return none }
   if span.count() != 1 { return none }
   span.expand()[0].number

@@ -1,0 +1,101 @@
+// The report that people read. It lists what needs attention, and only counts the rest.
+import ./accounts { Account, Ledger, Status, Stray }
+import ./descriptions { Description, Measure }
+import ./page { Page }
+import ./survey { Find }
+
+pub fn write(ledger: Ledger) -> Text {
+  var page = Page.new()
+  add_summary(edit page, ledger)
+  add_accounts(edit page, "MISSING", ledger.with_status(:missing))
+  add_accounts(edit page, "IN DOUBT: ENTRIES THAT SHARE A NUMBER", ledger.with_status(:in_doubt))
+  add_accounts(
+    edit page,
+    "RECORDS THAT DISAGREE",
+    ledger.accounts.filter(each => each.has_conflict()),
+  )
+  add_strays(edit page, "UNTAGGED PIECES", ledger.strays.filter(stray => stray.find.is_untagged()))
+  add_strays(
+    edit page,
+    "UNMATCHED TAGS",
+    ledger.strays.filter(stray => not stray.find.is_untagged()),
+  )
+  page.text
+}
+
+fn add_summary(edit page: Page, ledger: Ledger) {
+  counts = Status.all.map(
+    status => "{ledger.accounts.count(each => each.status() == status)} {status.text}"
+  )
+  page.line(0, "Registered pieces: {ledger.accounts.size} ({counts.join(", ")})")
+
+  matched = ledger.accounts.sum(account => account.finds.size)
+  untagged = ledger.strays.count(stray => stray.find.is_untagged())
+  kinds =
+    "{matched} matched, {untagged} untagged, {ledger.strays.size - untagged} with unmatched tags"
+  page.line(0, "Surveyed pieces: {matched + ledger.strays.size} ({kinds})")
+}
+
+fn add_accounts(edit page: Page, title: Str, accounts: [Account]) {
+  if accounts.is_empty() { return }
+  page.heading(title, accounts.size)
+  for account in accounts { add_account(edit page, 1, account) }
+}
+
+fn add_account(edit page: Page, depth: Size, account: Account) {
+  page.line(depth, "{name(account)}: {whereabouts(account)}")
+  page.line(depth + 1, register_line(account))
+  for find in account.finds { page.line(depth + 1, survey_line(find)) }
+}
+
+fn add_strays(edit page: Page, title: Str, strays: [Stray]) {
+  if strays.is_empty() { return }
+  page.heading(title, strays.size)
+  for stray in strays {
+    find = stray.find
+    tag = if find.is_untagged() { "no tag" } else { "tag \"{find.tag}\" {stray.why.reason}" }
+    page.line(1, "{find.location}: {tag}")
+    page.line(2, survey_line(find))
+  }
+}
+
+fn name(account: Account) -> Text { account.piece.label.text() }
+
+fn whereabouts(account: Account) -> Text {
+  places = account.finds.map(find => "found in {find.location}")
+  if places.is_empty() { account.status().text } else { places.join("; also ") }
+}
+
+fn register_line(account: Account) -> Text {
+  entry = account.piece.entry
+  described("register row {entry.row}", entry.description)
+}
+
+fn survey_line(find: Find) -> Text { described("survey row {find.row}", find.description) }
+
+fn described(source: Str, description: Description) -> Text {
+  facts: List<Text> = [
+    description.object,
+    quoted("community", description.community),
+    quoted("term", description.term),
+    description.fiber,
+    description.technique,
+    size(description.length, description.width),
+  ]
+
+  given = facts.filter(fact => not fact.is_empty())
+  if given.is_empty() { source } else { "{source}: {given.join(" | ")}" }
+}
+
+fn quoted(label: Str, words: Str) -> Text {
+  if words.is_empty() { "" } else { "{label} \"{words}\"" }
+}
+
+fn size(length: Measure?, width: Measure?) -> Text {
+  if length is none and width is none { return "" }
+  "{side(length)} x {side(width)} cm"
+}
+
+fn side(measure: Measure?) -> Text {
+  if measure is some(known) { known.text().without_trailing_zeros() } else { "?" }
+}
