@@ -1,5 +1,6 @@
 // Says what became of each registered piece.
 import ./catalog { Catalog, Lookup, Unmatched }
+import ./numbers { Label }
 import ./register { Piece }
 import ./survey { Find }
 
@@ -9,7 +10,7 @@ pub table Status | text: Str  | is_accounted_for: Bool {
   missing        | "missing"  | false
 }
 
-pub data Account { piece: Piece, is_number_shared: Bool, finds: List<Find> = [] }
+pub data Account { piece: Piece, current: Label, is_number_shared: Bool, finds: List<Find> = [] }
 
 // A surveyed piece that no tag ties to the register.
 pub data Stray { find: Find, why: Unmatched }
@@ -34,12 +35,7 @@ pub fn Ledger.is_settled(self) -> Bool {
 }
 
 pub fn draw_up(catalog: Catalog, finds: [Find]) -> Ledger {
-  var accounts = catalog.pieces.map(piece => Account {
-    piece,
-    is_number_shared: catalog.is_shared(piece.label.number),
-  })
-
-  var strays = List<Stray>()
+  var accounts = catalog.pieces.map(piece => open_account(catalog, piece)), strays = List<Stray>()
   for find in finds {
     match identify(catalog, find) {
       :piece(at) => accounts[at].finds.push(find)
@@ -50,8 +46,13 @@ pub fn draw_up(catalog: Catalog, finds: [Find]) -> Ledger {
   Ledger { accounts, strays }
 }
 
+fn open_account(catalog: Catalog, piece: Piece) -> Account {
+  current = catalog.renumberings.current(piece.label)
+  Account { piece, current, is_number_shared: catalog.is_shared(current.number) }
+}
+
 // Only the tag is looked at. However well a piece fits a description, that confirms nothing.
 fn identify(catalog: Catalog, find: Find) -> Lookup {
-  number = find.number() else return :unmatched(:not_one_number)
-  catalog.look_up(number)
+  label = find.label() else return :unmatched(:not_one_number)
+  catalog.look_up(label)
 }

@@ -1,11 +1,13 @@
 import ./register
+import ./renumberings
 import ./survey
 
 // Gives each piece's status, and then why each stray is one.
-fn outcome(entries: Str, tags: Str) -> Text {
-  pieces = register.read("number\n{entries.replace(" ", "\n")}\n", 100).rows
-  finds = survey.read("location,tag\nD,{tags.replace(" ", "\nD,")}\n").rows
-  ledger = draw_up(Catalog.new(pieces), finds)
+fn outcome(entries: Str, tags: Str, changes: Str = "") -> Text {
+  pieces = register.read("number\n{entries.replace(" ", "\n")}\n", 100).contents
+  finds = survey.read("location,tag\nD,{tags.replace(" ", "\nD,")}\n").contents
+  table_text = "old,new\n{changes.replace(" ", "\n")}\n"
+  ledger = draw_up(Catalog.new(pieces, renumberings.read(table_text, 100).contents), finds)
   statuses = ledger.accounts.map(each => "{each.piece.label.text()}:{each.status().name}")
   (statuses + ledger.strays.map(stray => "{stray.why.name}")).join(" ")
 }
@@ -28,4 +30,19 @@ test "an untagged piece isn't taken for the only missing one" {
 
 test "one tag doesn't settle two entries with the same number" {
   expect outcome("1-2 2", "1 2") == "1:found 2:in_doubt 2:in_doubt in_doubt"
+}
+
+test "a tag from any of the three schemes finds a piece that's registered in any of them" {
+  entry = each("45", "T-12", "1998.4")
+  expect outcome("{entry}a-b", each("45b", "T-12b", "1998.4b"), "45,T-12 T-12,1998.4")
+    == "{entry}a:missing {entry}b:found"
+}
+
+test "a number that was reused or given twice leaves both entries in doubt" {
+  expect outcome("1 2", each("1", "2", "3"), each("1,2 2,3", "1,3 2,3"))
+    == "1:in_doubt 2:in_doubt in_doubt"
+}
+
+test "another object that was given the same new number doesn't pass for this one" {
+  expect outcome("1", "2", "1,3 2,3") == "1:missing unregistered"
 }

@@ -1,6 +1,7 @@
 // Decides which registered piece a number stands for.
-import ./numbers { Number }
+import ./numbers { Label, Number }
 import ./register { Piece }
+import ./renumberings { Renumberings }
 
 pub table Unmatched | reason: Str {
   not_one_number    | "isn't a single number"
@@ -13,30 +14,35 @@ pub type Lookup = piece(Size) | unmatched(Unmatched)
 
 pub type Catalog {
   pub readonly pieces: List<Piece>,
-  holders: Map<Number, Holders>,
+  pub readonly renumberings: Renumberings,
+  holders: Map<Number, Holders>,  // by current number
   lettered_bases: Set<Text>,
 }
 
 type Holders = one(Size) | several
 
-pub fn Catalog.new(take pieces: List<Piece>) -> Catalog {
+pub fn Catalog.new(take pieces: List<Piece>, take renumberings: Renumberings) -> Catalog {
   var holders = Map<Number, Holders>(), lettered_bases = Set<Text>()
   for at, piece in pieces {
-    number = piece.label.number
-    holders[number] = if holders.has(number) { :several } else { :one(at) }
-    if number.part is not none { _ = lettered_bases.add(number.base) }
+    current = renumberings.current(piece.label).number
+    holders[current] = if holders.has(current) { :several } else { :one(at) }
+    for number in [piece.label.number, current] {
+      if number.part is not none { _ = lettered_bases.add(number.base) }
+    }
   }
 
-  Catalog { pieces, holders, lettered_bases }
+  Catalog { pieces, renumberings, holders, lettered_bases }
 }
 
-pub fn Catalog.look_up(self, number: Number) -> Lookup {
-  match @holders.get(number) {
-    some(:one(at)) => :piece(at)
+// The label may be older or newer than the number under which the piece was registered.
+pub fn Catalog.look_up(self, label: Label) -> Lookup {
+  current = @renumberings.current(label).number
+  match @holders.get(current) {
+    some(:one(at)) if @renumberings.are_linked(label.number, @pieces[at].label.number) => :piece(at)
     some(:several) => :unmatched(:in_doubt)
-    none if number.part is none and @lettered_bases.has(number.base) => :unmatched(:needs_letter)
-    none => :unmatched(:unregistered)
+    none if current.part is none and @lettered_bases.has(current.base) => :unmatched(:needs_letter)
+    else => :unmatched(:unregistered)
   }
 }
 
-pub fn Catalog.is_shared(self, number: Number) -> Bool { @holders.get(number) is some(:several) }
+pub fn Catalog.is_shared(self, current: Number) -> Bool { @holders.get(current) is some(:several) }

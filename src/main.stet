@@ -5,14 +5,16 @@ import ./accounts
 import ./catalog { Catalog }
 import ./page
 import ./register
+import ./renumberings { Renumberings }
 import ./report
 import ./sheets { Mistakes, Sheet }
 import ./survey
 
-// Compares a textile register with a storeroom survey. Both are CSV files in UTF-8.
+// Compares a textile register with a storeroom survey. Every file is CSV in UTF-8.
 data Options {
   register: cli.File,
   survey: cli.File,
+  renumberings: cli.File?,           // the table of old and new numbers
   longest_range: Positive = 10_000,  // take a longer range of numbers for a typing mistake
 }
 
@@ -31,9 +33,15 @@ fn main() -> u8 {
   // Every file is read before giving up, so that one run shows the mistakes in all of them.
   register_rows = load(options.register, text => register.read(text, options.longest_range))
   survey_rows = load(options.survey, text => survey.read(text))
-  (some(pieces), some(finds)) = (register_rows, survey_rows) else return bad_input
+  changes = match options.renumberings {
+    some(file) => load(file, text => renumberings.read(text, options.longest_range))
+    none => Renumberings.empty()
+  }
 
-  ledger = accounts.draw_up(Catalog.new(pieces), finds)
+  (some(pieces), some(finds), some(numbering)) =
+    (register_rows, survey_rows, changes) else return bad_input
+
+  ledger = accounts.draw_up(Catalog.new(pieces, numbering), finds)
   io.write_stdout(report.write(ledger)) catch e {
     return io.report(output_lost, "reconcile: the output is incomplete: {e}")
   }
@@ -42,7 +50,7 @@ fn main() -> u8 {
 }
 
 // Returns none if the file can't be used, after saying why.
-fn load<T: Owned>(file: cli.File, read: fn(Str) -> Sheet<T> fails Mistakes) -> List<T>? {
+fn load<T: Owned>(file: cli.File, read: fn(Str) -> Sheet<T> fails Mistakes) -> T? {
   text = io.read_text(file.path()) catch e {
     // Guessing at another encoding could change the letters of a name.
     hint = if e.reason is :not_utf8 { "; save it as \"CSV UTF-8\"" } else { "" }
@@ -56,7 +64,7 @@ fn load<T: Owned>(file: cli.File, read: fn(Str) -> Sheet<T> fails Mistakes) -> L
   }
 
   for column in sheet.ignored_columns { tell("{file.text()}: ignoring the column \"{column}\"") }
-  take sheet.rows
+  take sheet.contents
 }
 
 fn tell(message: Str) { io.print_error("reconcile: {page.printable(message)}") }

@@ -100,3 +100,11 @@ test "a long range is expanded when it's asked for" with scenarios {
     expect reconcile("number\n1-3\n", "tag,location\n", "--longest-range 3").exit_code == 1
   })
 }
+
+test "a renumbered piece is shown under its current and its registered number" with scenarios {
+  with_tool(() => {
+    write_file("changes.csv", "old,new\n1-2,T-08-09\n")
+    result = reconcile("number\n1-2\n", "tag,location\nT8,A\n", "--renumberings changes.csv")
+    expect result.stdout.contains("MISSING (1)\n  T-09 (registered as 2): missing\n")
+  })
+}

@@ -8,7 +8,7 @@ pub data Entry { row: Size, description: Description }
 // One thing that can lie in a drawer: a textile, or one part of an outfit.
 pub data Piece { label: Label, entry: Frozen<Entry> }
 
-pub fn read(text: Str, longest_range: Int) -> Sheet<Piece> {
+pub fn read(text: Str, longest_range: Int) -> Sheet<List<Piece>> {
   sheet = sheets.read(
     text,
     Columns { required: ["number"], optional: descriptions.columns },
@@ -19,5 +19,8 @@ pub fn read(text: Str, longest_range: Int) -> Sheet<Piece> {
     },
   )
 
-  Sheet { rows: sheet.rows.flat_map(pieces => pieces), ignored_columns: sheet.ignored_columns }
+  Sheet {
+    contents: sheet.contents.flat_map(pieces => pieces),
+    ignored_columns: sheet.ignored_columns,
+  }
 }

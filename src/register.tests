@@ -6,7 +6,7 @@ fn mistakes(text: Str) -> List<Text> {
 }
 
 test "each piece of an entry has that entry's row and words" {
-  pieces = read("number,community\n1-2,Mitla\n\n,\n3a-b, Yalálag \n", 100).rows
+  pieces = read("number,community\n1-2,Mitla\n\n,\n3a-b, Yalálag \n", 100).contents
   expect pieces.map(
     each => "{each.label.text()}|{each.entry.row}|{each.entry.description.community}"
   ) == ["1|2|Mitla", "2|2|Mitla", "3a|5| Yalálag ", "3b|5| Yalálag "]
@@ -14,7 +14,7 @@ test "each piece of an entry has that entry's row and words" {
 
 test "a sheet from a Spanish spreadsheet is read" {
   sheet = read("\u{feff}Number; Length_cm ;Donante\r\n7;85,5;x\r\n", 100)
-  expect sheet.rows[0].entry.description.length == 85.5
+  expect sheet.contents[0].entry.description.length == 85.5
   expect sheet.ignored_columns == ["donante"]
 }
 

@@ -59,7 +59,11 @@ fn add_strays(edit page: Page, title: Str, strays: [Stray]) {
   }
 }
 
-fn name(account: Account) -> Text { account.piece.label.text() }
+fn name(account: Account) -> Text {
+  registered = account.piece.label
+  if registered.number == account.current.number { return registered.text() }
+  "{account.current.text()} (registered as {registered.text()})"
+}
 
 fn whereabouts(account: Account) -> Text {
   places = account.finds.map(find => "found in {find.location}")

@@ -10,7 +10,7 @@ pub data Columns { required: List<Text>, optional: List<Text> = [] }
 pub data Mistake { row: Size, message: Text }
 pub data Mistakes { list: List<Mistake> }
 
-pub data Sheet<T> { rows: List<T>, ignored_columns: List<Text> }
+pub data Sheet<T> { contents: T, ignored_columns: List<Text> }
 
 pub type Row { reader: read csv.Reader }
 
@@ -48,7 +48,7 @@ pub fn read<T: Owned>(
   text: Str,
   columns: Columns,
   read_row: fn(Row) -> T fails Mistake,
-) -> Sheet<T> {
+) -> Sheet<List<T>> {
   var reader = open(text, columns), rows = List<T>(), mistakes = List<Mistake>()
   loop {
     has_row = reader.next() catch e {
@@ -69,7 +69,7 @@ pub fn read<T: Owned>(
   if not mistakes.is_empty() { fail Mistakes { list: mistakes } }
   known = columns.required + columns.optional
   ignored_columns = reader.names.filter(name => not name.is_empty() and not known.has(name))
-  Sheet { rows, ignored_columns }
+  Sheet { contents: rows, ignored_columns }
 }
 
 fn open(text: Str, columns: Columns) -> csv.Reader {

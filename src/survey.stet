@@ -1,7 +1,7 @@
 // The storeroom survey, which has a row for each piece that was seen.
 import unicode
 import ./descriptions { Description }
-import ./numbers { Number }
+import ./numbers { Label }
 import ./sheets { Columns, Sheet }
 
 pub data Find { row: Size, tag: Text, location: Text, description: Description }
@@ -10,14 +10,14 @@ pub fn Find.is_untagged(self) -> Bool { unicode.trim(@tag).is_empty() }
 
 // Returns none unless the tag has exactly one number on it. A tag that says 45a-c is tied to one
 // piece of cloth, and doesn't say which of the three that is.
-pub fn Find.number(self) -> Number? {
+pub fn Find.label(self) -> Label? {
   if @is_untagged() { return none }
   span = numbers.read(@tag) catch _ { return none }
   if span.count() != 1 { return none }
-  span.expand()[0].number
+  span.expand()[0]
 }
 
-pub fn read(text: Str) -> Sheet<Find> {
+pub fn read(text: Str) -> Sheet<List<Find>> {
   columns = Columns { required: ["tag", "location"], optional: descriptions.columns }
   sheets.read(text, columns, row => Find {
     row: row.number(),

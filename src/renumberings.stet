@@ -1,0 +1,93 @@
+// The table of old and new numbers. Its rows may come in any order, and may form chains.
+import ./numbers { Label, Number }
+import ./sheets { Columns, Mistake, Mistakes, Sheet }
+
+pub data Change { row: Size, from: Label, to: Label }
+
+// No number has two successors or leads back to itself, so each has one current number.
+pub type Renumberings { changes: Map<Number, Change> }
+
+pub fn read(text: Str, longest_range: Int) -> Sheet<Renumberings> {
+  sheet = sheets.read(text, Columns { required: ["old", "new"] }, row => {
+    olds = row.labels("old", longest_range)
+    news = row.labels("new", longest_range)
+    if olds.size != news.size {
+      fail row.mistake(
+        "new",
+        "covers {news.size.with_noun("number", "numbers")}, but old covers {olds.size}",
+      )
+    }
+
+    List.filled_by(olds.size, at => Change { row: row.number(), from: olds[at], to: news[at] })
+  })
+
+  contents = Renumberings.new(sheet.contents.flat_map(changes => changes))
+  Sheet { contents, ignored_columns: sheet.ignored_columns }
+}
+
+pub fn Renumberings.empty() -> Renumberings { Renumberings { changes: Map() } }
+
+pub fn Renumberings.new(changes: [Change]) -> Renumberings {
+  var by_old = Map<Number, Change>(), mistakes = List<Mistake>()
+  for change in changes {
+    if change.from.number == change.to.number { continue }
+    earlier = by_old.get_or_insert(change.from.number, change)
+    if earlier.to.number != change.to.number {
+      message = "{change.from.text()} already became {earlier.to.text()} in row {earlier.row}"
+      mistakes.push(Mistake { row: change.row, message })
+    }
+  }
+
+  renumberings = Renumberings { changes: by_old }
+  mistakes.append(renumberings.circles())
+  mistakes.dedup_by(mistake => mistake.row)
+  if not mistakes.is_empty() { fail Mistakes { list: mistakes } }
+  renumberings
+}
+
+// Follows each chain once. A chain that meets a number from its own walk is a circle.
+fn Renumberings.circles(self) -> List<Mistake> {
+  var first_walk = Map<Number, Number>(), mistakes = List<Mistake>()
+  for start, change in @changes {
+    var label = change.from
+    while not first_walk.has(label.number) {
+      first_walk[label.number] = start
+      label = @successor(label.number) else break
+      if first_walk.get(label.number) == start {
+        message = "following {change.from.text()} goes round in a circle through {label.text()}"
+        mistakes.push(Mistake { row: change.row, message })
+      }
+    }
+  }
+
+  mistakes
+}
+
+// A part keeps its letter when its outfit is renumbered, unless it has a row of its own.
+fn Renumberings.successor(self, number: Number) -> Label? {
+  if @changes.get(number) is some(change) { return change.to }
+  of_outfit = try @changes.get(number.whole())
+  if of_outfit.to.number.part is none { of_outfit.to.with_part(number.part) } else { none }
+}
+
+pub fn Renumberings.current(self, label: Label) -> Label {
+  var latest = label
+  while @successor(latest.number) is some(next) { latest = next }
+  latest
+}
+
+// Returns whether one number became the other. Two numbers that were both changed to a third, by
+// mistake, still belong to different objects.
+pub fn Renumberings.are_linked(self, one: Number, other: Number) -> Bool {
+  @leads_to(one, other) or @leads_to(other, one)
+}
+
+fn Renumberings.leads_to(self, from: Number, goal: Number) -> Bool {
+  var number = from
+  while number != goal {
+    next = @successor(number) else return false
+    number = next.number
+  }
+
+  true
+}
