@@ -1,8 +1,10 @@
 // The command. It reads the files, and leaves every decision to the other modules.
 import cli
 import io
-import ./accounts
+import time { Date }
+import ./accounts { Ledger }
 import ./catalog { Catalog }
+import ./loans { OpenLoan }
 import ./page
 import ./register
 import ./renumberings { Renumberings }
@@ -14,11 +16,15 @@ import ./survey
 data Options {
   register: cli.File,
   survey: cli.File,
-  renumberings: cli.File?,           // the table of old and new numbers
+  renumberings: cli.File?,  // the table of old and new numbers
+  loans: cli.File?,  // the loan book
+  on: Date?,  // the day of the survey, as in 2026-11-30, which decides what was on loan
   longest_range: Positive = 10_000,  // take a longer range of numbers for a typing mistake
-}
+} where loans is none or on is not none, "--loans needs --on, the day of the survey"
 
-Options is cli.Cli { register as "REGISTER", survey as "SURVEY" }
+Options is cli.Cli {
+  register as "REGISTER", survey as "SURVEY", on as "--on DATE"
+}
 
 type Positive = Int where it >= 1
 
@@ -30,23 +36,33 @@ const output_lost: u8 = 3
 fn main() -> u8 {
   options = cli.read<Options>("reconcile") catch e { return cli.report(e) }
 
-  // Every file is read before giving up, so that one run shows the mistakes in all of them.
-  register_rows = load(options.register, text => register.read(text, options.longest_range))
-  survey_rows = load(options.survey, text => survey.read(text))
-  changes = match options.renumberings {
-    some(file) => load(file, text => renumberings.read(text, options.longest_range))
-    none => Renumberings.empty()
-  }
-
-  (some(pieces), some(finds), some(numbering)) =
-    (register_rows, survey_rows, changes) else return bad_input
-
-  ledger = accounts.draw_up(Catalog.new(pieces, numbering), finds)
+  ledger = reconcile(options) else return bad_input
   io.write_stdout(report.write(ledger)) catch e {
     return io.report(output_lost, "reconcile: the output is incomplete: {e}")
   }
 
   if ledger.is_settled() { all_settled } else { needs_attention }
+}
+
+// Every file is read before giving up, so that one run shows the mistakes in all of them.
+fn reconcile(options: Options) -> Ledger? {
+  pieces = load(options.register, text => register.read(text, options.longest_range))
+  finds = load(options.survey, text => survey.read(text))
+  changes = load_renumberings(options)
+  open_loans = load_open_loans(options)
+  accounts.draw_up(Catalog.new(try pieces, try changes), try finds, try open_loans)
+}
+
+fn load_renumberings(options: Options) -> Renumberings? {
+  file = options.renumberings else return Renumberings.empty()
+  load(file, text => renumberings.read(text, options.longest_range))
+}
+
+fn load_open_loans(options: Options) -> List<OpenLoan>? {
+  file = options.loans else return List<OpenLoan>()
+  day = options.on else panic("Options has a day whenever it has loans")
+  book = try load(file, text => loans.read(text, options.longest_range))
+  book.filter_map(loan => loan.open_on(day))
 }
 
 // Returns none if the file can't be used, after saying why.

@@ -3,7 +3,7 @@ import server/scenarios { CommandResult, run_command, write_file }
 
 fn with_tool(scene: fn()) { scenarios.run(main, autostart: false, scene) }
 
-fn reconcile(register: Str, survey: Str, options: Str = "") -> CommandResult {
+fn run_on(register: Str, survey: Str, options: Str = "") -> CommandResult {
   write_file("register.csv", register)
   write_file("survey.csv", survey)
   run_command("register.csv survey.csv {options}".trim())
@@ -11,10 +11,10 @@ fn reconcile(register: Str, survey: Str, options: Str = "") -> CommandResult {
 
 test "a collection with nothing amiss exits with 0" with scenarios {
   with_tool(() => {
-    result = reconcile("number\n1-2\n", "tag,location\n2,A\n1,B\n")
+    result = run_on("number\n1-2\n", "tag,location\n2,A\n1,B\n")
     expect result.exit_code == 0 and result.stderr == ""
     expect result.stdout == """
-      Registered pieces: 2 (2 found, 0 in doubt, 0 missing)
+      Registered pieces: 2 (2 found, 0 on loan, 0 in doubt, 0 missing)
       Surveyed pieces: 2 (2 matched, 0 untagged, 0 with unmatched tags)
 
       """
@@ -23,13 +23,13 @@ test "a collection with nothing amiss exits with 0" with scenarios {
 
 test "the report lists what needs attention, in each source's words" with scenarios {
   with_tool(() => {
-    result = reconcile(
+    result = run_on(
       "number,community,length_cm\n1-2,Yalalag,80.50\n3,,\n3,,\n",
       "tag,location,community,term\n1,A,Yalálag,\n1,B,,\n ,C,,lhall xha\n9,D,,\n",
     )
     expect result.exit_code == 1
     expect result.stdout == """
-      Registered pieces: 4 (1 found, 2 in doubt, 1 missing)
+      Registered pieces: 4 (1 found, 0 on loan, 2 in doubt, 1 missing)
       Surveyed pieces: 4 (2 matched, 1 untagged, 1 with unmatched tags)
 
       MISSING (1)
@@ -62,7 +62,7 @@ test "the report lists what needs attention, in each source's words" with scenar
 
 test "mistakes in every file are reported, and nothing is reconciled" with scenarios {
   with_tool(() => {
-    expect reconcile("number\n3-1\n", "tag,location\n1,\n") == CommandResult {
+    expect run_on("number\n3-1\n", "tag,location\n1,\n") == CommandResult {
       exit_code: 2,
       stderr: """
         reconcile: register.csv, row 2: number "3-1" runs backward
@@ -89,22 +89,68 @@ test "a file that's absent or in another encoding is refused" with scenarios {
 
 test "a misspelled column is pointed out" with scenarios {
   with_tool(() => {
-    expect reconcile("number,fibre\n", "tag,location\n").stderr
+    expect run_on("number,fibre\n", "tag,location\n").stderr
       == "reconcile: register.csv: ignoring the column \"fibre\"\n"
   })
 }
 
 test "a long range is expanded when it's asked for" with scenarios {
   with_tool(() => {
-    expect reconcile("number\n1-3\n", "tag,location\n", "--longest-range 2").exit_code == 2
-    expect reconcile("number\n1-3\n", "tag,location\n", "--longest-range 3").exit_code == 1
+    expect run_on("number\n1-3\n", "tag,location\n", "--longest-range 2").exit_code == 2
+    expect run_on("number\n1-3\n", "tag,location\n", "--longest-range 3").exit_code == 1
   })
 }
 
 test "a renumbered piece is shown under its current and its registered number" with scenarios {
   with_tool(() => {
     write_file("changes.csv", "old,new\n1-2,T-08-09\n")
-    result = reconcile("number\n1-2\n", "tag,location\nT8,A\n", "--renumberings changes.csv")
+    result = run_on("number\n1-2\n", "tag,location\nT8,A\n", "--renumberings changes.csv")
     expect result.stdout.contains("MISSING (1)\n  T-09 (registered as 2): missing\n")
+  })
+}
+
+fn run_with_loans(register: Str, survey: Str, loans: Str) -> CommandResult {
+  write_file("loans.csv", "number,borrower,out,due,returned\n{loans}")
+  run_on(register, survey, "--loans loans.csv --on 2026-11-30")
+}
+
+test "a loan settles a piece until it's overdue or returned" with scenarios {
+  with_tool(() => {
+    for (dates, exit_code, line) in [
+      (",", 0, "1: on loan to Museo since 2026-01-05\n"),
+      ("2026-11-30,", 0, "1: on loan to Museo since 2026-01-05, due 2026-11-30\n"),
+      ("2026-11-29,", 1, "1: on loan to Museo since 2026-01-05, OVERDUE (was due 2026-11-29)\n"),
+      (",2026-11-30", 1, "1: missing\n"),
+    ] {
+      result = run_with_loans("number\n1\n", "tag,location\n", "1,Museo,2026-01-05,{dates}\n")
+      expect Int(result.exit_code) == exit_code and result.stdout.contains(line)
+    }
+  })
+}
+
+test "a loan that's contradicted, or that names no piece, is listed" with scenarios {
+  with_tool(() => {
+    loans = "1,Museo,2026-01-05,,\n2,Taller,2026-02-06,,\n"
+    expect run_with_loans("number\n1\n2a\n", "tag,location\n1,A\n2a,A\n", loans).stdout == """
+      Registered pieces: 2 (2 found, 0 on loan, 0 in doubt, 0 missing)
+      Surveyed pieces: 2 (2 matched, 0 untagged, 0 with unmatched tags)
+
+      RECORDS THAT DISAGREE (1)
+        1: found in A; also on loan to Museo since 2026-01-05
+          register row 2
+          survey row 2
+
+      UNMATCHED LOANS (1)
+        2 is an outfit's number, with no part letter
+          loans row 3: on loan to Taller since 2026-02-06
+
+      """
+  })
+}
+
+test "loans can't be judged without the day of the survey" with scenarios {
+  with_tool(() => {
+    result = run_command("register.csv survey.csv --loans loans.csv")
+    expect result.exit_code == 2 and result.stderr.contains("--loans needs --on")
   })
 }

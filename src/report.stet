@@ -1,6 +1,7 @@
 // The report that people read. It lists what needs attention, and only counts the rest.
-import ./accounts { Account, Ledger, Status, Stray }
+import ./accounts { Account, Ledger, Status, Stray, StrayLoan }
 import ./descriptions { Description, Measure }
+import ./loans { OpenLoan }
 import ./page { Page }
 import ./survey { Find }
 
@@ -20,6 +21,8 @@ pub fn write(ledger: Ledger) -> Text {
     "UNMATCHED TAGS",
     ledger.strays.filter(stray => not stray.find.is_untagged()),
   )
+  add_stray_loans(edit page, ledger.stray_loans)
+  add_accounts(edit page, "ON LOAN", ledger.with_status(:on_loan))
   page.text
 }
 
@@ -59,6 +62,15 @@ fn add_strays(edit page: Page, title: Str, strays: [Stray]) {
   }
 }
 
+fn add_stray_loans(edit page: Page, strays: [StrayLoan]) {
+  if strays.is_empty() { return }
+  page.heading("UNMATCHED LOANS", strays.size)
+  for stray in strays {
+    page.line(1, "{stray.open.loan.label.text()} {stray.why.reason}")
+    page.line(2, "loans row {stray.open.loan.row}: {loan_text(stray.open)}")
+  }
+}
+
 fn name(account: Account) -> Text {
   registered = account.piece.label
   if registered.number == account.current.number { return registered.text() }
@@ -67,7 +79,14 @@ fn name(account: Account) -> Text {
 
 fn whereabouts(account: Account) -> Text {
   places = account.finds.map(find => "found in {find.location}")
+    + account.loans.map(open => loan_text(open))
   if places.is_empty() { account.status().text } else { places.join("; also ") }
+}
+
+fn loan_text(open: OpenLoan) -> Text {
+  lent = "on loan to {open.loan.borrower} since {open.loan.out}"
+  due = open.loan.due else return lent
+  if open.is_overdue() { "{lent}, OVERDUE (was due {due})" } else { "{lent}, due {due}" }
 }
 
 fn register_line(account: Account) -> Text {

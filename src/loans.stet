@@ -1,0 +1,54 @@
+// The loan book, and which of its loans were open on the day of the survey.
+import time { Date }
+import unicode
+import ./numbers { Label }
+import ./sheets { Columns, Row, Sheet }
+
+// One piece's loan. A row that names several pieces gives one of these for each.
+pub data Loan { row: Size, label: Label, borrower: Text, out: Date, due: Date?, returned: Date? }
+
+pub type OpenLoan { pub readonly loan: Loan, pub readonly day: Date }
+  // The piece had left by that day, and hadn't come back.
+  claim @loan.out <= @day
+  claim if @loan.returned is some(back) { @day < back }
+
+pub fn OpenLoan.is_overdue(self) -> Bool { @loan.due is some(due) and due < @day }
+
+pub fn Loan.open_on(self, day: Date) -> OpenLoan? {
+  claim (result is none) == (day < @out or (@returned is some(back) and back <= day))
+  claim if result is some(open) { open.loan == self and open.day == day }
+
+  if day < @out { return none }
+  if @returned is some(back) and back <= day { return none }
+  OpenLoan { loan: self, day }
+}
+
+pub fn read(text: Str, longest_range: Int) -> Sheet<List<Loan>> {
+  // If a misspelled `returned` were ignored, every loan ever made would count as open.
+  columns = Columns { required: ["number", "borrower", "out", "returned"], optional: ["due"] }
+  sheet = sheets.read(text, columns, row => {
+    labels = row.labels("number", longest_range)
+    borrower = row.filled_cell("borrower")
+    out = read_date(row, "out")
+    due = read_later_date(row, "due", out)
+    returned = read_later_date(row, "returned", out)
+    labels.map(label => Loan { row: row.number(), label, borrower, out, due, returned })
+  })
+
+  Sheet {
+    contents: sheet.contents.flat_map(loans => loans),
+    ignored_columns: sheet.ignored_columns,
+  }
+}
+
+fn read_date(row: Row, column: Str) -> Date {
+  text = unicode.trim(row.filled_cell(column))
+  Date.parse(text) else fail row.mistake(column, "isn't a date like 2026-03-31")
+}
+
+fn read_later_date(row: Row, column: Str, out: Date) -> Date? {
+  if row.is_blank(column) { return none }
+  date = read_date(row, column)
+  if date < out { fail row.mistake(column, "is before the piece went out") }
+  date
+}
