@@ -2,10 +2,10 @@
 import cli
 import io
 import time { Date }
-import ./accounts { Ledger }
 import ./catalog { Catalog }
 import ./loans { OpenLoan }
 import ./page
+import ./reconciliation { Reconciliation }
 import ./register
 import ./renumberings { Renumberings }
 import ./report
@@ -36,21 +36,21 @@ const output_lost: u8 = 3
 fn main() -> u8 {
   options = cli.read<Options>("reconcile") catch e { return cli.report(e) }
 
-  ledger = reconcile(options) else return bad_input
-  io.write_stdout(report.write(ledger)) catch e {
+  reconciled = reconcile(options) else return bad_input
+  io.write_stdout(report.write(reconciled)) catch e {
     return io.report(output_lost, "reconcile: the output is incomplete: {e}")
   }
 
-  if ledger.is_settled() { all_settled } else { needs_attention }
+  if reconciled.ledger.is_settled() { all_settled } else { needs_attention }
 }
 
 // Every file is read before giving up, so that one run shows the mistakes in all of them.
-fn reconcile(options: Options) -> Ledger? {
+fn reconcile(options: Options) -> Reconciliation? {
   pieces = load(options.register, text => register.read(text, options.longest_range))
   finds = load(options.survey, text => survey.read(text))
   changes = load_renumberings(options)
   open_loans = load_open_loans(options)
-  accounts.draw_up(Catalog.new(try pieces, try changes), try finds, try open_loans)
+  Reconciliation.new(Catalog.new(try pieces, try changes), try finds, try open_loans)
 }
 
 fn load_renumberings(options: Options) -> Renumberings? {

@@ -16,6 +16,7 @@ test "a collection with nothing amiss exits with 0" with scenarios {
     expect result.stdout == """
       Registered pieces: 2 (2 found, 0 on loan, 0 in doubt, 0 missing)
       Surveyed pieces: 2 (2 matched, 0 untagged, 0 with unmatched tags)
+      Outfits: 0 (0 complete, 0 incomplete)
 
       """
   })
@@ -31,6 +32,7 @@ test "the report lists what needs attention, in each source's words" with scenar
     expect result.stdout == """
       Registered pieces: 4 (1 found, 0 on loan, 2 in doubt, 1 missing)
       Surveyed pieces: 4 (2 matched, 1 untagged, 1 with unmatched tags)
+      Outfits: 0 (0 complete, 0 incomplete)
 
       MISSING (1)
         2: missing
@@ -134,6 +136,7 @@ test "a loan that's contradicted, or that names no piece, is listed" with scenar
     expect run_with_loans("number\n1\n2a\n", "tag,location\n1,A\n2a,A\n", loans).stdout == """
       Registered pieces: 2 (2 found, 0 on loan, 0 in doubt, 0 missing)
       Surveyed pieces: 2 (2 matched, 0 untagged, 0 with unmatched tags)
+      Outfits: 1 (1 complete, 0 incomplete)
 
       RECORDS THAT DISAGREE (1)
         1: found in A; also on loan to Museo since 2026-01-05
@@ -152,5 +155,28 @@ test "loans can't be judged without the day of the survey" with scenarios {
   with_tool(() => {
     result = run_command("register.csv survey.csv --loans loans.csv")
     expect result.exit_code == 2 and result.stderr.contains("--loans needs --on")
+  })
+}
+
+test "an incomplete outfit is listed with the places of its surviving parts" with scenarios {
+  with_tool(() => {
+    register = "number\n4a-c\n5a-b\n"
+    survey = "tag,location\n4a,Drawer 7\n5a,Drawer 8\n"
+    result = run_with_loans(register, survey, "4c,Museo,2026-01-05,,\n5b,Museo,2026-01-05,,\n")
+    expect result.stdout.contains("""
+      Outfits: 2 (1 complete, 1 incomplete)
+
+      INCOMPLETE OUTFITS (1)
+        4: 2 of 3 parts accounted for
+          4a: found in Drawer 7
+            register row 2
+            survey row 2
+          4b: missing
+            register row 2
+          4c: on loan to Museo since 2026-01-05
+            register row 2
+
+      MISSING (1)
+      """)
   })
 }

@@ -5,7 +5,7 @@ import ./sheets { Columns, Mistake, Mistakes, Sheet }
 pub data Change { row: Size, from: Label, to: Label }
 
 // No number has two successors or leads back to itself, so each has one current number.
-pub type Renumberings { changes: Map<Number, Change> }
+pub type Renumberings { pub readonly changes: Map<Number, Change> }
 
 pub fn read(text: Str, longest_range: Int) -> Sheet<Renumberings> {
   sheet = sheets.read(text, Columns { required: ["old", "new"] }, row => {

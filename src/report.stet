@@ -2,12 +2,16 @@
 import ./accounts { Account, Ledger, Status, Stray, StrayLoan }
 import ./descriptions { Description, Measure }
 import ./loans { OpenLoan }
+import ./outfits { Outfit }
 import ./page { Page }
+import ./reconciliation { Reconciliation }
 import ./survey { Find }
 
-pub fn write(ledger: Ledger) -> Text {
+pub fn write(reconciliation: Reconciliation) -> Text {
+  ledger = reconciliation.ledger
   var page = Page.new()
   add_summary(edit page, ledger)
+  add_outfits(edit page, reconciliation.outfits)
   add_accounts(edit page, "MISSING", ledger.with_status(:missing))
   add_accounts(edit page, "IN DOUBT: ENTRIES THAT SHARE A NUMBER", ledger.with_status(:in_doubt))
   add_accounts(
@@ -37,6 +41,23 @@ fn add_summary(edit page: Page, ledger: Ledger) {
   kinds =
     "{matched} matched, {untagged} untagged, {ledger.strays.size - untagged} with unmatched tags"
   page.line(0, "Surveyed pieces: {matched + ledger.strays.size} ({kinds})")
+}
+
+fn add_outfits(edit page: Page, outfits: [Outfit]) {
+  incomplete = outfits.filter(outfit => not outfit.is_complete())
+  counts = "{outfits.size - incomplete.size} complete, {incomplete.size} incomplete"
+  page.line(0, "Outfits: {outfits.size} ({counts})")
+  if incomplete.is_empty() { return }
+
+  page.heading("INCOMPLETE OUTFITS", incomplete.size)
+  for outfit in incomplete {
+    present = outfit.parts.count(part => part.status().is_accounted_for)
+    page.line(
+      1,
+      "{outfit.name}: {present} of {outfit.parts.size.with_noun("part", "parts")} accounted for",
+    )
+    for part in outfit.parts { add_account(edit page, 2, part) }
+  }
 }
 
 fn add_accounts(edit page: Page, title: Str, accounts: [Account]) {

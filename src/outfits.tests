@@ -1,0 +1,42 @@
+import ./catalog { Catalog }
+import ./register
+import ./survey
+
+fn outfits_of(entries: Str, tags: Str, changes: Str = "") -> List<Text> {
+  pieces = register.read("number\n{entries.replace(" ", "\n")}\n", 100).contents
+  finds = survey.read("location,tag\nD,{tags.replace(" ", "\nD,")}\n").contents
+  numbering = renumberings.read("old,new\n{changes.replace(" ", "\n")}\n", 100).contents
+  ledger = accounts.draw_up(Catalog.new(pieces, numbering), finds, [])
+  gather(ledger.accounts, numbering).map(outfit => {
+    parts = outfit.parts.map(part => part.piece.label.text()).join(" ")
+    "{outfit.name} is {if outfit.is_complete() { "complete" } else { "incomplete" }}: {parts}"
+  })
+}
+
+test "a range isn't an outfit" { expect outfits_of("1-3", "1", "1,9").is_empty() }
+
+test "an outfit needs every part" {
+  expect outfits_of("4a-b 5a-b", "4a 4b 5b") == ["4 is complete: 4a 4b", "5 is incomplete: 5a 5b"]
+}
+
+test "nothing stands in for a part" {
+  expect outfits_of("4a-b", each("4a 4a", "4a ", "4a 4", "4a 4c", "4a-b", ""))
+    == ["4 is incomplete: 4a 4b"]
+}
+
+test "parts may be entered apart, and one may have no letter" {
+  expect outfits_of("4a 7 04b 4", "4a 4b") == ["4 is incomplete: 4a 04b 4"]
+}
+
+test "a part that was added under the new number belongs to the outfit" {
+  expect outfits_of("4a-b T-9c", "4a 4b", "4,T-9") == ["T-9 is incomplete: 4a 4b T-9c"]
+}
+
+test "a part that got a number of its own still belongs to the outfit" {
+  expect outfits_of("4a-b", "4a", "4b,77") == ["4 is incomplete: 4a 4b"]
+  expect outfits_of("4a-b", "76 77", "4a-b,76-77") == ["4 is complete: 4a 4b"]
+}
+
+test "pieces that were renumbered as parts become an outfit" {
+  expect outfits_of("1-2", "T-5a", "1-2,T-5a-b") == ["T-5 is incomplete: 1 2"]
+}
