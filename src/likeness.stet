@@ -1,0 +1,101 @@
+// How alike two descriptions are in fiber, technique and size. Communities and makers' terms take
+// no part in it: deciding that two spellings name the same thing isn't this program's place.
+import text_search
+import unicode
+import ./descriptions { Description, Measure }
+
+pub table Agreement | text: Str       | points: i8 {
+  agrees            | "agrees"        | 2
+  partly            | "partly agrees" | 1
+  unknown           | "not recorded"  | 0
+  differs           | "differs"       | -1
+}
+
+// The difference between two sizes, in thousandths of the larger, rounded up.
+pub type Gap = Int where 0 <= it <= 1000
+
+const widest_gap = 1000
+const tolerated_gap = 100  // Cloth stretches and shrinks, and fringes may or may not be measured.
+
+pub data Likeness { fiber: Agreement, technique: Agreement, size: Agreement, gap: Gap }
+
+// A folded copy of a description, which is only compared and never shown.
+pub type Traits { fibers: List<Text>, techniques: List<Text>, length: Measure?, width: Measure? }
+
+pub fn Traits.new(description: Description) -> Traits {
+  Traits {
+    fibers: phrases(description.fiber),
+    techniques: phrases(description.technique),
+    length: description.length,
+    width: description.width,
+  }
+}
+
+pub fn Traits.likeness(self, other: Traits) -> Likeness {
+  (size, gap) = compare_sizes(self, other)
+  Likeness {
+    fiber: compare_phrases(@fibers, other.fibers),
+    technique: compare_phrases(@techniques, other.techniques),
+    size,
+    gap,
+  }
+}
+
+// One difference may be outvoted, since a fiber can be misjudged and an outfit's entry may give
+// the size of only one part.
+pub fn Likeness.is_plausible(self) -> Bool {
+  [@fiber, @technique, @size].sum(agreement => Int(agreement.points).sign()) > 0
+}
+
+// The smaller rank is the better one.
+pub fn Likeness.rank(self) -> (Int, Int) {
+  (-(Int(@fiber.points) + @technique.points + @size.points), @gap)
+}
+
+const list_marks = ascii_set(",;/+&")
+const conjunctions: List<Text> = ["y", "e", "con", "and", "with"]
+
+// Turns "Algodón y seda cruda" into " algodon " and " seda cruda ". The outer spaces let
+// `contains` match whole words only.
+fn phrases(cell: Str) -> List<Text> {
+  var found = List<Text>()
+  for item in text_search.fold(cell).split_in(list_marks) {
+    words = unicode.split_where(item, c => not unicode.is_letter(c) and not c.is_digit())
+    for phrase in words
+        .filter(word => not word.is_empty())
+        .split_where(word => conjunctions.has(word)) {
+      if not phrase.is_empty() { _ = found.push_unique(" {phrase.join(" ")} ") }
+    }
+  }
+
+  found.sorted()
+}
+
+fn compare_phrases(these: [Text], those: [Text]) -> Agreement {
+  if these.is_empty() or those.is_empty() { return :unknown }
+  if these == those { return :agrees }
+  overlap = these.any(this => those.any(that => this.contains(that) or that.contains(this)))
+  if overlap { :partly } else { :differs }
+}
+
+fn compare_sizes(one: Traits, other: Traits) -> (Agreement, Gap) {
+  if wider_gap(gap_between(one.length, other.length), gap_between(one.width, other.width))
+      is some(straight) {
+    // Two people may not agree on which side is the length.
+    turned = wider_gap(gap_between(one.length, other.width), gap_between(one.width, other.length))
+    gap = min(straight, turned else straight)
+    return (if gap <= tolerated_gap { :agrees } else { :differs }, gap)
+  }
+
+  gap = gap_between(one.length, other.length) else gap_between(one.width, other.width)
+  known = gap else return (:unknown, widest_gap)
+  (if known <= tolerated_gap { :partly } else { :differs }, known)
+}
+
+fn wider_gap(one: Gap?, other: Gap?) -> Gap? { max(try one, try other) }
+
+fn gap_between(one: Measure?, other: Measure?) -> Gap? {
+  larger = max(try one, try other).units
+  smaller = min(try one, try other).units
+  (larger - smaller).mul_div(widest_gap, larger, :up) else panic("a gap is at most 1000")
+}
