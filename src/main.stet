@@ -19,6 +19,7 @@ data Options {
   renumberings: cli.File?,  // the table of old and new numbers
   loans: cli.File?,  // the loan book
   on: Date?,  // the day of the survey, as in 2026-11-30, which decides what was on loan
+  suggestions: Size = 3,  // how many candidates to list for each unidentified piece
   longest_range: Positive = 10_000,  // take a longer range of numbers for a typing mistake
 } where loans is none or on is not none, "--loans needs --on, the day of the survey"
 
@@ -50,7 +51,12 @@ fn reconcile(options: Options) -> Reconciliation? {
   finds = load(options.survey, text => survey.read(text))
   changes = load_renumberings(options)
   open_loans = load_open_loans(options)
-  Reconciliation.new(Catalog.new(try pieces, try changes), try finds, try open_loans)
+  Reconciliation.new(
+    Catalog.new(try pieces, try changes),
+    try finds,
+    try open_loans,
+    options.suggestions,
+  )
 }
 
 fn load_renumberings(options: Options) -> Renumberings? {

@@ -53,10 +53,12 @@ test "the report lists what needs attention, in each source's words" with scenar
       UNTAGGED PIECES (1)
         C: no tag
           survey row 4: term "lhall xha"
+          no candidates
 
       UNMATCHED TAGS (1)
         D: tag "9" isn't in the register
           survey row 5
+          no candidates
 
       """
   })
@@ -177,6 +179,27 @@ test "an incomplete outfit is listed with the places of its surviving parts" wit
             register row 2
 
       MISSING (1)
+      """)
+  })
+}
+
+test "a perfect likeness is still only a suggestion, and completes no outfit" with scenarios {
+  with_tool(() => {
+    result = run_on(
+      "number,fiber,technique,length_cm,width_cm\n4a-b,lana,sarga,90,60\n5,lana,,,\n",
+      "tag,location,fiber,technique,length_cm,width_cm\n4a,A,,,,\n,B,lana,sarga,90,60\n",
+      "--suggestions 1",
+    )
+    expect result.stdout.contains("(0 complete, 1 incomplete)")
+    expect result.stdout.contains("  4b: missing\n")
+    expect result.stdout.ends_with("""
+      UNTAGGED PIECES (1)
+        B: no tag
+          survey row 3: lana | sarga | 90 x 60 cm
+          suggestion only: 4b? fiber agrees, technique agrees, size agrees
+            register row 2: lana | sarga | 90 x 60 cm
+          1 candidate not shown; raise --suggestions for more
+
       """)
   })
 }

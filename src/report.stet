@@ -1,10 +1,12 @@
 // The report that people read. It lists what needs attention, and only counts the rest.
-import ./accounts { Account, Ledger, Status, Stray, StrayLoan }
+import ./accounts { Account, Ledger, Status, StrayLoan }
 import ./descriptions { Description, Measure }
+import ./likeness { Likeness }
 import ./loans { OpenLoan }
 import ./outfits { Outfit }
 import ./page { Page }
 import ./reconciliation { Reconciliation }
+import ./suggestions { Lead }
 import ./survey { Find }
 
 pub fn write(reconciliation: Reconciliation) -> Text {
@@ -19,12 +21,9 @@ pub fn write(reconciliation: Reconciliation) -> Text {
     "RECORDS THAT DISAGREE",
     ledger.accounts.filter(each => each.has_conflict()),
   )
-  add_strays(edit page, "UNTAGGED PIECES", ledger.strays.filter(stray => stray.find.is_untagged()))
-  add_strays(
-    edit page,
-    "UNMATCHED TAGS",
-    ledger.strays.filter(stray => not stray.find.is_untagged()),
-  )
+  leads = reconciliation.leads
+  add_leads(edit page, "UNTAGGED PIECES", leads.filter(lead => lead.stray.find.is_untagged()))
+  add_leads(edit page, "UNMATCHED TAGS", leads.filter(lead => not lead.stray.find.is_untagged()))
   add_stray_loans(edit page, ledger.stray_loans)
   add_accounts(edit page, "ON LOAN", ledger.with_status(:on_loan))
   page.text
@@ -72,15 +71,36 @@ fn add_account(edit page: Page, depth: Size, account: Account) {
   for find in account.finds { page.line(depth + 1, survey_line(find)) }
 }
 
-fn add_strays(edit page: Page, title: Str, strays: [Stray]) {
-  if strays.is_empty() { return }
-  page.heading(title, strays.size)
-  for stray in strays {
-    find = stray.find
-    tag = if find.is_untagged() { "no tag" } else { "tag \"{find.tag}\" {stray.why.reason}" }
+fn add_leads(edit page: Page, title: Str, leads: [Lead]) {
+  if leads.is_empty() { return }
+  page.heading(title, leads.size)
+  for lead in leads {
+    find = lead.stray.find
+    tag = if find.is_untagged() { "no tag" } else { "tag \"{find.tag}\" {lead.stray.why.reason}" }
     page.line(1, "{find.location}: {tag}")
     page.line(2, survey_line(find))
+    add_candidates(edit page, lead)
   }
+}
+
+fn add_candidates(edit page: Page, lead: Lead) {
+  for candidate in lead.candidates {
+    page.line(2, "suggestion only: {name(candidate.account)}? {reasons(candidate.likeness)}")
+    page.line(3, register_line(candidate.account))
+  }
+
+  if lead.left_out > 0 {
+    page.line(
+      2,
+      "{lead.left_out.with_noun("candidate", "candidates")} not shown; raise --suggestions for more",
+    )
+  } else if lead.candidates.is_empty() {
+    page.line(2, "no candidates")
+  }
+}
+
+fn reasons(likeness: Likeness) -> Text {
+  "fiber {likeness.fiber.text}, technique {likeness.technique.text}, size {likeness.size.text}"
 }
 
 fn add_stray_loans(edit page: Page, strays: [StrayLoan]) {
