@@ -49,3 +49,5 @@ fn read_measure(row: Row, column: Str) -> Measure? {
 
   fail row.mistake(column, "isn't a size like 85 or 85.5")
 }
+
+pub fn measure_text(measure: Measure?) -> Text? { (try measure).text().without_trailing_zeros() }

@@ -14,6 +14,12 @@ pub type OpenLoan { pub readonly loan: Loan, pub readonly day: Date }
 
 pub fn OpenLoan.is_overdue(self) -> Bool { @loan.due is some(due) and due < @day }
 
+pub fn OpenLoan.text(self) -> Text {
+  lent = "on loan to {@loan.borrower} since {@loan.out}"
+  due = @loan.due else return lent
+  if @is_overdue() { "{lent}, OVERDUE (was due {due})" } else { "{lent}, due {due}" }
+}
+
 pub fn Loan.open_on(self, day: Date) -> OpenLoan? {
   claim (result is none) == (day < @out or (@returned is some(back) and back <= day))
   claim if result is some(open) { open.loan == self and open.day == day }

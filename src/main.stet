@@ -3,6 +3,7 @@ import cli
 import io
 import time { Date }
 import ./catalog { Catalog }
+import ./export
 import ./loans { OpenLoan }
 import ./page
 import ./reconciliation { Reconciliation }
@@ -19,6 +20,7 @@ data Options {
   renumberings: cli.File?,  // the table of old and new numbers
   loans: cli.File?,  // the loan book
   on: Date?,  // the day of the survey, as in 2026-11-30, which decides what was on loan
+  csv: Bool,  // print a spreadsheet of every piece in place of the report
   suggestions: Size = 3,  // how many candidates to list for each unidentified piece
   longest_range: Positive = 10_000,  // take a longer range of numbers for a typing mistake
 } where loans is none or on is not none, "--loans needs --on, the day of the survey"
@@ -38,7 +40,8 @@ fn main() -> u8 {
   options = cli.read<Options>("reconcile") catch e { return cli.report(e) }
 
   reconciled = reconcile(options) else return bad_input
-  io.write_stdout(report.write(reconciled)) catch e {
+  output = if options.csv { export.write(reconciled) } else { report.write(reconciled) }
+  io.write_stdout(output) catch e {
     return io.report(output_lost, "reconcile: the output is incomplete: {e}")
   }
 

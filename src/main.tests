@@ -1,4 +1,5 @@
 // These tests run the real main on a simulated machine.
+import csv
 import server/scenarios { CommandResult, run_command, write_file }
 
 fn with_tool(scene: fn()) { scenarios.run(main, autostart: false, scene) }
@@ -113,9 +114,9 @@ test "a renumbered piece is shown under its current and its registered number" w
   })
 }
 
-fn run_with_loans(register: Str, survey: Str, loans: Str) -> CommandResult {
+fn run_with_loans(register: Str, survey: Str, loans: Str, options: Str = "") -> CommandResult {
   write_file("loans.csv", "number,borrower,out,due,returned\n{loans}")
-  run_on(register, survey, "--loans loans.csv --on 2026-11-30")
+  run_on(register, survey, "--loans loans.csv --on 2026-11-30 {options}")
 }
 
 test "a loan settles a piece until it's overdue or returned" with scenarios {
@@ -202,4 +203,77 @@ test "a perfect likeness is still only a suggestion, and completes no outfit" wi
 
       """)
   })
+}
+
+test "the spreadsheet has a row for every piece, with the two sources side by side" with scenarios {
+  with_tool(() => {
+    result = run_with_loans(
+      "number,community,fiber\n4a-c,Yalalag,lana\n",
+      "tag,location,community,fiber,width_cm\n4A,A,Yalálag,,\n4a,B,,,\n,C,,lana,9.50\n7,D,,,\n",
+      "4c,Museo,2026-01-05,,\n8,Museo,2026-01-05,,\n",
+      "--csv",
+    )
+    expect result.exit_code == 1
+    expect result.stdout.lines()[1..] == [
+      "found,4a,4a,4,incomplete,,records disagree,,2,,Yalalag,,lana,,,,2,4A,A,,Yalálag,,,,,",
+      "found,4a,4a,4,incomplete,,records disagree,,2,,Yalalag,,lana,,,,3,4a,B,,,,,,,",
+      "missing,4b,4b,4,incomplete,,,,2,,Yalalag,,lana,,,,,,,,,,,,,",
+      "on loan,4c,4c,4,incomplete,on loan to Museo since 2026-01-05,,,2,,Yalalag,,lana,,,,,,,,,,,,,",
+      "untagged,,,,,,,4b?,,,,,,,,,4,,C,,,,lana,,,9.5",
+      "unmatched tag,,,,,,the tag isn't in the register,,,,,,,,,,5,7,D,,,,,,,",
+      "unmatched loan,,,,,on loan to Museo since 2026-01-05,8 isn't in the register,,,,,,,,,,,,,,,,,,,",
+    ]
+  })
+}
+
+fn cell(text: Str) -> Text { "\"{text.replace("\"", "\"\"")}\"" }
+
+// Passes the words through a found piece, a missing one and an untagged one.
+fn expect_preserved(registered: Str, surveyed: Str) {
+  register = "number,community,term\n1a-b,{cell(registered)},{cell(surveyed)}\n"
+  words = "{cell(surveyed)},{cell(registered)}"
+  survey = "tag,location,community,term\n1a,A,{words}\n,B,{words}\n"
+
+  output = run_on(register, survey, "--csv").stdout
+  var reader = csv.named_reader(output, ','), rows = List<List<Text>>()
+  while reader.next() {
+    columns = ["register_community", "register_term", "survey_community", "survey_term"]
+    rows.push(columns.map(name => "{reader.get(name) else "no such column"}"))
+  }
+
+  expect rows == [
+    [registered, surveyed, surveyed, registered],
+    [registered, surveyed, "", ""],
+    ["", "", surveyed, registered],
+  ]
+
+  both = "{registered}{surveyed}"
+  if registered.is_empty() or surveyed.is_empty() or both.chars.any(c => c.is_unsafe_to_print()) {
+    return
+  }
+
+  text = run_on(register, survey).stdout
+  expect text.count("register row 2: community \"{registered}\" | term \"{surveyed}\"\n") == 3
+  for row in [2, 3] {
+    expect text.contains("survey row {row}: community \"{surveyed}\" | term \"{registered}\"\n")
+  }
+}
+
+test "any community name or term comes out as it went in" (registered: Text, surveyed: Text)
+    with scenarios {
+  with_tool(() => expect_preserved(registered, surveyed))
+}
+
+test "spellings that software likes to tidy are left alone" with scenarios {
+  words = each(
+    "Ñuu Sa\u{331}vi",
+    "Yala\u{301}lag",
+    "ꞌndaʼ",
+    "'nda’",
+    "-ni",
+    " dos  ",
+    "a;b;c;d,\"e\"",
+    "a\r\nb",
+  )
+  with_tool(() => expect_preserved(words, "Yalálag"))
 }

@@ -2,7 +2,6 @@
 import ./accounts { Account, Ledger, Status, StrayLoan }
 import ./descriptions { Description, Measure }
 import ./likeness { Likeness }
-import ./loans { OpenLoan }
 import ./outfits { Outfit }
 import ./page { Page }
 import ./reconciliation { Reconciliation }
@@ -108,7 +107,7 @@ fn add_stray_loans(edit page: Page, strays: [StrayLoan]) {
   page.heading("UNMATCHED LOANS", strays.size)
   for stray in strays {
     page.line(1, "{stray.open.loan.label.text()} {stray.why.reason}")
-    page.line(2, "loans row {stray.open.loan.row}: {loan_text(stray.open)}")
+    page.line(2, "loans row {stray.open.loan.row}: {stray.open.text()}")
   }
 }
 
@@ -119,15 +118,9 @@ fn name(account: Account) -> Text {
 }
 
 fn whereabouts(account: Account) -> Text {
-  places = account.finds.map(find => "found in {find.location}")
-    + account.loans.map(open => loan_text(open))
+  places =
+    account.finds.map(find => "found in {find.location}") + account.loans.map(open => open.text())
   if places.is_empty() { account.status().text } else { places.join("; also ") }
-}
-
-fn loan_text(open: OpenLoan) -> Text {
-  lent = "on loan to {open.loan.borrower} since {open.loan.out}"
-  due = open.loan.due else return lent
-  if open.is_overdue() { "{lent}, OVERDUE (was due {due})" } else { "{lent}, due {due}" }
 }
 
 fn register_line(account: Account) -> Text {
@@ -157,9 +150,5 @@ fn quoted(label: Str, words: Str) -> Text {
 
 fn size(length: Measure?, width: Measure?) -> Text {
   if length is none and width is none { return "" }
-  "{side(length)} x {side(width)} cm"
-}
-
-fn side(measure: Measure?) -> Text {
-  if measure is some(known) { known.text().without_trailing_zeros() } else { "?" }
+  "{descriptions.measure_text(length) else "?"} x {descriptions.measure_text(width) else "?"} cm"
 }
