@@ -1,0 +1,198 @@
+// Compares the reconciliation with a slow model of README.md's rules, in a world of few numbers.
+import time { Date }
+import ./loans
+import ./register
+import ./renumberings
+import ./survey
+
+type Base = Int where 1 <= it <= 5
+type Part = whole | a | b
+type Day = Int where 1 <= it <= 3
+data Id { base: Base, part: Part }
+
+type Record =
+  | entry(Id)
+  | outfit(Base)
+  | change(Id, Id)
+  | outfit_change(Base, Base)
+  | tag(Id)
+  | no_tag
+  | loan(Id, Day, Day?)
+
+const survey_day = 2
+
+fn Id.text(self) -> Text {
+  if @part is :whole { "{@base}" } else { "{@base}{@part.name}" }
+}
+
+// The same records, as the program's files and as the model's lists.
+type World {
+  register_file: Text = "number,fiber\n",
+  changes_file: Text = "old,new\n",
+  survey_file: Text = "tag,location,fiber\n",
+  loans_file: Text = "number,borrower,out,returned\n",
+  pieces: List<Id> = [],
+  changes: List<(Id, Id)> = [],
+  tags: List<Id?> = [],
+  lent: List<Id> = [],
+}
+
+fn World.add(edit self, record: Record) {
+  match record {
+    :entry(id) => {
+      @register_file.add("{id.text()},lana\n")
+      @pieces.push(id)
+    }
+    :outfit(base) => {
+      @register_file.add("{base}a-b,lana\n")
+      @pieces.extend([Id { base, part: :a }, Id { base, part: :b }])
+    }
+    :change(from, to) => @add_change(from, to)
+    :outfit_change(from, to) =>
+      @add_change(Id { base: from, part: :whole }, Id { base: to, part: :whole })
+    :tag(id) => {
+      @survey_file.add("0{id.text().upper_ascii()},A,lana\n")
+      @tags.push(id)
+    }
+    :no_tag => {
+      @survey_file.add(",A,lana\n")
+      @tags.push(none)
+    }
+    :loan(id, out, back) => {
+      returned = if back is some(day) { "2026-01-0{max(out, day)}" } else { "" }
+      @loans_file.add("{id.text()},M,2026-01-0{out},{returned}\n")
+      if out <= survey_day and (back else 9) > survey_day { @lent.push(id) }
+    }
+  }
+}
+
+fn World.add_change(edit self, from: Id, to: Id) {
+  @changes_file.add("{from.text()},{to.text()}\n")
+  if from != to { @changes.push((from, to)) }
+}
+
+fn World.next(self, id: Id) -> Id? {
+  for (from, to) in @changes {
+    if from == id { return to }
+  }
+
+  for (from, to) in @changes {
+    if from.base == id.base and from.part is :whole and to.part is :whole {
+      return Id { base: to.base, part: id.part }
+    }
+  }
+
+  none
+}
+
+// There are only 15 numbers, so a longer history has gone round in a circle.
+fn World.history(self, id: Id) -> List<Id> {
+  var history: List<Id> = [id]
+  while history.size <= 15 and @next(history[history.size - 1]) is some(next) { history.push(next) }
+  history
+}
+
+fn World.now(self, id: Id) -> Id { @history(id).last() else panic("a history isn't empty") }
+
+fn World.is_contradictory(self) -> Bool {
+  @changes.any(((from, to)) => @next(from) != to or @history(from).size > 15)
+}
+
+fn World.is_shared(self, piece: Id) -> Bool {
+  @pieces.count(other => @now(other) == @now(piece)) > 1
+}
+
+fn World.names(self, id: Id, piece: Id) -> Bool {
+  not @is_shared(piece) and (@history(id).has(piece) or @history(piece).has(id))
+}
+
+fn World.status(self, piece: Id) -> Str {
+  if @tags.any(tag => tag is some(id) and @names(id, piece)) { return "found" }
+  if @lent.any(id => @names(id, piece)) { return "on loan" }
+  if @is_shared(piece) { "in doubt" } else { "missing" }
+}
+
+fn World.family(self, piece: Id) -> List<Id> {
+  var bases: List<Int> = [piece.base]
+  for _ in 0..5 {
+    for (from, to) in @changes {
+      if bases.has(from.base) { _ = bases.push_unique(to.base) }
+      if bases.has(to.base) { _ = bases.push_unique(from.base) }
+    }
+  }
+
+  @pieces.filter(other => bases.has(other.base))
+}
+
+fn World.outfits(self) -> List<(List<Text>, Bool)> {
+  var found = List<(List<Text>, Bool)>()
+  for piece in @pieces {
+    parts = @family(piece)
+    if parts.all(part => part.part is :whole and @now(part).part is :whole) { continue }
+    is_complete = parts.all(part => @status(part) == "found" or @status(part) == "on loan")
+    _ = found.push_unique((parts.map(part => part.text()), is_complete))
+  }
+
+  found
+}
+
+fn expect_agreement(records: [Record]) {
+  var world = World {}
+  for record in records { world.add(record) }
+
+  numbering = renumberings.read(world.changes_file, 9).contents catch _ {
+    expect world.is_contradictory()
+    return
+  }
+
+  expect not world.is_contradictory()
+  day = Date.of(2026, 1, survey_day) else panic("that's a date")
+  result = Reconciliation.new(
+    Catalog.new(register.read(world.register_file, 9).contents, numbering),
+    survey.read(world.survey_file).contents,
+    loans.read(world.loans_file, 9).contents.filter_map(loan => loan.open_on(day)),
+    1000,
+  )
+
+  expect result.ledger.accounts.map(each => "{each.current.text()} {each.status().text}")
+    == world.pieces.map(piece => "{world.now(piece).text()} {world.status(piece)}")
+  expect result.outfits.map(
+    each => (each.parts.map(part => part.piece.label.text()), each.is_complete())
+  ) == world.outfits()
+  expect result.ledger.stray_loans.size
+    == world.lent.count(id => not world.pieces.any(piece => world.names(id, piece)))
+  expect result.leads.size == world.tags.count(
+    tag => not world.pieces.any(piece => tag is some(id) and world.names(id, piece))
+  )
+
+  // Everything is wool, so each stray is offered every piece that isn't accounted for.
+  lost = world.pieces.filter(piece => world.status(piece) is "missing" | "in doubt")
+  for lead in result.leads {
+    expect lead.candidates.map(each => each.account.piece.label.text()) == lost.map(id => id.text())
+  }
+}
+
+test "generated records agree with the model" (records: List<Record>) { expect_agreement(records) }
+
+// Generated records seldom line up into a chain with a tag at its end, so this tries them all.
+test "every pair of renumberings among three bases agrees with the model" {
+  var ids = List<Id>()
+  for base in 1..=3 {
+    ids.extend([Id { base, part: :whole }, Id { base, part: :b }])
+  }
+
+  first = Record.change(each(ids), each(ids))
+  for from in ids {
+    for to in ids {
+      for tag in ids {
+        expect_agreement([
+          :outfit(1),
+          first,
+          :change(from, to),
+          :tag(Id { base: 1, part: :a }),
+          :tag(tag),
+        ])
+      }
+    }
+  }
+}
