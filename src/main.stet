@@ -41,7 +41,7 @@ fn main() -> u8 {
 
   reconciled = reconcile(options) else return bad_input
   output = if options.csv { export.write(reconciled) } else { report.write(reconciled) }
-  io.write_stdout(output) catch e {
+  io.with_stdout(add => add(output)) catch e {
     return io.report(output_lost, "reconcile: the output is incomplete: {e}")
   }
 

@@ -1,6 +1,6 @@
 // These tests run the real main on a simulated machine.
 import csv
-import server/scenarios { CommandResult, run_command, write_file }
+import server/scenarios { CommandResult, run_command, start_command, write_file }
 
 fn with_tool(scene: fn()) { scenarios.run(main, autostart: false, scene) }
 
@@ -276,4 +276,13 @@ test "spellings that software likes to tidy are left alone" with scenarios {
     "a\r\nb",
   )
   with_tool(() => expect_preserved(words, "Yalálag"))
+}
+
+test "a reader that goes away, as `head` does, ends the command quietly" with scenarios {
+  with_tool(() => {
+    _ = run_on("number\n1\n", "tag,location\n")
+    process = start_command("register.csv survey.csv")
+    process.close_output()
+    expect process.wait_for_exit(1m) == 141
+  })
 }

@@ -28,3 +28,8 @@ expect_text err 'no such file or folder'
 
 expect_exit 0 "$PROGRAM" --help
 expect_text out usage
+
+if [ -e /dev/full ]; then
+  expect_exit 3 sh -c '"$PROGRAM" register.csv survey.csv > /dev/full'
+  expect_text err 'the output is incomplete'
+fi
