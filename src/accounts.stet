@@ -28,6 +28,9 @@ pub data StrayLoan { open: OpenLoan, why: Unmatched }
 pub data Ledger { accounts: List<Account>, strays: List<Stray>, stray_loans: List<StrayLoan> }
 
 pub fn Account.status(self) -> Status {
+  claim (result == :found) == not @finds.is_empty()
+  claim (result == :on_loan) == (@finds.is_empty() and not @loans.is_empty())
+
   if not @finds.is_empty() { return :found }
   if not @loans.is_empty() { return :on_loan }
   if @is_number_shared { :in_doubt } else { :missing }
@@ -48,9 +51,50 @@ pub fn Ledger.is_settled(self) -> Bool {
   @strays.is_empty() and @stray_loans.is_empty() and @accounts.all(account => account.is_settled())
 }
 
+pub spec fn finds_of(catalog: Catalog, finds: [Find], at: Int) -> [Find] {
+  finds.filter(find => identify(catalog, find) is :piece(named) and named == at)
+}
+
+pub spec fn loans_of(catalog: Catalog, loans: [OpenLoan], at: Int) -> [OpenLoan] {
+  loans.filter(open => catalog.look_up(open.loan.label) is :piece(named) and named == at)
+}
+
 pub fn draw_up(catalog: Catalog, finds: [Find], loans: [OpenLoan]) -> Ledger {
-  var accounts = catalog.pieces.map(piece => open_account(catalog, piece)), strays = List<Stray>()
-  for find in finds {
+  // Each registered piece has an account, with just the finds and loans that name it.
+  claim result.accounts.size == catalog.pieces.size
+  claim every at, account in result.accounts {
+    account.piece == catalog.pieces[at]
+      and account.finds == finds_of(catalog, finds, at)
+      and account.loans == loans_of(catalog, loans, at)
+  }
+
+  // Every other find is a stray.
+  claim result.strays.map(stray => stray.find)
+    == finds.filter(find => identify(catalog, find) is :unmatched(_))
+
+  // No untagged piece is given a number, and no one piece of cloth is counted for two.
+  claim every account in result.accounts {
+    every find in account.finds { not find.is_untagged() }
+  }
+
+  claim every at, account in result.accounts {
+    every other in 0..at {
+      every find in account.finds { not result.accounts[other].finds.has(find) }
+    }
+  }
+
+  var accounts = List.filled_by(catalog.pieces.size, at => Account {
+    piece: catalog.pieces[at],
+    current: catalog.currents[at],
+    is_number_shared: catalog.is_shared(at),
+  })
+
+  var strays = List<Stray>()
+  for done, find in finds {
+    invariant every at, account in accounts {
+      account.finds == finds_of(catalog, finds[..done], at)
+    }
+
     match identify(catalog, find) {
       :piece(at) => accounts[at].finds.push(find)
       :unmatched(why) => strays.push(Stray { find, why })
@@ -58,7 +102,11 @@ pub fn draw_up(catalog: Catalog, finds: [Find], loans: [OpenLoan]) -> Ledger {
   }
 
   var stray_loans = List<StrayLoan>()
-  for open in loans {
+  for done, open in loans {
+    invariant every at, account in accounts {
+      account.loans == loans_of(catalog, loans[..done], at)
+    }
+
     match catalog.look_up(open.loan.label) {
       :piece(at) => accounts[at].loans.push(open)
       :unmatched(why) => stray_loans.push(StrayLoan { open, why })
@@ -66,11 +114,6 @@ pub fn draw_up(catalog: Catalog, finds: [Find], loans: [OpenLoan]) -> Ledger {
   }
 
   Ledger { accounts, strays, stray_loans }
-}
-
-fn open_account(catalog: Catalog, piece: Piece) -> Account {
-  current = catalog.renumberings.current(piece.label)
-  Account { piece, current, is_number_shared: catalog.is_shared(current.number) }
 }
 
 // Only the tag is looked at. However well a piece fits a description, that confirms nothing.

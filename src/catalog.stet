@@ -14,28 +14,79 @@ pub type Lookup = piece(Size) | unmatched(Unmatched)
 
 pub type Catalog {
   pub readonly pieces: List<Piece>,
+  pub readonly currents: List<Label>,  // each piece's number today
   pub readonly renumberings: Renumberings,
-  holders: Map<Number, Holders>,  // by current number
+  holders: Map<Number, Holders>,
   lettered_bases: Set<Text>,
 }
+  claim @currents.size == @pieces.size
+  claim are_holders(@holders, @currents)
 
 type Holders = one(Size) | several
 
-pub fn Catalog.new(take pieces: List<Piece>, take renumberings: Renumberings) -> Catalog {
-  var holders = Map<Number, Holders>(), lettered_bases = Set<Text>()
-  for at, piece in pieces {
-    current = renumberings.current(piece.label).number
-    holders[current] = if holders.has(current) { :several } else { :one(at) }
-    for number in [piece.label.number, current] {
-      if number.part is not none { _ = lettered_bases.add(number.base) }
+spec fn has_rival(currents: [Label], at: Int) -> Bool {
+  any other in 0..currents.size {
+    other != at and 0 <= at < currents.size and currents[other].number == currents[at].number
+  }
+}
+
+spec fn are_holders(holders: Map<Number, Holders>, currents: [Label]) -> Bool {
+  (every number, _ in holders {
+    any at in 0..currents.size { currents[at].number == number }
+  })
+    and every at in 0..currents.size {
+      holders.get(currents[at].number) is some(holder)
+        and if has_rival(currents, at) {
+          holder is :several
+        } else {
+          holder is :one(only) and only == at
+        }
     }
+}
+
+pub fn Catalog.new(take pieces: List<Piece>, take renumberings: Renumberings) -> Catalog {
+  claim result.pieces == old pieces
+  claim every at, piece in result.pieces {
+    result.currents[at] == result.renumberings.current(piece.label)
   }
 
-  Catalog { pieces, renumberings, holders, lettered_bases }
+  currents = pieces.map(piece => renumberings.current(piece.label))
+  labels = pieces.map(piece => piece.label) + currents
+  lettered = labels.filter(label => label.number.part is not none).map(label => label.number.base)
+  Catalog {
+    pieces,
+    currents,
+    renumberings,
+    holders: holders_of(currents),
+    lettered_bases: Set.of(lettered),
+  }
+}
+
+fn holders_of(currents: [Label]) -> Map<Number, Holders> {
+  claim are_holders(result, currents)
+
+  var holders = Map<Number, Holders>()
+  for at, current in currents {
+    invariant are_holders(holders, currents[..at])
+
+    holders[current.number] = if holders.has(current.number) { :several } else { :one(at) }
+  }
+
+  holders
 }
 
 // The label may be older or newer than the number under which the piece was registered.
 pub fn Catalog.look_up(self, label: Label) -> Lookup {
+  // A number stands for a piece exactly when one of the two became the other, and no other piece
+  // has ended up under the same number.
+  claim if result is :piece(at) { at < @pieces.size }
+  claim every at, piece in @pieces {
+    (result is :piece(chosen) and chosen == at)
+      == (@renumberings.current(label).number == @currents[at].number
+        and @renumberings.are_linked(label.number, piece.label.number)
+        and not has_rival(@currents, at))
+  }
+
   current = @renumberings.current(label).number
   match @holders.get(current) {
     some(:one(at)) if @renumberings.are_linked(label.number, @pieces[at].label.number) => :piece(at)
@@ -45,4 +96,9 @@ pub fn Catalog.look_up(self, label: Label) -> Lookup {
   }
 }
 
-pub fn Catalog.is_shared(self, current: Number) -> Bool { @holders.get(current) is some(:several) }
+pub fn Catalog.is_shared(self, at: Size) -> Bool {
+  require at < @pieces.size
+  claim result == has_rival(@currents, at)
+
+  @holders.get(@currents[at].number) is some(:several)
+}

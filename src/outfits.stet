@@ -12,9 +12,38 @@ pub fn Outfit.is_complete(self) -> Bool {
 }
 
 pub fn gather(accounts: [Account], renumberings: Renumberings) -> List<Outfit> {
+  // No outfit leaves out a piece that was registered under the same number as one of its parts.
+  claim every outfit in result {
+    every part in outfit.parts {
+      accounts.has(part) and every account in accounts {
+        if account.piece.label.number.base == part.piece.label.number.base {
+          outfit.parts.has(account)
+        }
+      }
+    }
+  }
+
+  // Every lettered part is in an outfit.
+  claim every account in accounts {
+    if account.piece.label.number.part is not none {
+      any outfit in result { outfit.parts.has(account) }
+    }
+  }
+
   families = Families.new(renumberings)
+  groups = accounts.group_by(account => families.of(account))
   var outfits = List<Outfit>()
-  for _, parts in accounts.group_by(account => families.of(account)) {
+  for family, parts in groups {
+    invariant every account in accounts {
+      if account.piece.label.number.part is not none and not _rest.has(families.of(account)) {
+        any outfit in outfits { outfit.parts.has(account) }
+      }
+    }
+
+    prove every account in accounts {
+      if families.of(account) == family { parts.has(account) }
+    }
+
     if name_of(parts) is some(name) { outfits.push(Outfit { name, parts }) }
   }
 
@@ -23,6 +52,10 @@ pub fn gather(accounts: [Account], renumberings: Renumberings) -> List<Outfit> {
 
 // Returns none if no piece has a letter, and so these aren't an outfit.
 fn name_of(pieces: [Account]) -> Text? {
+  claim if result is none {
+    every each in pieces { each.piece.label.number.part is none }
+  }
+
   if pieces.first_where(each => each.current.number.part is not none) is some(part) {
     return part.current.stem
   }

@@ -14,6 +14,21 @@ pub fn Reconciliation.new(
   loans: [OpenLoan],
   most_suggestions: Size,
 ) -> Reconciliation {
+  // If an outfit is called complete, each piece that was registered under its number has a tagged
+  // find or an open loan that names that very piece.
+  claim every outfit in result.outfits {
+    if outfit.is_complete() {
+      every part in outfit.parts {
+        every at, piece in catalog.pieces {
+          if piece.label.number.base == part.piece.label.number.base {
+            accounts.finds_of(catalog, finds, at).size > 0
+              or accounts.loans_of(catalog, loans, at).size > 0
+          }
+        }
+      }
+    }
+  }
+
   ledger = accounts.draw_up(catalog, finds, loans)
   Reconciliation {
     ledger,

@@ -11,6 +11,17 @@ pub data Lead { stray: Stray, candidates: List<Candidate>, left_out: Int }
 data Unaccounted { account: Account, traits: Traits }
 
 pub fn for_strays(ledger: Ledger, most: Size) -> List<Lead> {
+  claim result.map(lead => lead.stray) == ledger.strays
+
+  // A piece that was found or is on loan is never suggested.
+  claim every lead in result {
+    every candidate in lead.candidates {
+      ledger.accounts.has(candidate.account)
+        and candidate.account.finds.is_empty()
+        and candidate.account.loans.is_empty()
+    }
+  }
+
   pool = ledger.accounts
     .filter(account => not account.status().is_accounted_for)
     .map(account => Unaccounted { account, traits: Traits.new(account.piece.entry.description) })
