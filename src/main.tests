@@ -286,3 +286,7 @@ test "a reader that goes away, as `head` does, ends the command quietly" with sc
     expect process.wait_for_exit(1m) == 141
   })
 }
+
+test "a cell's tabs and line breaks aren't taken for the file's separators" with scenarios {
+  with_tool(() => expect_preserved("\t", "\n\t\n\ta"))
+}

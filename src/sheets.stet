@@ -73,7 +73,7 @@ pub fn read<T: Owned>(
 }
 
 fn open(text: Str, columns: Columns) -> csv.Reader {
-  var reader = csv.named_reader(text, csv.guess_separator(text)) catch e {
+  var reader = csv.named_reader(text, separator(text)) catch e {
     fail bad_header("{e.kind.message()}")
   }
 
@@ -87,6 +87,11 @@ fn open(text: Str, columns: Columns) -> csv.Reader {
   }
 
   reader
+}
+
+// Only the header is consulted, so that punctuation in the cells can't change how they're split.
+fn separator(text: Str) -> csv.Separator {
+  csv.guess_separator(text.split('\n').first_where(line => not line.is_blank()) else "")
 }
 
 fn bad_header(message: Str) -> Mistakes { Mistakes { list: [Mistake { row: 1, message }] } }
