@@ -48,7 +48,7 @@ Case, leading zeros and the choice of punctuation don't matter, so `t45B` is `T-
 ## What's proved and what's tested
 Proved, for all records once they've been read:
 - An outfit is complete exactly when each of its parts is found or on loan. Every lettered part is in an outfit, along with every piece that was registered under the same number. Joining parts across a renumbering is only tested.
-- An untagged piece is never counted as a registered one, and its row in the spreadsheet has no number.
+- A piece whose `tag` cell is empty is never counted as a registered one.
 - A tag or a loan counts for a piece exactly when their numbers are linked and no other entry has the same current number. Following the renumberings, which gives those links and current numbers, is only tested.
 - No surveyed piece is counted for two registered ones. Every registered piece gets a status, and every surveyed piece is either matched or set aside as unidentified.
 - A loan is open on a day exactly when the piece had gone out and not come back.

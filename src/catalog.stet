@@ -30,6 +30,7 @@ spec fn has_rival(currents: [Label], at: Int) -> Bool {
   }
 }
 
+// The map has every current number and no other, and names a piece only if it has no rival.
 spec fn are_holders(holders: Map<Number, Holders>, currents: [Label]) -> Bool {
   (every number, _ in holders {
     any at in 0..currents.size { currents[at].number == number }

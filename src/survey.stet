@@ -6,7 +6,11 @@ import ./sheets { Columns, Sheet }
 
 pub data Find { row: Size, tag: Text, location: Text, description: Description }
 
-pub fn Find.is_untagged(self) -> Bool { unicode.trim(@tag).is_empty() }
+pub fn Find.is_untagged(self) -> Bool {
+  claim if @tag.is_empty() { result }
+
+  unicode.trim(@tag).is_empty()
+}
 
 // Returns none unless the tag has exactly one number on it. A tag that says 45a-c is tied to one
 // piece of cloth, and doesn't say which of the three that is.
