@@ -51,12 +51,21 @@ pub fn Ledger.is_settled(self) -> Bool {
   @strays.is_empty() and @stray_loans.is_empty() and @accounts.all(account => account.is_settled())
 }
 
+spec fn is_tagged_as(catalog: Catalog, find: Find, at: Int) -> Bool {
+  opaque
+  find.label() is some(label) and catalog.stands_for(label.number, at)
+}
+
+spec fn is_stray(catalog: Catalog, find: Find) -> Bool {
+  every at in 0..catalog.pieces.size { not is_tagged_as(catalog, find, at) }
+}
+
 pub spec fn finds_of(catalog: Catalog, finds: [Find], at: Int) -> [Find] {
-  finds.filter(find => identify(catalog, find) is :piece(named) and named == at)
+  finds.filter(find => is_tagged_as(catalog, find, at))
 }
 
 pub spec fn loans_of(catalog: Catalog, loans: [OpenLoan], at: Int) -> [OpenLoan] {
-  loans.filter(open => catalog.look_up(open.loan.label) is :piece(named) and named == at)
+  loans.filter(open => catalog.stands_for(open.loan.label.number, at))
 }
 
 pub fn draw_up(catalog: Catalog, finds: [Find], loans: [OpenLoan]) -> Ledger {
@@ -69,8 +78,7 @@ pub fn draw_up(catalog: Catalog, finds: [Find], loans: [OpenLoan]) -> Ledger {
   }
 
   // Every other find is a stray.
-  claim result.strays.map(stray => stray.find)
-    == finds.filter(find => identify(catalog, find) is :unmatched(_))
+  claim result.strays.map(stray => stray.find) == finds.filter(find => is_stray(catalog, find))
 
   // No untagged piece is given a number, and no one piece of cloth is counted for two.
   claim every account in result.accounts {
@@ -95,6 +103,13 @@ pub fn draw_up(catalog: Catalog, finds: [Find], loans: [OpenLoan]) -> Ledger {
       account.finds == finds_of(catalog, finds[..done], at)
     }
 
+    invariant every at, account in accounts {
+      every kept in account.finds { identify(catalog, kept) is :piece(named) and named == at }
+    }
+
+    invariant strays.map(stray => stray.find)
+      == finds[..done].filter(each => is_stray(catalog, each))
+
     match identify(catalog, find) {
       :piece(at) => accounts[at].finds.push(find)
       :unmatched(why) => strays.push(Stray { find, why })
@@ -118,6 +133,13 @@ pub fn draw_up(catalog: Catalog, finds: [Find], loans: [OpenLoan]) -> Ledger {
 
 // Only the tag is looked at. However well a piece fits a description, that confirms nothing.
 fn identify(catalog: Catalog, find: Find) -> Lookup {
+  claim every at in 0..catalog.pieces.size {
+    (result is :piece(named) and named == at) == is_tagged_as(catalog, find, at)
+  }
+
+  claim (result is :unmatched(_)) == is_stray(catalog, find)
+  claim if result is :piece(at) { at < catalog.pieces.size and not find.is_untagged() }
+
   label = find.label() else return :unmatched(:not_one_number)
   catalog.look_up(label)
 }

@@ -20,11 +20,22 @@ pub type Catalog {
   lettered_bases: Set<Text>,
 }
   claim @currents.size == @pieces.size
+  claim every at, piece in @pieces {
+    @renumberings.ends_at(piece.label.number, @currents[at].number)
+  }
   claim are_holders(@holders, @currents)
 
 type Holders = one(Size) | several
 
-spec fn has_rival(currents: [Label], at: Int) -> Bool {
+// A number stands for a piece exactly when one of the two became the other, and no other piece has
+// ended up under the same number.
+pub spec fn Catalog.stands_for(self, number: Number, at: Int) -> Bool {
+  0 <= at < @pieces.size
+    and @renumberings.name_one_object(number, @pieces[at].label.number)
+    and not has_rival(@currents, at)
+}
+
+pub spec fn has_rival(currents: [Label], at: Int) -> Bool {
   any other in 0..currents.size {
     other != at and 0 <= at < currents.size and currents[other].number == currents[at].number
   }
@@ -46,7 +57,7 @@ spec fn are_holders(holders: Map<Number, Holders>, currents: [Label]) -> Bool {
 }
 
 pub fn Catalog.new(take pieces: List<Piece>, take renumberings: Renumberings) -> Catalog {
-  claim result.pieces == old pieces
+  claim result.pieces == old pieces and identical(result.renumberings, old renumberings)
   claim every at, piece in result.pieces {
     result.currents[at] == result.renumberings.current(piece.label)
   }
@@ -78,17 +89,33 @@ fn holders_of(currents: [Label]) -> Map<Number, Holders> {
 
 // The label may be older or newer than the number under which the piece was registered.
 pub fn Catalog.look_up(self, label: Label) -> Lookup {
-  // A number stands for a piece exactly when one of the two became the other, and no other piece
-  // has ended up under the same number.
   claim if result is :piece(at) { at < @pieces.size }
-  claim every at, piece in @pieces {
-    (result is :piece(chosen) and chosen == at)
-      == (@renumberings.current(label).number == @currents[at].number
-        and @renumberings.are_linked(label.number, piece.label.number)
-        and not has_rival(@currents, at))
+  claim every at in 0..@pieces.size {
+    (result is :piece(chosen) and chosen == at) == @stands_for(label.number, at)
+  }
+
+  // A number that two registered pieces have had, at whatever time, finds neither.
+  claim if result is :piece(chosen) {
+    every at, piece in @pieces {
+      at == chosen or not @renumberings.name_one_object(label.number, piece.label.number)
+    }
   }
 
   current = @renumberings.current(label).number
+  prove every at, piece in @pieces {
+    if @renumberings.name_one_object(label.number, piece.label.number) {
+      @currents[at].number == current
+    }
+  } by {
+    renumberings.linked_numbers_end_together(
+      @renumberings,
+      label.number,
+      piece.label.number,
+      current,
+      @currents[at].number,
+    )
+  }
+
   match @holders.get(current) {
     some(:one(at)) if @renumberings.are_linked(label.number, @pieces[at].label.number) => :piece(at)
     some(:several) => :unmatched(:in_doubt)

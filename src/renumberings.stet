@@ -1,4 +1,6 @@
 // The table of old and new numbers. Its rows may come in any order, and may form chains.
+part proofs/renumberings
+
 import ./numbers { Label, Number }
 import ./sheets { Columns, Mistake, Mistakes, Sheet }
 
@@ -6,6 +8,42 @@ pub data Change { row: Size, from: Label, to: Label }
 
 // No number has two successors or leads back to itself, so each has one current number.
 pub type Renumberings { pub readonly changes: Map<Number, Change> }
+
+// These terms put README.md's rules into claims, and share no code with what they check.
+pub spec data Steps { count: Int }
+
+// A number's own row decides. Without one, a part follows its outfit, unless that became a part.
+pub spec fn Renumberings.next(self, number: Number) -> Number? {
+  match (@changes.get(number), @changes.get(Number { base: number.base, part: none })) {
+    (some(own), _) => own.to.number
+    (none, some(outfit)) if outfit.to.number.part is none => Number {
+      base: outfit.to.number.base,
+      part: number.part,
+    }
+    else => none
+  }
+}
+
+// Where a number has got to after that many renumberings, or after all of them if it had fewer.
+pub spec fn Renumberings.after(self, number: Number, count: Int) -> Number {
+  decreases count
+
+  if count <= 0 { return number }
+  before = @after(number, count - 1)
+  @next(before) else before
+}
+
+pub spec fn Renumberings.becomes(self, from: Number, to: Number) -> Bool {
+  any steps: Steps { steps.count >= 0 and @after(from, steps.count) == to }
+}
+
+pub spec fn Renumberings.ends_at(self, from: Number, last: Number) -> Bool {
+  @becomes(from, last) and @next(last) is none
+}
+
+pub spec fn Renumberings.name_one_object(self, one: Number, other: Number) -> Bool {
+  @becomes(one, other) or @becomes(other, one)
+}
 
 pub fn read(text: Str, longest_range: Int) -> Sheet<Renumberings> {
   sheet = sheets.read(text, Columns { required: ["old", "new"] }, row => {
@@ -65,29 +103,48 @@ fn Renumberings.circles(self) -> List<Mistake> {
 
 // A part keeps its letter when its outfit is renumbered, unless it has a row of its own.
 fn Renumberings.successor(self, number: Number) -> Label? {
+  claim result?.number == @next(number)
+
   if @changes.get(number) is some(change) { return change.to }
   of_outfit = try @changes.get(number.whole())
   if of_outfit.to.number.part is none { of_outfit.to.with_part(number.part) } else { none }
 }
 
 pub fn Renumberings.current(self, label: Label) -> Label {
+  claim @ends_at(label.number, result.number)
+
   var latest = label
-  while @successor(latest.number) is some(next) { latest = next }
+  proof becomes_itself(self, label.number)
+  while @successor(latest.number) is some(next) {
+    invariant @becomes(label.number, latest.number)
+
+    proof becomes_next(self, label.number, latest.number)
+    latest = next
+  }
+
   latest
 }
 
 // Returns whether one number became the other. Two numbers that were both changed to a third, by
 // mistake, still belong to different objects.
 pub fn Renumberings.are_linked(self, one: Number, other: Number) -> Bool {
+  claim result == @name_one_object(one, other)
+
   @leads_to(one, other) or @leads_to(other, one)
 }
 
 fn Renumberings.leads_to(self, from: Number, goal: Number) -> Bool {
+  claim result == @becomes(from, goal)
+
   var number = from
   while number != goal {
+    invariant @becomes(number, goal) == @becomes(from, goal)
+
+    proof first_step(self, number, goal)
     next = @successor(number) else return false
     number = next.number
   }
 
+  proof becomes_itself(self, goal)
   true
 }

@@ -1,0 +1,124 @@
+// Facts about chains of renumberings.
+part of renumberings
+
+proof fn steps_add_up(numbering: Renumberings, from: Number, first: Int, then: Int) {
+  require first >= 0, then >= 0
+  claim numbering.after(numbering.after(from, first), then) == numbering.after(from, first + then)
+}
+
+proof fn current_number_stays(numbering: Renumberings, number: Number, count: Int) {
+  require numbering.next(number) is none
+  claim numbering.after(number, count) == number
+}
+
+proof fn becomes_after(numbering: Renumberings, from: Number, steps: Steps) {
+  require steps.count >= 0
+  claim numbering.becomes(from, numbering.after(from, steps.count))
+}
+
+pub proof fn becomes_itself(numbering: Renumberings, number: Number) {
+  claim numbering.becomes(number, number)
+
+  becomes_after(numbering, number, Steps { count: 0 })
+}
+
+proof fn becomes_next(numbering: Renumberings, from: Number, last: Number) {
+  require numbering.becomes(from, last)
+  claim if numbering.next(last) is some(next) { numbering.becomes(from, next) }
+  prove every steps: Steps {
+    if steps.count >= 0 and numbering.after(from, steps.count) == last {
+      numbering.becomes(from, numbering.next(last) else last)
+    }
+  } by {
+    becomes_after(numbering, from, Steps { count: steps.count + 1 })
+  }
+}
+
+proof fn first_step(numbering: Renumberings, from: Number, goal: Number) {
+  require from != goal
+  claim numbering.becomes(from, goal)
+    == (numbering.next(from) is some(next) and numbering.becomes(next, goal))
+
+  if numbering.next(from) is some(next) {
+    prove numbering.after(from, 1) == next
+    prove every steps: Steps {
+      if steps.count >= 0 and numbering.after(from, steps.count) == goal {
+        numbering.becomes(next, goal)
+      }
+    } by {
+      steps_add_up(numbering, from, 1, steps.count - 1)
+      becomes_after(numbering, next, Steps { count: steps.count - 1 })
+    }
+
+    prove every steps: Steps {
+      if steps.count >= 0 and numbering.after(next, steps.count) == goal {
+        numbering.becomes(from, goal)
+      }
+    } by {
+      steps_add_up(numbering, from, 1, steps.count)
+      becomes_after(numbering, from, Steps { count: steps.count + 1 })
+    }
+  } else {
+    prove every steps: Steps { numbering.after(from, steps.count) == from } by {
+      current_number_stays(numbering, from, steps.count)
+    }
+  }
+}
+
+// A piece has the same current number, whichever of its numbers you start from.
+pub proof fn linked_numbers_end_together(
+  numbering: Renumberings,
+  one: Number,
+  other: Number,
+  one_now: Number,
+  other_now: Number,
+) {
+  require numbering.ends_at(one, one_now), numbering.ends_at(other, other_now)
+  claim if numbering.name_one_object(one, other) { one_now == other_now }
+
+  if numbering.becomes(one, other) {
+    becomes_in_turn(numbering, one, other, other_now)
+    has_one_end(numbering, one, one_now, other_now)
+  } else if numbering.becomes(other, one) {
+    becomes_in_turn(numbering, other, one, one_now)
+    has_one_end(numbering, other, one_now, other_now)
+  }
+}
+
+proof fn becomes_in_turn(numbering: Renumberings, first: Number, second: Number, third: Number) {
+  require numbering.becomes(first, second), numbering.becomes(second, third)
+  claim numbering.becomes(first, third)
+  prove every some_steps: Steps {
+    every more: Steps {
+      if some_steps.count >= 0
+          and more.count >= 0
+          and numbering.after(first, some_steps.count) == second
+          and numbering.after(second, more.count) == third {
+        numbering.becomes(first, third)
+      }
+    }
+  } by {
+    steps_add_up(numbering, first, some_steps.count, more.count)
+    becomes_after(numbering, first, Steps { count: some_steps.count + more.count })
+  }
+}
+
+proof fn has_one_end(numbering: Renumberings, from: Number, one: Number, other: Number) {
+  require numbering.ends_at(from, one), numbering.ends_at(from, other)
+  claim one == other
+  prove every some_steps: Steps {
+    every more: Steps {
+      if some_steps.count >= 0
+          and more.count >= 0
+          and numbering.after(from, some_steps.count) == one
+          and numbering.after(from, more.count) == other {
+        one == other
+      }
+    }
+  } by {
+    steps_add_up(numbering, from, some_steps.count, more.count)
+    steps_add_up(numbering, from, more.count, some_steps.count)
+    current_number_stays(numbering, one, more.count)
+    current_number_stays(numbering, other, some_steps.count)
+  }
+}
