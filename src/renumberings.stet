@@ -45,6 +45,35 @@ pub spec fn Renumberings.name_one_object(self, one: Number, other: Number) -> Bo
   @becomes(one, other) or @becomes(other, one)
 }
 
+spec fn Renumberings.has_end(self, from: Number) -> Bool {
+  any last: Number { @ends_at(from, last) }
+}
+
+spec fn Renumberings.has_circle(self) -> Bool {
+  any number: Number { @next(number) is some(next) and @becomes(next, number) }
+}
+
+// The table has each row that changes a number, and nothing else.
+spec fn is_table_of(by_old: Map<Number, Change>, rows: [Change]) -> Bool {
+  (every number, change in by_old {
+    rows.has(change) and number == change.from.number and number != change.to.number
+  })
+    and every row in rows {
+      row.from.number == row.to.number or by_old.get(row.from.number)?.to.number == row.to.number
+    }
+}
+
+spec fn has_fork(rows: [Change]) -> Bool {
+  any one in rows {
+    any other in rows {
+      one.from.number == other.from.number
+        and one.to.number != other.to.number
+        and one.to.number != one.from.number
+        and other.to.number != other.from.number
+    }
+  }
+}
+
 pub fn read(text: Str, longest_range: Int) -> Sheet<Renumberings> {
   sheet = sheets.read(text, Columns { required: ["old", "new"] }, row => {
     olds = row.labels("old", longest_range)
@@ -66,8 +95,26 @@ pub fn read(text: Str, longest_range: Int) -> Sheet<Renumberings> {
 pub fn Renumberings.empty() -> Renumberings { Renumberings { changes: Map() } }
 
 pub fn Renumberings.new(changes: [Change]) -> Renumberings {
+  claim if succeeds { is_table_of(result.changes, changes) }
+  claim if succeeds {
+    every number: Number { result.has_end(number) }
+  }
+
+  // Only a number with two successors, or a circle, gets a table refused.
+  claim if fails {
+    has_fork(changes) or any refused: Renumberings {
+      is_table_of(refused.changes, changes) and refused.has_circle()
+    }
+  }
+
   var by_old = Map<Number, Change>(), mistakes = List<Mistake>()
-  for change in changes {
+  for done, change in changes {
+    invariant if mistakes.is_empty() {
+      is_table_of(by_old, changes[..done])
+    } else {
+      has_fork(changes)
+    }
+
     if change.from.number == change.to.number { continue }
     earlier = by_old.get_or_insert(change.from.number, change)
     if earlier.to.number != change.to.number {
@@ -85,19 +132,67 @@ pub fn Renumberings.new(changes: [Change]) -> Renumberings {
 
 // Follows each chain once. A chain that meets a number from its own walk is a circle.
 fn Renumberings.circles(self) -> List<Mistake> {
+  proved require every number, change in @changes { change.from.number == number }
+  claim if result.is_empty() {
+    every number: Number { @has_end(number) }
+  } else {
+    @has_circle()
+  }
+
   var first_walk = Map<Number, Number>(), mistakes = List<Mistake>()
   for start, change in @changes {
+    invariant every _, walk in first_walk { not _rest.has(walk) }
+    invariant every number, _ in @changes { _rest.has(number) or first_walk.has(number) }
+    invariant if mistakes.is_empty() {
+      every number, _ in first_walk { @has_end(number) }
+    } else {
+      @has_circle()
+    }
+
     var label = change.from
+    spec earlier = first_walk
     while not first_walk.has(label.number) {
+      invariant every number, walk in first_walk {
+        if walk == start { @becomes(number, label.number) } else { earlier.get(number) == walk }
+      }
+
+      invariant every number, _ in earlier { first_walk.has(number) }
+      invariant first_walk.has(start) or label.number == start
+      invariant if mistakes.is_empty() {
+        first_walk.get(label.number) != start and every number, _ in earlier { @has_end(number) }
+      } else {
+        @has_circle()
+      }
+
       first_walk[label.number] = start
+      proof becomes_itself(self, label.number)
+      prove every number, walk in first_walk {
+        if walk == start { @becomes(number, @next(label.number) else label.number) }
+      } by {
+        becomes_next(self, number, label.number)
+      }
+
+      spec last = label.number
       label = @successor(label.number) else break
+      prove @next(last) == label.number
       if first_walk.get(label.number) == start {
         message = "following {change.from.text()} goes round in a circle through {label.text()}"
         mistakes.push(Mistake { row: change.row, message })
       }
     }
+
+    prove if mistakes.is_empty() { @has_end(label.number) } by {
+      becomes_itself(self, label.number)
+    }
+
+    prove every number, walk in first_walk {
+      if mistakes.is_empty() and walk == start { @has_end(number) }
+    } by {
+      shares_end(self, number, label.number)
+    }
   }
 
+  proof rows_end_so_all_do(self)
   mistakes
 }
 

@@ -122,3 +122,67 @@ proof fn has_one_end(numbering: Renumberings, from: Number, one: Number, other: 
     current_number_stays(numbering, other, some_steps.count)
   }
 }
+
+proof fn shares_end(numbering: Renumberings, from: Number, later: Number) {
+  require numbering.becomes(from, later), numbering.has_end(later)
+  claim numbering.has_end(from)
+  prove every last: Number {
+    if numbering.ends_at(later, last) { numbering.ends_at(from, last) }
+  } by {
+    becomes_in_turn(numbering, from, later, last)
+  }
+}
+
+// A part with no row of its own can only go round in a circle if its outfit does, so it's enough to
+// follow the numbers that have rows.
+proof fn rows_end_so_all_do(numbering: Renumberings) {
+  claim if rows_end(numbering) {
+    every number: Number { numbering.has_end(number) }
+  }
+
+  if rows_end(numbering) {
+    prove every number: Number { numbering.has_end(number) } by {
+      any_number_ends(numbering, number)
+    }
+  }
+}
+
+spec fn rows_end(numbering: Renumberings) -> Bool {
+  every number, _ in numbering.changes { numbering.has_end(number) }
+}
+
+proof fn any_number_ends(numbering: Renumberings, number: Number) {
+  require rows_end(numbering)
+  claim numbering.has_end(number)
+
+  outfit = Number { base: number.base, part: none }
+  becomes_itself(numbering, outfit)
+  prove numbering.has_end(outfit) by { cases numbering.changes.has(outfit) }
+  prove every steps: Steps {
+    if steps.count >= 0 and numbering.next(numbering.after(outfit, steps.count)) is none {
+      numbering.has_end(number)
+    }
+  } by {
+    part_ends(numbering, number, steps.count)
+  }
+}
+
+proof fn part_ends(numbering: Renumberings, number: Number, count: Int) {
+  require rows_end(numbering), count >= 0
+  require numbering.next(numbering.after(Number { base: number.base, part: none }, count)) is none
+  claim numbering.has_end(number)
+  decreases count
+
+  becomes_itself(numbering, number)
+  if numbering.changes.has(number) { return }
+  if numbering.next(number) is some(next) {
+    outfit = Number { base: number.base, part: none }
+    prove numbering.after(outfit, 1) == Number { base: next.base, part: none }
+    steps_add_up(numbering, outfit, 1, count - 1)
+    part_ends(numbering, next, count - 1)
+    becomes_next(numbering, number, number)
+    shares_end(numbering, number, next)
+  } else {
+    prove numbering.ends_at(number, number)
+  }
+}
