@@ -1,7 +1,11 @@
 // Gathers the parts of each outfit, however they were entered or renumbered.
+part proofs/outfits
+
 import graph
 import ./accounts { Account }
-import ./renumberings { Renumberings }
+import ./numbers { Number }
+import ./register { Piece }
+import ./renumberings { Change, Renumberings, Steps }
 
 pub data Outfit { name: Text, parts: List<Account> }
 
@@ -11,7 +15,74 @@ pub fn Outfit.is_complete(self) -> Bool {
   @parts.all(part => part.status().is_accounted_for)
 }
 
+// Two bases are joined if they're the same, or if these rows lead from one to the other. A row
+// counts in either direction, and whatever its letters are.
+pub spec fn are_joined(changes: [Change], one: Text, other: Text) -> Bool {
+  last = changes.last() else return one == other
+  earlier = changes[..changes.size - 1]
+  from = last.from.number.base
+  to = last.to.number.base
+  are_joined(earlier, one, other)
+    or (are_joined(earlier, one, from) and are_joined(earlier, to, other))
+    or (are_joined(earlier, one, to) and are_joined(earlier, from, other))
+}
+
+pub spec fn belong_together(renumberings: Renumberings, one: Piece, other: Piece) -> Bool {
+  are_joined(renumberings.changes.values(), one.label.number.base, other.label.number.base)
+}
+
+// Two pieces that have ever been numbered alike, apart from their letters, stay together.
+pub proof fn no_renumbering_splits_an_outfit(
+  renumberings: Renumberings,
+  one: Piece,
+  other: Piece,
+  one_once: Number,
+  other_once: Number,
+) {
+  require renumberings.name_one_object(one.label.number, one_once)
+  require renumberings.name_one_object(other.label.number, other_once)
+  require one_once.base == other_once.base
+  claim belong_together(renumberings, one, other)
+
+  linked_numbers_are_joined(renumberings, one.label.number, one_once)
+  linked_numbers_are_joined(renumberings, other_once, other.label.number)
+  joins_are_an_equivalence(renumberings.changes.values())
+}
+
+// If no row touches an outfit's number, it takes in no piece from another number.
+pub proof fn an_untouched_outfit_stands_alone(changes: [Change], base: Text, other: Text) {
+  require every change in changes {
+    change.from.number.base != base and change.to.number.base != base
+  }
+
+  claim are_joined(changes, base, other) == (other == base)
+}
+
+pub spec fn is_lettered(account: Account) -> Bool {
+  account.piece.label.number.part is not none or account.current.number.part is not none
+}
+
 pub fn gather(accounts: [Account], renumberings: Renumberings) -> List<Outfit> {
+  // An outfit has all the pieces that are joined to any one of its parts, and no others.
+  claim every outfit in result {
+    every part in outfit.parts {
+      every account in accounts {
+        outfit.parts.has(account) == belong_together(renumberings, part.piece, account.piece)
+      }
+    }
+  }
+
+  // No piece is in two outfits.
+  claim every at, outfit in result {
+    every earlier in 0..at {
+      every part in outfit.parts { not result[earlier].parts.has(part) }
+    }
+  }
+
+  claim every outfit in result {
+    any part in outfit.parts { is_lettered(part) }
+  }
+
   // No outfit leaves out a piece that was registered under the same number as one of its parts.
   claim every outfit in result {
     every part in outfit.parts {
@@ -25,7 +96,7 @@ pub fn gather(accounts: [Account], renumberings: Renumberings) -> List<Outfit> {
 
   // Every lettered part is in an outfit.
   claim every account in accounts {
-    if account.piece.label.number.part is not none {
+    if is_lettered(account) {
       any outfit in result { outfit.parts.has(account) }
     }
   }
@@ -35,11 +106,24 @@ pub fn gather(accounts: [Account], renumberings: Renumberings) -> List<Outfit> {
   var outfits = List<Outfit>()
   for family, parts in groups {
     invariant every account in accounts {
-      if account.piece.label.number.part is not none and not _rest.has(families.of(account)) {
+      if is_lettered(account) and not _rest.has(families.of(account)) {
         any outfit in outfits { outfit.parts.has(account) }
       }
     }
 
+    invariant every outfit in outfits {
+      every part in outfit.parts {
+        groups.has(families.of(part)) and not _rest.has(families.of(part))
+      }
+    }
+
+    invariant every at, outfit in outfits {
+      every earlier in 0..at {
+        every part in outfit.parts { not outfits[earlier].parts.has(part) }
+      }
+    }
+
+    prove every part in parts { families.of(part) == family }
     prove every account in accounts {
       if families.of(account) == family { parts.has(account) }
     }
@@ -52,9 +136,7 @@ pub fn gather(accounts: [Account], renumberings: Renumberings) -> List<Outfit> {
 
 // Returns none if no piece has a letter, and so these aren't an outfit.
 fn name_of(pieces: [Account]) -> Text? {
-  claim if result is none {
-    every each in pieces { each.piece.label.number.part is none }
-  }
+  claim (result is none) == every each in pieces { not is_lettered(each) }
 
   if pieces.first_where(each => each.current.number.part is not none) is some(part) {
     return part.current.stem
@@ -69,8 +151,31 @@ fn name_of(pieces: [Account]) -> Text? {
 type Families { heads: Map<Text, Text> }
 
 fn Families.new(renumberings: Renumberings) -> Families {
+  claim every one: Text {
+    every other: Text {
+      (result.head(one) == result.head(other))
+        == are_joined(renumberings.changes.values(), one, other)
+    }
+  }
+
+  changes = renumberings.changes.values()
   var ids = Map<Text, Size>(), sets = graph.UnionFind.new()
-  for _, change in renumberings.changes {
+  for done, change in changes {
+    invariant are_positions(ids)
+    invariant every id: Int {
+      if 0 <= id < ids.size {
+        0 <= sets.smallest_in_set(id) < ids.size
+      } else {
+        sets.smallest_in_set(id) == id
+      }
+    }
+
+    invariant every one: Text {
+      every other: Text {
+        share_a_set(ids, sets, one, other) == are_joined(changes[..done], one, other)
+      }
+    }
+
     from: Size = ids.get_or_insert(change.from.number.base, ids.size)
     to: Size = ids.get_or_insert(change.to.number.base, ids.size)
     _ = sets.union(from, to)
@@ -78,11 +183,21 @@ fn Families.new(renumberings: Renumberings) -> Families {
 
   bases = ids.keys()
   var heads = Map<Text, Text>()
-  for id, head in sets.labels(bases.size) { heads[bases[id]] = bases[head] }
+  for id, head in sets.labels(bases.size) {
+    invariant every base: Text {
+      if ids.get(base) is some(at) and at < id {
+        heads.get(base) == bases[sets.smallest_in_set(at)]
+      } else {
+        not heads.has(base)
+      }
+    }
+
+    heads[bases[id]] = bases[head]
+  }
+
   Families { heads }
 }
 
-fn Families.of(self, account: Account) -> Text {
-  base = account.piece.label.number.base
-  @heads.get(base) else base
-}
+fn Families.head(self, base: Text) -> Text { @heads.get(base) else base }
+
+fn Families.of(self, account: Account) -> Text { @head(account.piece.label.number.base) }

@@ -14,13 +14,14 @@ pub fn Reconciliation.new(
   loans: [OpenLoan],
   most_suggestions: Size,
 ) -> Reconciliation {
-  // If an outfit is called complete, each piece that was registered under its number has a tagged
-  // find or an open loan that names that very piece.
+  // If an outfit is called complete, each piece that was registered under its number, or that a
+  // renumbering joins to it, has a tagged find or an open loan that names that very piece.
   claim every outfit in result.outfits {
     if outfit.is_complete() {
       every part in outfit.parts {
         every at, piece in catalog.pieces {
-          if piece.label.number.base == part.piece.label.number.base {
+          if piece.label.number.base == part.piece.label.number.base
+              or outfits.belong_together(catalog.renumberings, part.piece, piece) {
             accounts.finds_of(catalog, finds, at).size > 0
               or accounts.loans_of(catalog, loans, at).size > 0
           }

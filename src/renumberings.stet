@@ -8,6 +8,7 @@ pub data Change { row: Size, from: Label, to: Label }
 
 // No number has two successors or leads back to itself, so each has one current number.
 pub type Renumberings { pub readonly changes: Map<Number, Change> }
+  claim every number, change in @changes { change.from.number == number }
 
 // These terms put README.md's rules into claims, and share no code with what they check.
 pub spec data Steps { count: Int }
@@ -109,6 +110,7 @@ pub fn Renumberings.new(changes: [Change]) -> Renumberings {
 
   var by_old = Map<Number, Change>(), mistakes = List<Mistake>()
   for done, change in changes {
+    invariant every number, kept in by_old { kept.from.number == number }
     invariant if mistakes.is_empty() {
       is_table_of(by_old, changes[..done])
     } else {
@@ -132,7 +134,6 @@ pub fn Renumberings.new(changes: [Change]) -> Renumberings {
 
 // Follows each chain once. A chain that meets a number from its own walk is a circle.
 fn Renumberings.circles(self) -> List<Mistake> {
-  proved require every number, change in @changes { change.from.number == number }
   claim if result.is_empty() {
     every number: Number { @has_end(number) }
   } else {
