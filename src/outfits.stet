@@ -3,7 +3,7 @@ part proofs/outfits
 
 import graph
 import ./accounts { Account }
-import ./numbers { Number }
+import ./numbers { Label, Number }
 import ./register { Piece }
 import ./renumberings { Change, Renumberings, Steps }
 
@@ -58,8 +58,11 @@ pub proof fn an_untouched_outfit_stands_alone(changes: [Change], base: Text, oth
   claim are_joined(changes, base, other) == (other == base)
 }
 
-pub spec fn is_lettered(account: Account) -> Bool {
-  account.piece.label.number.part is not none or account.current.number.part is not none
+// The piece has a letter, or has had one.
+pub spec fn is_a_part(renumberings: Renumberings, account: Account) -> Bool {
+  account.piece.label.number.part is not none
+    or account.current.number.part is not none
+    or renumberings.was_a_part(account.current.number)
 }
 
 pub fn gather(accounts: [Account], renumberings: Renumberings) -> List<Outfit> {
@@ -80,7 +83,7 @@ pub fn gather(accounts: [Account], renumberings: Renumberings) -> List<Outfit> {
   }
 
   claim every outfit in result {
-    any part in outfit.parts { is_lettered(part) }
+    any part in outfit.parts { is_a_part(renumberings, part) }
   }
 
   // No outfit leaves out a piece that was registered under the same number as one of its parts.
@@ -96,17 +99,18 @@ pub fn gather(accounts: [Account], renumberings: Renumberings) -> List<Outfit> {
 
   // Every lettered part is in an outfit.
   claim every account in accounts {
-    if is_lettered(account) {
+    if is_a_part(renumberings, account) {
       any outfit in result { outfit.parts.has(account) }
     }
   }
 
   families = Families.new(renumberings)
+  former_parts = renumberings.former_parts()
   groups = accounts.group_by(account => families.of(account))
   var outfits = List<Outfit>()
   for family, parts in groups {
     invariant every account in accounts {
-      if is_lettered(account) and not _rest.has(families.of(account)) {
+      if is_a_part(renumberings, account) and not _rest.has(families.of(account)) {
         any outfit in outfits { outfit.parts.has(account) }
       }
     }
@@ -128,22 +132,30 @@ pub fn gather(accounts: [Account], renumberings: Renumberings) -> List<Outfit> {
       if families.of(account) == family { parts.has(account) }
     }
 
-    if name_of(parts) is some(name) { outfits.push(Outfit { name, parts }) }
+    if name_of(parts, former_parts) is some(name) { outfits.push(Outfit { name, parts }) }
   }
 
   outfits
 }
 
-// Returns none if no piece has a letter, and so these aren't an outfit.
-fn name_of(pieces: [Account]) -> Text? {
-  claim (result is none) == every each in pieces { not is_lettered(each) }
+// Returns none if no piece has ever had a letter, and so these aren't an outfit.
+fn name_of(pieces: [Account], former_parts: Map<Number, Label>) -> Text? {
+  claim (result is none) == every each in pieces {
+    each.piece.label.number.part is none
+      and each.current.number.part is none
+      and not former_parts.has(each.current.number)
+  }
 
   if pieces.first_where(each => each.current.number.part is not none) is some(part) {
     return part.current.stem
   }
 
-  part = try pieces.first_where(each => each.piece.label.number.part is not none)
-  part.piece.label.stem
+  if pieces.first_where(each => each.piece.label.number.part is not none) is some(part) {
+    return part.piece.label.stem
+  }
+
+  part = try pieces.first_where(each => former_parts.has(each.current.number))
+  former_parts[part.current.number].stem
 }
 
 // Two bases are in one family if any renumbering joins them. So a part that was given a number of

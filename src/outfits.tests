@@ -40,3 +40,12 @@ test "a part that got a number of its own still belongs to the outfit" {
 test "pieces that were renumbered as parts become an outfit" {
   expect outfits_of("1-2", "T-5a", "1-2,T-5a-b") == ["T-5 is incomplete: 1 2"]
 }
+
+test "pieces that were parts only before or between their other numbers are an outfit" {
+  expect outfits_of("76-77", "4a", "4a-b,76-77") == ["4 is incomplete: 76 77"]
+  expect outfits_of("1-2", "T-5a", "1-2,T-5a-b T-5a-b,1998.1-2") == ["T-5 is incomplete: 1 2"]
+}
+
+test "a piece doesn't become an outfit because a part that isn't registered was renumbered" {
+  expect outfits_of("4", "4", "4b,77").is_empty()
+}

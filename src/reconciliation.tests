@@ -124,11 +124,19 @@ fn World.family(self, piece: Id) -> List<Id> {
   @pieces.filter(other => bases.has(other.base))
 }
 
+fn World.has_had_a_letter(self, piece: Id) -> Bool {
+  for base in 1..=5 {
+    if [Part.a, :b].any(part => @now(Id { base, part }) == @now(piece)) { return true }
+  }
+
+  false
+}
+
 fn World.outfits(self) -> List<(List<Text>, Bool)> {
   var found = List<(List<Text>, Bool)>()
   for piece in @pieces {
     parts = @family(piece)
-    if parts.all(part => part.part is :whole and @now(part).part is :whole) { continue }
+    if not parts.any(part => @has_had_a_letter(part)) { continue }
     is_complete = parts.all(part => @status(part) == "found" or @status(part) == "on loan")
     _ = found.push_unique((parts.map(part => part.text()), is_complete))
   }

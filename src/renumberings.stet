@@ -46,6 +46,10 @@ pub spec fn Renumberings.name_one_object(self, one: Number, other: Number) -> Bo
   @becomes(one, other) or @becomes(other, one)
 }
 
+pub spec fn Renumberings.was_a_part(self, now: Number) -> Bool {
+  any once: Number { once.part is not none and @ends_at(once, now) }
+}
+
 spec fn Renumberings.has_end(self, from: Number) -> Bool {
   any last: Number { @ends_at(from, last) }
 }
@@ -219,6 +223,42 @@ pub fn Renumberings.current(self, label: Label) -> Label {
   }
 
   latest
+}
+
+// Gives the current number of each piece that once lost its letter, and what it was until then.
+pub fn Renumberings.former_parts(self) -> Map<Number, Label> {
+  claim every now, _ in result { @was_a_part(now) }
+  claim every now: Number {
+    if now.part is none and @was_a_part(now) { result.has(now) }
+  }
+
+  var former = Map<Number, Label>()
+  for number, change in @changes {
+    invariant every done, row in @changes {
+      if not _rest.has(done) and drops_a_letter(row) {
+        any now, _ in former { @ends_at(done, now) }
+      }
+    }
+
+    if number.part is not none and change.to.number.part is none {
+      former[@current(change.from).number] = change.from
+    }
+  }
+
+  prove every now: Number {
+    if now.part is none and @was_a_part(now) { former.has(now) }
+  } by {
+    some_row_dropped_the_letter(self, now)
+    prove every number, _ in @changes {
+      every last, _ in former {
+        if @ends_at(number, now) and @ends_at(number, last) { last == now }
+      }
+    } by {
+      has_one_end(self, number, now, last)
+    }
+  }
+
+  former
 }
 
 // Returns whether one number became the other. Two numbers that were both changed to a third, by

@@ -186,3 +186,52 @@ proof fn part_ends(numbering: Renumberings, number: Number, count: Int) {
     prove numbering.ends_at(number, number)
   }
 }
+
+spec fn drops_a_letter(row: Change) -> Bool {
+  row.from.number.part is not none and row.to.number.part is none
+}
+
+// Following its outfit never costs a part its letter.
+proof fn letter_is_dropped_by_a_row(numbering: Renumberings, once: Number, count: Int) {
+  require once.part is not none, numbering.after(once, count).part is none
+  claim any number, row in numbering.changes {
+    drops_a_letter(row) and numbering.becomes(number, numbering.after(once, count))
+  }
+
+  decreases count
+
+  before = numbering.after(once, count - 1)
+  if before.part is none {
+    letter_is_dropped_by_a_row(numbering, once, count - 1)
+    prove every number, _ in numbering.changes {
+      if numbering.becomes(number, before) {
+        numbering.becomes(number, numbering.after(once, count))
+      }
+    } by {
+      becomes_next(numbering, number, before)
+    }
+  } else {
+    becomes_itself(numbering, before)
+    becomes_next(numbering, before, before)
+    prove numbering.changes.get(before) is some(row) and drops_a_letter(row)
+  }
+}
+
+proof fn some_row_dropped_the_letter(numbering: Renumberings, now: Number) {
+  require now.part is none, numbering.was_a_part(now)
+  claim any number, row in numbering.changes {
+    drops_a_letter(row) and numbering.ends_at(number, now)
+  }
+
+  prove every once: Number {
+    every steps: Steps {
+      if once.part is not none and numbering.after(once, steps.count) == now {
+        any number, row in numbering.changes {
+          drops_a_letter(row) and numbering.becomes(number, now)
+        }
+      }
+    }
+  } by {
+    letter_is_dropped_by_a_row(numbering, once, steps.count)
+  }
+}
