@@ -1,6 +1,6 @@
 // Says what became of each registered piece.
-import ./catalog { Catalog, Lookup, Unmatched }
-import ./loans { OpenLoan }
+import ./catalog { Catalog, Lookup, Unmatched, has_rival }
+import ./loans { OpenLoan, is_late }
 import ./numbers { Label }
 import ./register { Piece }
 import ./survey { Find }
@@ -30,6 +30,7 @@ pub data Ledger { accounts: List<Account>, strays: List<Stray>, stray_loans: Lis
 pub fn Account.status(self) -> Status {
   claim (result == :found) == not @finds.is_empty()
   claim (result == :on_loan) == (@finds.is_empty() and not @loans.is_empty())
+  claim (result == :in_doubt) == (@finds.is_empty() and @loans.is_empty() and @is_number_shared)
 
   if not @finds.is_empty() { return :found }
   if not @loans.is_empty() { return :on_loan }
@@ -48,6 +49,12 @@ pub fn Ledger.with_status(self, status: Status) -> List<Account> {
 }
 
 pub fn Ledger.is_settled(self) -> Bool {
+  claim result
+    == (@strays.is_empty() and @stray_loans.is_empty() and every account in @accounts {
+      account.finds.size + account.loans.size == 1
+        and every open in account.loans { not is_late(open) }
+    })
+
   @strays.is_empty() and @stray_loans.is_empty() and @accounts.all(account => account.is_settled())
 }
 
@@ -56,7 +63,11 @@ spec fn is_tagged_as(catalog: Catalog, find: Find, at: Int) -> Bool {
   find.label() is some(label) and catalog.stands_for(label.number, at)
 }
 
-spec fn is_stray(catalog: Catalog, find: Find) -> Bool {
+pub spec fn is_stray_loan(catalog: Catalog, open: OpenLoan) -> Bool {
+  every at in 0..catalog.pieces.size { not catalog.stands_for(open.loan.label.number, at) }
+}
+
+pub spec fn is_stray(catalog: Catalog, find: Find) -> Bool {
   every at in 0..catalog.pieces.size { not is_tagged_as(catalog, find, at) }
 }
 
@@ -73,12 +84,16 @@ pub fn draw_up(catalog: Catalog, finds: [Find], loans: [OpenLoan]) -> Ledger {
   claim result.accounts.size == catalog.pieces.size
   claim every at, account in result.accounts {
     account.piece == catalog.pieces[at]
+      and account.current == catalog.currents[at]
+      and account.is_number_shared == has_rival(catalog.currents, at)
       and account.finds == finds_of(catalog, finds, at)
       and account.loans == loans_of(catalog, loans, at)
   }
 
-  // Every other find is a stray.
+  // Every other find or loan is a stray.
   claim result.strays.map(stray => stray.find) == finds.filter(find => is_stray(catalog, find))
+  claim result.stray_loans.map(stray => stray.open)
+    == loans.filter(open => is_stray_loan(catalog, open))
 
   // No untagged piece is given a number, and no one piece of cloth is counted for two.
   claim every account in result.accounts {
@@ -121,6 +136,9 @@ pub fn draw_up(catalog: Catalog, finds: [Find], loans: [OpenLoan]) -> Ledger {
     invariant every at, account in accounts {
       account.loans == loans_of(catalog, loans[..done], at)
     }
+
+    invariant stray_loans.map(stray => stray.open)
+      == loans[..done].filter(each => is_stray_loan(catalog, each))
 
     match catalog.look_up(open.loan.label) {
       :piece(at) => accounts[at].loans.push(open)

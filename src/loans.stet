@@ -12,7 +12,14 @@ pub type OpenLoan { pub readonly loan: Loan, pub readonly day: Date }
   claim @loan.out <= @day
   claim if @loan.returned is some(back) { @day < back }
 
-pub fn OpenLoan.is_overdue(self) -> Bool { @loan.due is some(due) and due < @day }
+// A piece may be kept until the end of the day that it's due.
+pub spec fn is_late(open: OpenLoan) -> Bool { open.day > (open.loan.due else open.day) }
+
+pub fn OpenLoan.is_overdue(self) -> Bool {
+  claim result == is_late(self)
+
+  @loan.due is some(due) and due < @day
+}
 
 pub fn OpenLoan.text(self) -> Text {
   lent = "on loan to {@loan.borrower} since {@loan.out}"
@@ -27,6 +34,14 @@ pub fn Loan.open_on(self, day: Date) -> OpenLoan? {
   if day < @out { return none }
   if @returned is some(back) and back <= day { return none }
   OpenLoan { loan: self, day }
+}
+
+pub fn all_open_on(book: [Loan], day: Date) -> List<OpenLoan> {
+  claim result.map(open => open.loan)
+    == book.filter(loan => loan.out <= day and not (loan.returned is some(back) and back <= day))
+  claim every open in result { open.day == day }
+
+  book.filter_map(loan => loan.open_on(day))
 }
 
 pub fn read(text: Str, longest_range: Int) -> Sheet<List<Loan>> {

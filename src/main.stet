@@ -37,6 +37,19 @@ const bad_input: u8 = 2
 const output_lost: u8 = 3
 
 fn main() -> u8 {
+  // Unless it was only asked for help, it exits with 0 or 1 only once it has printed the whole
+  // reconciliation, and with 0 only if nothing in that needs attention.
+  claim if result <= 1 and cli.read never failed {
+    any reconcile(options) returned some(reconciled) {
+      (result == 0) == reconciled.ledger.is_settled()
+        and if options.csv {
+          io.printed() == export.write(reconciled).bytes
+        } else {
+          io.printed() == report.write(reconciled).bytes
+        }
+    }
+  }
+
   options = cli.read<Options>("reconcile") catch e { return cli.report(e) }
 
   reconciled = reconcile(options) else return bad_input
@@ -71,7 +84,7 @@ fn load_open_loans(options: Options) -> List<OpenLoan>? {
   file = options.loans else return List<OpenLoan>()
   day = options.on else panic("Options has a day whenever it has loans")
   book = try load(file, text => loans.read(text, options.longest_range))
-  book.filter_map(loan => loan.open_on(day))
+  loans.all_open_on(book, day)
 }
 
 // Returns none if the file can't be used, after saying why.

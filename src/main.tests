@@ -133,6 +133,35 @@ test "a loan settles a piece until it's overdue or returned" with scenarios {
   })
 }
 
+test "any one thing that needs attention gives exit code 1, and is listed" with scenarios {
+  (entries, tags, loans, heading) = each([
+    ("2\n", "", "", "MISSING (1)"),
+    ("2\n2\n", "", "", "IN DOUBT: ENTRIES THAT SHARE A NUMBER (2)"),
+    ("", "1,B\n", "", "RECORDS THAT DISAGREE (1)"),
+    ("", "", "1,M,2026-01-05,,\n", "RECORDS THAT DISAGREE (1)"),
+    ("2\n", "", "2,M,2026-01-05,,\n2,N,2026-01-06,,\n", "RECORDS THAT DISAGREE (1)"),
+    ("", ",B\n", "", "UNTAGGED PIECES (1)"),
+    ("", "9,B\n", "", "UNMATCHED TAGS (1)"),
+    ("", "", "9,M,2026-01-05,,\n", "UNMATCHED LOANS (1)"),
+    ("2\n", "", "2,M,2026-01-05,2026-11-29,\n", "ON LOAN (1)"),
+  ])
+  with_tool(() => {
+    register = "number\n1\n{entries}"
+    survey = "tag,location\n1,A\n{tags}"
+    result = run_with_loans(register, survey, loans)
+    expect result.exit_code == 1 and result.stdout.lines().has(heading)
+    expect run_with_loans(register, survey, loans, "--csv").exit_code == 1
+  })
+}
+
+test "a loan that wasn't open on the day needs no attention, whatever it names" with scenarios {
+  with_tool(() => {
+    loans = "1,M,2026-12-01,,\n9,M,2026-01-05,2026-02-01,2026-11-30\n"
+    expect run_with_loans("number\n1\n", "tag,location\n1,A\n", loans, each("", "--csv")).exit_code
+      == 0
+  })
+}
+
 test "a loan that's contradicted, or that names no piece, is listed" with scenarios {
   with_tool(() => {
     loans = "1,Museo,2026-01-05,,\n2,Taller,2026-02-06,,\n"

@@ -1,7 +1,7 @@
 // Everything that's worked out from the museum's records, before any of it is worded.
 import ./accounts { Ledger }
 import ./catalog { Catalog }
-import ./loans { OpenLoan }
+import ./loans { OpenLoan, is_late }
 import ./outfits { Outfit }
 import ./suggestions { Lead }
 import ./survey { Find }
@@ -29,6 +29,23 @@ pub fn Reconciliation.new(
       }
     }
   }
+
+  // All is settled exactly when each piece is in one place, and no find or loan is left over or
+  // late.
+  claim result.ledger.is_settled()
+    == ((every at in 0..catalog.pieces.size {
+      accounts.finds_of(catalog, finds, at).size + accounts.loans_of(catalog, loans, at).size == 1
+    })
+      and (every find in finds { not accounts.is_stray(catalog, find) })
+      and every open in loans {
+        not accounts.is_stray_loan(catalog, open) and not is_late(open)
+      })
+
+  claim if result.ledger.is_settled() {
+    result.leads.is_empty() and every outfit in result.outfits { outfit.is_complete() }
+  }
+
+  claim result.leads.map(lead => lead.stray) == result.ledger.strays
 
   ledger = accounts.draw_up(catalog, finds, loans)
   Reconciliation {

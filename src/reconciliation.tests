@@ -158,7 +158,7 @@ fn expect_agreement(records: [Record]) {
   result = Reconciliation.new(
     Catalog.new(register.read(world.register_file, 9).contents, numbering),
     survey.read(world.survey_file).contents,
-    loans.read(world.loans_file, 9).contents.filter_map(loan => loan.open_on(day)),
+    loans.all_open_on(loans.read(world.loans_file, 9).contents, day),
     1000,
   )
 
