@@ -1,4 +1,6 @@
 // The whole reconciliation as CSV, with the register's and the survey's words in separate columns.
+part spreadsheet
+
 import csv
 import ./accounts { Account, StrayLoan }
 import ./descriptions { Description }
@@ -24,30 +26,129 @@ data Line {
 
 data Membership { outfit: Text = "", status: Text = "" }
 
-pub fn write(reconciliation: Reconciliation) -> Text {
-  // `for_people` would put an apostrophe before some terms, where it reads as a glottal stop.
-  var writer = csv.Writer.for_programs(',')
-  writer.write_row(header())
+// What one row is about.
+spec data Subject {
+  account: Account? = none,
+  outfit: Outfit? = none,
+  find: Find? = none,
+  loan: StrayLoan? = none,
+}
 
-  by_number = memberships(reconciliation.outfits)
-  for account in reconciliation.ledger.accounts {
+// A registered piece has a row for each time it was found, or else one row. Then come the strays.
+spec fn subjects(reconciliation: Reconciliation) -> [Subject] {
+  reconciliation.ledger.accounts.flat_map(account => subjects_of(account, reconciliation.outfits))
+    + reconciliation.leads.map(lead => Subject { find: lead.stray.find })
+    + reconciliation.ledger.stray_loans.map(loan => Subject { loan })
+}
+
+spec fn subjects_of(account: Account, outfits: [Outfit]) -> [Subject] {
+  outfit = outfit_of(outfits, account.piece.label.number)
+  if account.finds.is_empty() { return [Subject { account, outfit }] }
+  account.finds.map(find => Subject { account, outfit, find })
+}
+
+spec fn outfit_of(outfits: [Outfit], number: Number) -> Outfit? {
+  last = outfits.last() else return none
+  if any part in last.parts { part.piece.label.number == number } { return last }
+  outfit_of(outfits[..outfits.size - 1], number)
+}
+
+spec fn verdict(outfit: Outfit?) -> Text {
+  judged = outfit else return ""
+  if judged.is_complete() { "complete" } else { "incomplete" }
+}
+
+spec fn cell(row: [Text], column: Text) -> Text? { row.get(header.find(column) else -1) }
+
+// Each source's words are in that source's columns, which are blank if it has no record.
+spec fn shows(row: [Text], subject: Subject) -> Bool {
+  opaque
+  registered = subject.account?.piece.entry.description
+  surveyed = subject.find?.description
+  row.size == header.size
+    and cell(row, "register_community") == (registered?.community else "")
+    and cell(row, "register_term") == (registered?.term else "")
+    and cell(row, "survey_community") == (surveyed?.community else "")
+    and cell(row, "survey_term") == (surveyed?.term else "")
+    and cell(row, "location") == (subject.find?.location else "")
+    and cell(row, "outfit_status") == verdict(subject.outfit)
+    and match subject.account {
+      some(account) => cell(row, "status") == account.status().text
+      none => cell(row, "number") == "" and cell(row, "registered_as") == ""
+    }
+    and (subject.loan is none or cell(row, "status") == "unmatched loan")
+}
+
+spec fn is_table_of(rows: [List<Text>], listed: [Subject]) -> Bool {
+  rows.size == 1 + listed.size
+    and rows[0] == header
+    and every at, subject in listed { shows(rows[1 + at], subject) }
+}
+
+pub fn write(reconciliation: Reconciliation) -> Text {
+  // This is what a program that opens the file will find in it.
+  claim is_table_of(csv.rows(result, ','), subjects(reconciliation))
+
+  Reconciliation { ledger, outfits, leads } = reconciliation
+  by_number = memberships(outfits)
+  var sheet = Spreadsheet.new()
+  for done, account in ledger.accounts {
+    invariant sheet.listed == ledger.accounts[..done].flat_map(each => subjects_of(each, outfits))
+
     line = account_line(account, by_number.get(account.piece.label.number) else Membership {})
-    if account.finds.is_empty() { writer.write_row(line.cells()) }
-    for find in account.finds { writer.write_row(Line { ..line, find }.cells()) }
+    spec outfit = outfit_of(outfits, account.piece.label.number)
+    if account.finds.is_empty() { sheet.add(line, proof_only(Subject { account, outfit })) }
+    spec earlier = sheet.listed
+    for at, find in account.finds {
+      invariant sheet.listed
+        == earlier + account.finds[..at].map(each => Subject { account, outfit, find: each })
+
+      sheet.add(Line { ..line, find }, proof_only(Subject { account, outfit, find }))
+    }
   }
 
-  for lead in reconciliation.leads { writer.write_row(lead_line(lead).cells()) }
-  for stray in reconciliation.ledger.stray_loans { writer.write_row(loan_line(stray).cells()) }
+  spec registered = sheet.listed
+  for done, lead in leads {
+    invariant sheet.listed
+      == registered + leads[..done].map(each => Subject { find: each.stray.find })
 
-  // Without a byte-order mark, Excel garbles every accented letter.
-  "\u{feff}{writer.take_text()}"
+    sheet.add(lead_line(lead), proof_only(Subject { find: lead.stray.find }))
+  }
+
+  spec pieces = sheet.listed
+  for done, loan in ledger.stray_loans {
+    invariant sheet.listed
+      == pieces + ledger.stray_loans[..done].map(each => Subject { loan: each })
+
+    sheet.add(loan_line(loan), proof_only(Subject { loan }))
+  }
+
+  prove sheet.listed == subjects(reconciliation)
+  sheet.into_text()
 }
 
 fn memberships(outfits: [Outfit]) -> Map<Number, Membership> {
+  claim every number: Number {
+    (result.get(number)?.status else "") == verdict(outfit_of(outfits, number))
+  }
+
   var by_number = Map<Number, Membership>()
-  for outfit in outfits {
+  for done, outfit in outfits {
+    invariant every number: Number {
+      (by_number.get(number)?.status else "") == verdict(outfit_of(outfits[..done], number))
+    }
+
     status = if outfit.is_complete() { "complete" } else { "incomplete" }
-    for part in outfit.parts {
+    spec earlier = by_number
+    for at, part in outfit.parts {
+      invariant every number: Number {
+        if any each in outfit.parts[..at] { each.piece.label.number == number } {
+          by_number.get(number)?.status == status
+        } else {
+          by_number.get(number) == earlier.get(number)
+        }
+      }
+
       by_number[part.piece.label.number] = Membership { outfit: outfit.name, status }
     }
   }
@@ -83,7 +184,9 @@ fn loan_line(stray: StrayLoan) -> Line {
   Line { status: "unmatched loan", loan: stray.open.text(), note }
 }
 
-fn header() -> List<Text> {
+const header: List<Text> = column_names()
+
+fn column_names() -> List<Text> {
   own: List<Text> = [
     "status", "number", "registered_as", "outfit", "outfit_status", "loan", "note", "suggestions",
   ]

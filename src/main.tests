@@ -255,6 +255,29 @@ test "the spreadsheet has a row for every piece, with the two sources side by si
   })
 }
 
+test "each value is under its own column of the spreadsheet" with scenarios {
+  with_tool(() => {
+    columns = "object,community,term,fiber,technique,length_cm,width_cm"
+    write_file("changes.csv", "old,new\n4,T-9\n")
+    result = run_on(
+      "number,{columns}\n\n4a,huipil,Yalalag,xha,lana,sarga,110,90.5\n",
+      "tag,location,{columns}\nt9A,Box 1,blusa,Yalálag,lhall,seda,gasa,108,89\n",
+      "--csv --renumberings changes.csv",
+    )
+    expect result.exit_code == 0 and result.stdout.starts_with("\u{feff}")
+    [names, cells] = csv.rows(result.stdout, ',') else panic("one piece has one row")
+    expect List.filled_by(names.size, at => "{names[at]}={cells[at]}") == [
+      "status=found", "number=T-9a", "registered_as=4a", "outfit=T-9", "outfit_status=complete",
+      "loan=", "note=", "suggestions=", "register_row=3", "register_object=huipil",
+      "register_community=Yalalag", "register_term=xha", "register_fiber=lana",
+      "register_technique=sarga", "register_length_cm=110", "register_width_cm=90.5",
+      "survey_row=2", "tag=t9A", "location=Box 1", "survey_object=blusa",
+      "survey_community=Yalálag", "survey_term=lhall", "survey_fiber=seda", "survey_technique=gasa",
+      "survey_length_cm=108", "survey_width_cm=89",
+    ]
+  })
+}
+
 fn cell(text: Str) -> Text { "\"{text.replace("\"", "\"\"")}\"" }
 
 // Passes the words through a found piece, a missing one and an untagged one.
