@@ -342,3 +342,16 @@ test "a reader that goes away, as `head` does, ends the command quietly" with sc
 test "a cell's tabs and line breaks aren't taken for the file's separators" with scenarios {
   with_tool(() => expect_preserved("\t", "\n\t\n\ta"))
 }
+
+test "a line break in a name is spelled out, and the words beside it are left alone"
+    with scenarios {
+  with_tool(() => {
+    register = "number,community,term,width_cm\n1,\"Ñuu\n  2: missing\",ꞌndaʼ,40\n"
+    expect run_on(register, "tag,location\n").stdout.ends_with("""
+      MISSING (1)
+        1: missing
+          register row 2: community "Ñuu<U+000A>  2: missing" | term "ꞌndaʼ" | ? x 40 cm
+
+      """)
+  })
+}

@@ -1,14 +1,44 @@
 // The report that people read. It lists what needs attention, and only counts the rest.
-import ./accounts { Account, Ledger, Status, StrayLoan }
+import ./accounts { Account, Ledger, Status, Stray, StrayLoan }
 import ./descriptions { Description, Measure }
 import ./likeness { Likeness }
 import ./outfits { Outfit }
-import ./page { Page }
+import ./page { Page, has_line, join_contains, still_contains }
 import ./reconciliation { Reconciliation }
-import ./suggestions { Lead }
+import ./register { Entry }
+import ./suggestions { Candidate, Lead }
 import ./survey { Find }
 
+// The piece's whereabouts are given, with what the register and the survey say on lines of their
+// own.
+spec fn lists_account(text: [u8], depth: Int, account: Account) -> Bool {
+  has_line(text, depth, account_line(account))
+    and has_line(text, depth + 1, register_line(account.piece.entry))
+    and every find in account.finds { has_line(text, depth + 1, survey_line(find)) }
+}
+
+spec fn lists_lead(text: [u8], lead: Lead) -> Bool {
+  has_line(text, 1, stray_line(lead.stray))
+    and has_line(text, 2, survey_line(lead.stray.find))
+    and every candidate in lead.candidates {
+      has_line(text, 2, candidate_line(candidate))
+        and has_line(text, 3, register_line(candidate.account.piece.entry))
+    }
+}
+
 pub fn write(reconciliation: Reconciliation) -> Text {
+  // Only a piece that was found once, and isn't also on loan, may go unlisted.
+  claim every account in reconciliation.ledger.accounts {
+    (account.finds.size == 1 and account.loans.is_empty()) or lists_account(result, 1, account)
+  }
+
+  claim every outfit in reconciliation.outfits {
+    outfit.is_complete() or every part in outfit.parts { lists_account(result, 2, part) }
+  }
+
+  claim every lead in reconciliation.leads { lists_lead(result, lead) }
+  claim every stray in reconciliation.ledger.stray_loans { has_line(result, 2, loan_line(stray)) }
+
   ledger = reconciliation.ledger
   var page = Page.new()
   add_summary(edit page, ledger)
@@ -42,50 +72,82 @@ fn add_summary(edit page: Page, ledger: Ledger) {
 }
 
 fn add_outfits(edit page: Page, outfits: [Outfit]) {
+  claim every outfit in outfits {
+    outfit.is_complete() or every part in outfit.parts { lists_account(page.text, 2, part) }
+  }
+
   incomplete = outfits.filter(outfit => not outfit.is_complete())
   counts = "{outfits.size - incomplete.size} complete, {incomplete.size} incomplete"
   page.line(0, "Outfits: {outfits.size} ({counts})")
   if incomplete.is_empty() { return }
 
   page.heading("INCOMPLETE OUTFITS", incomplete.size)
-  for outfit in incomplete {
-    present = outfit.parts.count(part => part.status().is_accounted_for)
-    page.line(
-      1,
-      "{outfit.name}: {present} of {outfit.parts.size.with_noun("part", "parts")} accounted for",
-    )
-    for part in outfit.parts { add_account(edit page, 2, part) }
+  for done, outfit in incomplete {
+    invariant every listed in incomplete[..done] {
+      every part in listed.parts { lists_account(page.text, 2, part) }
+    }
+
+    add_outfit(edit page, outfit)
   }
 }
 
+fn add_outfit(edit page: Page, outfit: Outfit) {
+  claim page.keeps(old page) and every part in outfit.parts { lists_account(page.text, 2, part) }
+
+  present = outfit.parts.count(part => part.status().is_accounted_for)
+  page.line(
+    1,
+    "{outfit.name}: {present} of {outfit.parts.size.with_noun("part", "parts")} accounted for",
+  )
+  for part in outfit.parts { add_account(edit page, 2, part) }
+}
+
 fn add_accounts(edit page: Page, title: Str, accounts: [Account]) {
+  claim page.keeps(old page) and every account in accounts { lists_account(page.text, 1, account) }
+
   if accounts.is_empty() { return }
   page.heading(title, accounts.size)
   for account in accounts { add_account(edit page, 1, account) }
 }
 
 fn add_account(edit page: Page, depth: Size, account: Account) {
-  page.line(depth, "{name(account)}: {whereabouts(account)}")
-  page.line(depth + 1, register_line(account))
+  claim page.keeps(old page) and lists_account(page.text, depth, account)
+
+  page.line(depth, account_line(account))
+  page.line(depth + 1, register_line(account.piece.entry))
   for find in account.finds { page.line(depth + 1, survey_line(find)) }
 }
 
 fn add_leads(edit page: Page, title: Str, leads: [Lead]) {
+  claim page.keeps(old page) and every lead in leads { lists_lead(page.text, lead) }
+
   if leads.is_empty() { return }
   page.heading(title, leads.size)
   for lead in leads {
-    find = lead.stray.find
-    tag = if find.is_untagged() { "no tag" } else { "tag \"{find.tag}\" {lead.stray.why.reason}" }
-    page.line(1, "{find.location}: {tag}")
-    page.line(2, survey_line(find))
+    page.line(1, stray_line(lead.stray))
+    page.line(2, survey_line(lead.stray.find))
     add_candidates(edit page, lead)
   }
 }
 
+fn stray_line(stray: Stray) -> Text {
+  claim if stray.find.is_untagged() { result == "{stray.find.location}: no tag" }
+
+  find = stray.find
+  tag = if find.is_untagged() { "no tag" } else { "tag \"{find.tag}\" {stray.why.reason}" }
+  "{find.location}: {tag}"
+}
+
 fn add_candidates(edit page: Page, lead: Lead) {
+  claim page.keeps(old page)
+  claim every candidate in lead.candidates {
+    has_line(page.text, 2, candidate_line(candidate))
+      and has_line(page.text, 3, register_line(candidate.account.piece.entry))
+  }
+
   for candidate in lead.candidates {
-    page.line(2, "suggestion only: {name(candidate.account)}? {reasons(candidate.likeness)}")
-    page.line(3, register_line(candidate.account))
+    page.line(2, candidate_line(candidate))
+    page.line(3, register_line(candidate.account.piece.entry))
   }
 
   if lead.left_out > 0 {
@@ -98,17 +160,42 @@ fn add_candidates(edit page: Page, lead: Lead) {
   }
 }
 
+fn candidate_line(candidate: Candidate) -> Text {
+  claim result.starts_with("suggestion only: ")
+
+  "suggestion only: {name(candidate.account)}? {reasons(candidate.likeness)}"
+}
+
 fn reasons(likeness: Likeness) -> Text {
   "fiber {likeness.fiber.text}, technique {likeness.technique.text}, size {likeness.size.text}"
 }
 
 fn add_stray_loans(edit page: Page, strays: [StrayLoan]) {
+  claim page.keeps(old page) and every stray in strays { has_line(page.text, 2, loan_line(stray)) }
+
   if strays.is_empty() { return }
   page.heading("UNMATCHED LOANS", strays.size)
   for stray in strays {
     page.line(1, "{stray.open.loan.label.text()} {stray.why.reason}")
-    page.line(2, "loans row {stray.open.loan.row}: {stray.open.text()}")
+    page.line(2, loan_line(stray))
   }
+}
+
+fn loan_line(stray: StrayLoan) -> Text { "loans row {stray.open.loan.row}: {stray.open.text()}" }
+
+fn account_line(account: Account) -> Text {
+  claim every find in account.finds { result.contains("found in {find.location}") }
+  claim if account.finds.is_empty() and account.loans.is_empty() {
+    result.ends_with(account.status().text)
+  }
+
+  start = "{name(account)}: "
+  places = whereabouts(account)
+  prove every find in account.finds { (start + places).contains("found in {find.location}") } by {
+    still_contains(start, places, [], "found in {find.location}")
+  }
+
+  start + places
 }
 
 fn name(account: Account) -> Text {
@@ -118,19 +205,40 @@ fn name(account: Account) -> Text {
 }
 
 fn whereabouts(account: Account) -> Text {
+  claim every find in account.finds { result.contains("found in {find.location}") }
+
   places =
     account.finds.map(find => "found in {find.location}") + account.loans.map(open => open.text())
+  prove every at, find in account.finds {
+    places.join("; also ").contains("found in {find.location}")
+  } by {
+    join_contains(places, "; also ", places[at])
+  }
+
   if places.is_empty() { account.status().text } else { places.join("; also ") }
 }
 
-fn register_line(account: Account) -> Text {
-  entry = account.piece.entry
+spec fn quotes(line: [u8], description: Description) -> Bool {
+  (description.community.is_empty() or line.contains("community \"{description.community}\""))
+    and (description.term.is_empty() or line.contains("term \"{description.term}\""))
+}
+
+// This is given only the entry, and `survey_line` only the find, so neither can mix the two up.
+fn register_line(entry: Entry) -> Text {
+  claim result.starts_with("register row {entry.row}") and quotes(result, entry.description)
+
   described("register row {entry.row}", entry.description)
 }
 
-fn survey_line(find: Find) -> Text { described("survey row {find.row}", find.description) }
+fn survey_line(find: Find) -> Text {
+  claim result.starts_with("survey row {find.row}") and quotes(result, find.description)
+
+  described("survey row {find.row}", find.description)
+}
 
 fn described(source: Str, description: Description) -> Text {
+  claim result.starts_with(source) and quotes(result, description)
+
   facts: List<Text> = [
     description.object,
     quoted("community", description.community),
@@ -141,6 +249,14 @@ fn described(source: Str, description: Description) -> Text {
   ]
 
   given = facts.filter(fact => not fact.is_empty())
+  prove every fact in given { "{source}: {given.join(" | ")}".contains(fact) } by {
+    join_contains(given, " | ", fact)
+    still_contains("{source}: ", given.join(" | "), [], fact)
+  }
+
+  prove facts[1].is_empty() or given.has(facts[1])
+  prove facts[2].is_empty() or given.has(facts[2])
+
   if given.is_empty() { source } else { "{source}: {given.join(" | ")}" }
 }
 
