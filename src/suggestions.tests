@@ -1,4 +1,6 @@
+import time { Date }
 import ./catalog { Catalog }
+import ./loans
 import ./register
 import ./renumberings { Renumberings }
 import ./survey
@@ -36,3 +38,163 @@ test "a suggestion doesn't use a candidate up" {
 }
 
 test "a piece with no description gets no suggestions" { expect suggested(",B,,,,", 9) == [" +0"] }
+
+// The rest is a slow model of README.md's rules for candidates. It's told what each cell means.
+table Words    | cell: Str         | items: Str {
+  blank        | ""                | ""
+  wool         | "lana"            | "wool"
+  cotton       | "Algodón"         | "cotton"
+  cotton_again | "ALGODON?"        | "cotton"
+  brown_cotton | "algodón coyuchi" | "brown-cotton"
+  blend        | "lana y algodón"  | "cotton wool"
+  blend_again  | "algodon/Lana"    | "cotton wool"
+}
+
+// These are just within and just outside a tenth of each other.
+table Side  | cell: Str | hundredths: Int {
+  blank     | ""        | 0
+  meter     | "100"     | 10_000
+  shrunk    | "90"      | 9000
+  shorter   | "89.99"   | 8999
+  stretched | "104.5"   | 10_450
+  half      | "50"      | 5000
+}
+
+data Cloth { fiber: Words, technique: Words, length: Side, width: Side }
+type Fate = missing | in_doubt | found | on_loan
+type Most = Int where 0 <= it <= 4
+
+data Verdict { fiber: Str, technique: Str, size: Str, gap: Int }
+
+fn Cloth.cells(self) -> Text {
+  "{@fiber.cell},{@technique.cell},{@length.cell},{@width.cell}"
+}
+
+fn words_verdict(one: Words, other: Words) -> Str {
+  if one is :blank or other is :blank { return "not recorded" }
+  if one.items == other.items { return "agrees" }
+  is_shared =
+    ["wool", "cotton"].any(item => one.items.contains(item) and other.items.contains(item))
+  if is_shared { "partly agrees" } else { "differs" }
+}
+
+fn thousandths_apart(one: Side, other: Side) -> Int {
+  (1000 * (one.hundredths - other.hundredths).abs()).ceil_div(max(one.hundredths, other.hundredths))
+}
+
+fn size_verdict(one: Cloth, other: Cloth) -> (Str, Int) {
+  sides = [(one.length, other.length), (one.width, other.width)]
+  match sides.filter(((this, that)) => this is not :blank and that is not :blank)[..] {
+    [] => ("not recorded", 1000)
+    [(this, that)] => {
+      gap = thousandths_apart(this, that)
+      (if gap <= 100 { "partly agrees" } else { "differs" }, gap)
+    }
+    else => {
+      gap = min(
+        max(thousandths_apart(one.length, other.length), thousandths_apart(one.width, other.width)),
+        max(thousandths_apart(one.length, other.width), thousandths_apart(one.width, other.length)),
+      )
+      (if gap <= 100 { "agrees" } else { "differs" }, gap)
+    }
+  }
+}
+
+fn verdict(one: Cloth, other: Cloth) -> Verdict {
+  (size, gap) = size_verdict(one, other)
+  fiber = words_verdict(one.fiber, other.fiber)
+  Verdict { fiber, technique: words_verdict(one.technique, other.technique), size, gap }
+}
+
+fn Verdict.count(self, text: Str) -> Int { [@fiber, @technique, @size].count(each => each == text) }
+
+fn Verdict.score(self) -> Int {
+  2 * @count("agrees") + @count("partly agrees") - @count("differs")
+}
+
+// Gives every candidate, the closest first.
+fn model_candidates(pieces: [(Cloth, Fate)], stray: Cloth) -> List<Text> {
+  var ranked = List<(Int, Int, Int, Text)>()
+  for at, (cloth, fate) in pieces {
+    each = verdict(stray, cloth)
+    if fate is :found | :on_loan
+        or each.count("agrees") + each.count("partly agrees") <= each.count("differs") {
+      continue
+    }
+
+    for _ in 0..if fate is :in_doubt { 2 } else { 1 } {
+      ranked.push(
+        (-each.score(), each.gap, at, "{at}: {each.fiber}, {each.technique}, {each.size}")
+      )
+    }
+  }
+
+  ranked.sorted().map(each => each.3)
+}
+
+fn expect_agreement(pieces: [(Cloth, Fate)], strays: [Cloth], most: Size) {
+  // Every other piece has the strays' community and term, which must make no difference.
+  columns = "community,term,fiber,technique,length_cm,width_cm"
+  var register_file = "number,{columns}\n", survey_file = "tag,location,{columns}\n"
+  var loans_file = "number,borrower,out,returned\n"
+  for at, (cloth, fate) in pieces {
+    entry = "{at},{if at % 2 == 1 { "Mitla,xha" } else { "Juchitán,bidaani" }},{cloth.cells()}\n"
+    register_file.add(entry)
+    match fate {
+      :missing => {}
+      :in_doubt => register_file.add(entry)
+      :found => survey_file.add("{at},A,,,{cloth.cells()}\n")
+      :on_loan => loans_file.add("{at},M,2026-01-01,\n")
+    }
+  }
+
+  for at, stray in strays {
+    survey_file.add("{["", "s/n", "T-1"][at % 3]},B,Mitla,xha,{stray.cells()}\n")
+  }
+
+  ledger = accounts.draw_up(
+    Catalog.new(register.read(register_file, 1).contents, Renumberings.empty()),
+    survey.read(survey_file).contents,
+    loans.all_open_on(
+      loans.read(loans_file, 1).contents,
+      Date.of(2026, 1, 1) else panic("that's a date"),
+    ),
+  )
+
+  leads = for_strays(ledger, most)
+  expect leads.size == strays.size
+  for at, lead in leads {
+    expected = model_candidates(pieces, strays[at])
+    expect lead.candidates.map(each => {
+      Likeness { fiber, technique, size, .. } = each.likeness
+      "{each.account.current.text()}: {fiber.text}, {technique.text}, {size.text}"
+    }) == expected.first_items(most)
+
+    expect lead.left_out == max(expected.size - most, 0)
+  }
+}
+
+test "generated descriptions get the model's candidates" (
+  pieces: List<(Cloth, Fate)>,
+  strays: List<Cloth>,
+  most: Most,
+) {
+  expect_agreement(pieces, strays, most)
+  expect_agreement(pieces, strays, 1000)
+}
+
+test "every size, against every mix of agreements, is ranked as the model ranks it" {
+  var pieces = List<(Cloth, Fate)>()
+  for length in Side.all {
+    for width in Side.all {
+      for fiber in [Words.blank, :wool, :cotton_again, :blend] {
+        for technique in [Words.blank, :wool, :brown_cotton, :blend_again] {
+          pieces.push((Cloth { fiber, technique, length, width }, :missing))
+        }
+      }
+    }
+  }
+
+  stray = Cloth { fiber: :cotton, technique: :blend, length: each(Side.all), width: each(Side.all) }
+  expect_agreement(pieces, [stray], each(3, 1000))
+}
