@@ -23,6 +23,8 @@ pub data Likeness { fiber: Agreement, technique: Agreement, size: Agreement, gap
 pub type Traits { fibers: List<Text>, techniques: List<Text>, length: Measure?, width: Measure? }
 
 pub fn Traits.new(description: Description) -> Traits {
+  claim result.length == description.length and result.width == description.width
+
   Traits {
     fibers: phrases(description.fiber),
     techniques: phrases(description.technique),
@@ -31,7 +33,27 @@ pub fn Traits.new(description: Description) -> Traits {
   }
 }
 
+pub proof fn only_fiber_technique_and_size_count(one: Description, other: Description) {
+  require one.fiber == other.fiber, one.technique == other.technique
+  require one.length == other.length, one.width == other.width
+  claim Traits.new(one) == Traits.new(other)
+}
+
+spec fn are_within_a_tenth(one: Measure?, other: Measure?) -> Bool {
+  one is some(this)
+    and other is some(that)
+    and 10 * this.units >= 9 * that.units
+    and 10 * that.units >= 9 * this.units
+}
+
 pub fn Traits.likeness(self, other: Traits) -> Likeness {
+  claim (result.size is :agrees)
+    == ((are_within_a_tenth(@length, other.length) and are_within_a_tenth(@width, other.width))
+      or (are_within_a_tenth(@length, other.width) and are_within_a_tenth(@width, other.length)))
+
+  claim (result.size is :unknown)
+    == ((@length is none or other.length is none) and (@width is none or other.width is none))
+
   (size, gap) = compare_sizes(self, other)
   Likeness {
     fiber: compare_phrases(@fibers, other.fibers),
@@ -44,12 +66,27 @@ pub fn Traits.likeness(self, other: Traits) -> Likeness {
 // One difference may be outvoted, since a fiber can be misjudged and an outfit's entry may give
 // the size of only one part.
 pub fn Likeness.is_plausible(self) -> Bool {
+  claim result
+    == ([@fiber, @technique, @size].count(each => each is :agrees | :partly)
+      > [@fiber, @technique, @size].count(each => each is :differs))
+
   [@fiber, @technique, @size].sum(agreement => Int(agreement.points).sign()) > 0
 }
 
 // The smaller rank is the better one.
 pub fn Likeness.rank(self) -> (Int, Int) {
   (-(Int(@fiber.points) + @technique.points + @size.points), @gap)
+}
+
+spec fn is_no_worse(one: Agreement, other: Agreement) -> Bool {
+  one == other or one is :agrees or other is :differs or (one is :partly and other is :unknown)
+}
+
+// A piece that's closer in some way, and further in none, comes first.
+pub proof fn closer_ranks_first(one: Likeness, other: Likeness) {
+  require is_no_worse(one.fiber, other.fiber), is_no_worse(one.technique, other.technique)
+  require is_no_worse(one.size, other.size), one.gap <= other.gap, one != other
+  claim one.rank() < other.rank()
 }
 
 const list_marks = ascii_set(",;/+&")
@@ -95,6 +132,9 @@ fn compare_sizes(one: Traits, other: Traits) -> (Agreement, Gap) {
 fn wider_gap(one: Gap?, other: Gap?) -> Gap? { max(try one, try other) }
 
 fn gap_between(one: Measure?, other: Measure?) -> Gap? {
+  claim (result is none) == (one is none or other is none)
+  claim (result is some(gap) and gap <= tolerated_gap) == are_within_a_tenth(one, other)
+
   larger = max(try one, try other).units
   smaller = min(try one, try other).units
   (larger - smaller).mul_div(widest_gap, larger, :up) else panic("a gap is at most 1000")

@@ -10,6 +10,41 @@ pub data Lead { stray: Stray, candidates: List<Candidate>, left_out: Int }
 
 data Unaccounted { account: Account, traits: Traits }
 
+spec fn likeness_of(stray: Stray, account: Account) -> Likeness {
+  Traits.new(stray.find.description).likeness(Traits.new(account.piece.entry.description))
+}
+
+spec fn is_candidate(stray: Stray, account: Account) -> Bool {
+  account.finds.is_empty()
+    and account.loans.is_empty()
+    and likeness_of(stray, account).is_plausible()
+}
+
+// The list has as many candidates as it may, in order, and leaves out none that's closer.
+spec fn lists_the_closest(lead: Lead, accounts: [Account], most: Int) -> Bool {
+  opaque
+  Lead { stray, candidates, left_out } = lead
+  total = accounts.count(account => is_candidate(stray, account))
+  candidates.size == min(total, most)
+    and left_out == total - candidates.size
+    and (every at, listed in candidates {
+      is_candidate(stray, listed.account)
+        and listed.likeness == likeness_of(stray, listed.account)
+        and every earlier in 0..at {
+          candidates[earlier].likeness.rank() <= listed.likeness.rank()
+        }
+    })
+    and every account in accounts { not is_passed_over(lead, account) }
+}
+
+spec fn is_passed_over(lead: Lead, account: Account) -> Bool {
+  is_candidate(lead.stray, account)
+    and (every listed in lead.candidates { listed.account != account })
+    and (lead.left_out == 0 or any listed in lead.candidates {
+      likeness_of(lead.stray, account).rank() < listed.likeness.rank()
+    })
+}
+
 pub fn for_strays(ledger: Ledger, most: Size) -> List<Lead> {
   claim result.map(lead => lead.stray) == ledger.strays
 
@@ -22,25 +57,98 @@ pub fn for_strays(ledger: Ledger, most: Size) -> List<Lead> {
     }
   }
 
+  claim every lead in result { lists_the_closest(lead, ledger.accounts, most) }
+
   pool = ledger.accounts
     .filter(account => not account.status().is_accounted_for)
     .map(account => Unaccounted { account, traits: Traits.new(account.piece.entry.description) })
-  ledger.strays.map(stray => lead_for(stray, pool, most))
+  leads = ledger.strays.map(stray => lead_for(stray, pool, most))
+  prove pool.map(each => each.account) == unaccounted(ledger.accounts)
+  prove every lead in leads { lists_the_closest(lead, ledger.accounts, most) } by {
+    the_rest_are_no_candidates(lead, ledger.accounts, most)
+  }
+
+  leads
 }
 
-// The best come first, and ties stay in the register's order.
+spec fn unaccounted(accounts: [Account]) -> [Account] {
+  accounts.filter(account => account.finds.is_empty() and account.loans.is_empty())
+}
+
+proof fn the_rest_are_no_candidates(lead: Lead, accounts: [Account], most: Int) {
+  require lists_the_closest(lead, unaccounted(accounts), most)
+  claim lists_the_closest(lead, accounts, most)
+  prove accounts.count(account => is_candidate(lead.stray, account))
+    == unaccounted(accounts).count(account => is_candidate(lead.stray, account))
+  prove every account in accounts {
+    if is_candidate(lead.stray, account) { unaccounted(accounts).has(account) }
+  }
+}
+
 fn lead_for(stray: Stray, pool: [Unaccounted], most: Size) -> Lead {
-  traits = Traits.new(stray.find.description)
+  proved require every each in pool {
+    each.account.finds.is_empty()
+      and each.account.loans.is_empty()
+      and each.traits == Traits.new(each.account.piece.entry.description)
+  }
+
+  claim lists_the_closest(result, pool.map(each => each.account), most)
+
+  (best, plausible) = closest(Traits.new(stray.find.description), pool, most)
+  candidates = best.map(((at, likeness)) => Candidate { account: pool[at].account, likeness })
+  Lead { stray, candidates, left_out: plausible - best.size }
+}
+
+// Ties stay in the register's order.
+spec fn precedes(one: (Int, Likeness), other: (Int, Likeness)) -> Bool {
+  one.1.rank() < other.1.rank() or (one.1.rank() == other.1.rank() and one.0 < other.0)
+}
+
+spec fn are_closest(
+  best: [(Size, Likeness)],
+  traits: Traits,
+  pool: [Unaccounted],
+  is_cut_short: Bool,
+) -> Bool {
+  (every place, (at, likeness) in best {
+    at < pool.size
+      and likeness == traits.likeness(pool[at].traits)
+      and likeness.is_plausible()
+      and every earlier in 0..place { precedes(best[earlier], best[place]) }
+  })
+    and every at, other in pool {
+      if traits.likeness(other.traits).is_plausible() {
+        (any kept in best { kept.0 == at })
+          or (is_cut_short
+            and every kept in best { precedes(kept, (at, traits.likeness(other.traits))) })
+      }
+    }
+}
+
+// Returns the best few, with their positions in the pool, and how many are plausible in all.
+fn closest(traits: Traits, pool: [Unaccounted], most: Size) -> (List<(Size, Likeness)>, Int) {
+  claim result.1 == pool.count(other => traits.likeness(other.traits).is_plausible())
+  claim result.0.size == min(result.1, most)
+    and are_closest(result.0, traits, pool, result.1 > most)
+
   var best = List<(Size, Likeness)>(), plausible = 0
   for at, other in pool {
+    invariant plausible == pool[..at].count(each => traits.likeness(each.traits).is_plausible())
+    invariant best.size == min(plausible, most)
+      and are_closest(best, traits, pool[..at], plausible > most)
+
     likeness = traits.likeness(other.traits)
     if not likeness.is_plausible() { continue }
     plausible += 1
     rank = likeness.rank()
-    best.insert(best.partition_point(((_, kept)) => kept.rank() <= rank), (at, likeness))
+    place = best.partition_point(((_, kept)) => kept.rank() <= rank)
+    prove every i, kept in best {
+      if i < place { precedes(kept, (at, likeness)) } else { precedes((at, likeness), kept) }
+    }
+
+    best.insert(place, (at, likeness))
     best.truncate(most)
   }
 
-  candidates = best.map(((at, likeness)) => Candidate { account: pool[at].account, likeness })
-  Lead { stray, candidates, left_out: plausible - best.size }
+  (best, plausible)
 }
