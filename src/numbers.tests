@@ -58,3 +58,77 @@ test "each number that's shown reads back as itself" (fragments: List<Fragment>)
   if span.count() > 1000 { return }
   for label in span.expand() { expect read(label.text()).expand() == [label] }
 }
+
+// These tests write a number in a generated way, and know which number they meant.
+table Series | spellings: List<Text> {
+  plain      | [""]
+  textile    | ["T-", "t", "T ", "t.", "T/"]
+  twice      | ["TT-", "tt"]
+  year       | ["1998.", "1998/", "01998."]
+  lot        | ["1998.1.", "1998/01/", "1998.1/"]
+  other_lot  | ["1998.10.", "1998/010."]
+  lettered   | ["1998.T.", "1998t"]
+}
+
+type Serial = Int where 0 <= it <= 120
+type Choice = Int where 0 <= it <= 14
+data Meant { series: Series, serial: Serial }
+
+fn Meant.written(self, choice: Choice) -> Text {
+  "{@series.spellings[choice % @series.spellings.size]}{@serial.zero_pad(1 + choice / 5)}"
+}
+
+test "two spellings are one number exactly when they mean the same" (
+  one: Meant,
+  other: Meant,
+  first: Choice,
+  second: Choice,
+) {
+  for meant in [
+    one,
+    other,
+    Meant { ..one, serial: other.serial },
+    Meant { ..one, series: other.series },
+  ] {
+    expect (number(one.written(first)) == number(meant.written(second))) == (one == meant)
+  }
+}
+
+test "a range gives the numbers that its pieces' tags would" (
+  start: Meant,
+  end: Serial,
+  first: Choice,
+  second: Choice,
+) {
+  ending = each(Meant { ..start, serial: end }.written(second), "{end}")
+  cell = "{start.written(first)}{each("-", " – ")}{ending}"
+  if end < start.serial {
+    expect read(cell) fails :backward
+    return
+  }
+
+  var tags = List<Number>()
+  for serial in start.serial..=end { tags.push(number(Meant { ..start, serial }.written(second))) }
+  expect read(cell).expand().map(label => label.number) == tags
+}
+
+test "an outfit gives the numbers that its parts' tags would" (
+  outfit: Meant,
+  first: Letter,
+  last: Letter,
+  choice: Choice,
+) {
+  cell = "{outfit.written(choice)}{Char(first)}-{Char(last)}"
+  if last < first {
+    expect read(cell) fails :backward
+    return
+  }
+
+  var tags = List<Number>()
+  for letter in first..=last {
+    tags.push(number("{outfit.written(0)}{Char(letter)}".upper_ascii()))
+  }
+
+  expect read(cell).expand().map(label => label.number) == tags
+  expect Set.of(tags).size == tags.size and not tags.has(number(outfit.written(0)))
+}

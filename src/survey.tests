@@ -11,3 +11,45 @@ test "a tag gives a number only if it has exactly one" {
 test "a surveyed piece needs a location" {
   expect read("tag,location\n45, \n") fails Mistakes { .. }
 }
+
+table Layout    | start: Str | separator: Str | line_end: Str {
+  unix          | ""         | ","            | "\n"
+  excel         | "\u{feff}" | ","            | "\r\n"
+  spanish_excel | "\u{feff}" | ";"            | "\r\n"
+}
+
+type Line = blank | blank_cells | seen(Seen)
+data Seen { tag: Text, community: Text, term: Text }
+
+fn quoted(text: Str) -> Text { "\"{text.replace("\"", "\"\"")}\"" }
+
+test "every row is read once, in order, with its own number and words" (
+  lines: List<Line>,
+  layout: Layout,
+) {
+  // The columns are out of their usual order, and one is unknown.
+  var rows: List<Text> = ["Term,notes,TAG,community,location".replace(",", layout.separator)]
+  var expected = List<(Int, Seen)>()
+  for line in lines {
+    match line {
+      :blank => rows.push("")
+      :blank_cells => rows.push(" ,,,,".replace(",", layout.separator))
+      :seen(seen) => {
+        cells: List<Text> = [seen.term, "x", seen.tag, seen.community, "A"]
+        rows.push(cells.map(cell => quoted(cell)).join(layout.separator))
+        expected.push((rows.size, seen))
+      }
+    }
+  }
+
+  finds = read("{layout.start}{rows.join(layout.line_end)}{each("", layout.line_end)}").contents
+  expect finds.map(find => {
+    seen = Seen {
+      tag: find.tag,
+      community: find.description.community,
+      term: find.description.term,
+    }
+
+    (Int(find.row), seen)
+  }) == expected
+}
