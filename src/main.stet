@@ -50,6 +50,9 @@ fn main() -> u8 {
     }
   }
 
+  // Records that could be read are always reconciled.
+  claim not reconcile returned some(_) or result <= 1 or (result == 3 and io.with_stdout failed)
+
   options = cli.read<Options>("reconcile") catch e { return cli.report(e) }
 
   reconciled = reconcile(options) else return bad_input

@@ -181,7 +181,11 @@ fn add_stray_loans(edit page: Page, strays: [StrayLoan]) {
   }
 }
 
-fn loan_line(stray: StrayLoan) -> Text { "loans row {stray.open.loan.row}: {stray.open.text()}" }
+fn loan_line(stray: StrayLoan) -> Text {
+  claim result.starts_with("loans row {stray.open.loan.row}: on loan to {stray.open.loan.borrower}")
+
+  "loans row {stray.open.loan.row}: {stray.open.text()}"
+}
 
 fn account_line(account: Account) -> Text {
   claim every find in account.finds { result.contains("found in {find.location}") }

@@ -8,6 +8,7 @@ pub data Find { row: Size, tag: Text, location: Text, description: Description }
 
 pub fn Find.is_untagged(self) -> Bool {
   claim if @tag.is_empty() { result }
+  claim if any c in @tag.bytes { c.is_digit() } { not result }
 
   unicode.trim(@tag).is_empty()
 }
