@@ -24,6 +24,10 @@ test "an outfit's number doesn't say which part was found" {
   expect outcome("4a-b", "4 4a-b") == "4a:missing 4b:missing needs_letter not_one_number"
 }
 
+test "a bare number needs a letter if its piece has since become a part" {
+  expect outcome("1", "5", "1,5a") == "1:missing needs_letter"
+}
+
 test "an untagged piece isn't taken for the only missing one" {
   expect outcome("1", "") == "1:missing not_one_number"
 }

@@ -13,6 +13,11 @@ test "case, accents and the order of a list don't matter" {
     == :agrees
 }
 
+test "a list may be joined by any of its usual marks and words" {
+  joint = each(",", ";", "/", "+", "&", " y ", " e ", " con ", " and ", " with ")
+  expect fibers("seda{joint}ixtle", "ixtle y seda") == :agrees
+}
+
 test "a shared item or a more exact phrase partly agrees" {
   expect fibers("algodón", each("lana y algodón", "algodón coyuchi")) == :partly
 }

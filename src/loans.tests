@@ -25,6 +25,8 @@ test "a due date doesn't end a loan" {
   expect state("2026-03-10,2026-04-20,", each("2026-04-21", "9999-12-31")) == "overdue"
 }
 
+test "a cell of spaces isn't a date" { expect state("2026-03-10, , ", "9999-12-31") == "out" }
+
 test "a row may lend several pieces" {
   loans = read("{header}4a-b,Museo,2026-03-10,,\n", 100).contents
   expect loans.map(loan => loan.label.text()) == ["4a", "4b"]

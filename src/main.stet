@@ -66,6 +66,14 @@ fn main() -> u8 {
 
 // Every file is read before giving up, so that one run shows the mistakes in all of them.
 fn reconcile(options: Options) -> Reconciliation? {
+  // Nothing is reconciled from a part of the records.
+  claim result is none
+    or (io.read_text never failed
+      and register.read never failed
+      and survey.read never failed
+      and renumberings.read never failed
+      and loans.read never failed)
+
   pieces = load(options.register, text => register.read(text, options.longest_range))
   finds = load(options.survey, text => survey.read(text))
   changes = load_renumberings(options)

@@ -355,3 +355,55 @@ test "a line break in a name is spelled out, and the words beside it are left al
       """)
   })
 }
+
+test "a mistake in the loans or the renumberings alone stops the reconciliation" with scenarios {
+  too_long = "\"1-10001\" covers 10001 numbers; if that's right, raise --longest-range"
+  (changes, loans, complaint) = each([
+    ("1,2\n2,1\n", "", "changes.csv, row 2: following 1 goes round in a circle through 1"),
+    ("1,2-3\n", "", `changes.csv, row 2: new "2-3" covers 2 numbers, but old covers 1`),
+    ("1-10001,T-1-10001\n", "", "changes.csv, row 2: old {too_long}"),
+    ("", "1, ,2026-01-05,,\n", "loans.csv, row 2: borrower is blank"),
+    ("", "1-10001,M,2026-01-05,,\n", "loans.csv, row 2: number {too_long}"),
+    (
+      "",
+      "\u{1b}[2J,M,2026-01-05,,\n",
+      "loans.csv, row 2: number \"<U+001B>[2J\" isn't a number like T-45, a range like T-45-48 or an outfit like T-45a-c",
+    ),
+  ])
+  with_tool(() => {
+    write_file("changes.csv", "old,new\n{changes}")
+    expect run_with_loans("number\n1\n", "tag,location\n1,A\n", loans, "--renumberings changes.csv")
+      == CommandResult { exit_code: 2, stderr: "reconcile: {complaint}\n" }
+  })
+}
+
+test "three candidates are shown unless more are asked for, each with its reasons" with scenarios {
+  with_tool(() => {
+    result = run_on(
+      "number,fiber,technique\n1-4,lana,sarga y gasa\n",
+      "tag,location,fiber,technique\n,A,lana,sarga\n",
+    )
+    expect result.stdout.count("? fiber agrees, technique partly agrees, size not recorded\n") == 3
+  })
+}
+
+test "a part that's in doubt isn't counted as accounted for" with scenarios {
+  with_tool(() => {
+    result = run_on("number\n4a-b\n4b\n", "tag,location\n4a,A\n4b,A\n")
+    expect result.stdout.contains("INCOMPLETE OUTFITS (1)\n  4: 1 of 3 parts accounted for\n")
+  })
+}
+
+test "a piece that's lent twice shows both loans" with scenarios {
+  with_tool(() => {
+    result = run_with_loans(
+      "number\n1\n",
+      "tag,location\n",
+      "1,M,2026-01-05,,\n1,N,2026-01-06,,\n",
+      each("", "--csv"),
+    )
+    expect result.stdout.contains(
+      "on loan to M since 2026-01-05; also on loan to N since 2026-01-06"
+    )
+  })
+}

@@ -8,6 +8,11 @@ test "a tag gives a number only if it has exactly one" {
   expect tagged(each("", " ", "s/n", "T-4?", "45a-c", "45a,b", "45-46")).label() is none
 }
 
+test "only a blank cell means that there's no tag" {
+  expect tagged(each("", " ", "\u{a0}\t")).is_untagged()
+  expect not tagged(each("?", "-", "s/n")).is_untagged()
+}
+
 test "a surveyed piece needs a location" {
   expect read("tag,location\n45, \n") fails Mistakes { .. }
 }
