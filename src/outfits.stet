@@ -44,6 +44,7 @@ pub proof fn no_renumbering_splits_an_outfit(
   require one_once.base == other_once.base
   claim belong_together(renumberings, one, other)
 
+  // Each piece is joined to the base that they shared, and so to the other.
   linked_numbers_are_joined(renumberings, one.label.number, one_once)
   linked_numbers_are_joined(renumberings, other_once, other.label.number)
   joins_are_an_equivalence(renumberings.changes.values())

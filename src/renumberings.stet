@@ -114,7 +114,6 @@ pub fn Renumberings.new(changes: [Change]) -> Renumberings {
 
   var by_old = Map<Number, Change>(), mistakes = List<Mistake>()
   for done, change in changes {
-    invariant every number, kept in by_old { kept.from.number == number }
     invariant if mistakes.is_empty() {
       is_table_of(by_old, changes[..done])
     } else {
@@ -214,10 +213,7 @@ pub fn Renumberings.current(self, label: Label) -> Label {
   claim @ends_at(label.number, result.number)
 
   var latest = label
-  proof becomes_itself(self, label.number)
   while @successor(latest.number) is some(next) {
-    invariant @becomes(label.number, latest.number)
-
     proof becomes_next(self, label.number, latest.number)
     latest = next
   }
@@ -274,6 +270,7 @@ fn Renumberings.leads_to(self, from: Number, goal: Number) -> Bool {
 
   var number = from
   while number != goal {
+    // A step along the chain doesn't change whether the goal lies ahead.
     invariant @becomes(number, goal) == @becomes(from, goal)
 
     proof first_step(self, number, goal)
@@ -281,6 +278,5 @@ fn Renumberings.leads_to(self, from: Number, goal: Number) -> Bool {
     number = next.number
   }
 
-  proof becomes_itself(self, goal)
   true
 }

@@ -3,7 +3,7 @@ import ./accounts { Account, Ledger, Status, Stray, StrayLoan }
 import ./descriptions { Description, Measure }
 import ./likeness { Likeness }
 import ./outfits { Outfit }
-import ./page { Page, has_line, join_contains, still_contains }
+import ./page { Page, has_line }
 import ./reconciliation { Reconciliation }
 import ./register { Entry }
 import ./suggestions { Candidate, Lead }
@@ -193,13 +193,7 @@ fn account_line(account: Account) -> Text {
     result.ends_with(account.status().text)
   }
 
-  start = "{name(account)}: "
-  places = whereabouts(account)
-  prove every find in account.finds { (start + places).contains("found in {find.location}") } by {
-    still_contains(start, places, [], "found in {find.location}")
-  }
-
-  start + places
+  "{name(account)}: {whereabouts(account)}"
 }
 
 fn name(account: Account) -> Text {
@@ -213,12 +207,6 @@ fn whereabouts(account: Account) -> Text {
 
   places =
     account.finds.map(find => "found in {find.location}") + account.loans.map(open => open.text())
-  prove every at, find in account.finds {
-    places.join("; also ").contains("found in {find.location}")
-  } by {
-    join_contains(places, "; also ", places[at])
-  }
-
   if places.is_empty() { account.status().text } else { places.join("; also ") }
 }
 
@@ -253,11 +241,6 @@ fn described(source: Str, description: Description) -> Text {
   ]
 
   given = facts.filter(fact => not fact.is_empty())
-  prove every fact in given { "{source}: {given.join(" | ")}".contains(fact) } by {
-    join_contains(given, " | ", fact)
-    still_contains("{source}: ", given.join(" | "), [], fact)
-  }
-
   prove facts[1].is_empty() or given.has(facts[1])
   prove facts[2].is_empty() or given.has(facts[2])
 

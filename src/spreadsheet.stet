@@ -28,7 +28,6 @@ fn Spreadsheet.add(edit self, line: Line, subject: ProofOnly<Subject>) {
   prove shows(cells, subject)
   spec before = @writer.pending_text()
   @writer.write_row(cells)
-  prove (@rows + [cells])[..@rows.size] == @rows
   proof csv.written_table_grows(
     @writer.pending_text(),
     before,

@@ -78,11 +78,6 @@ spec fn unaccounted(accounts: [Account]) -> [Account] {
 proof fn the_rest_are_no_candidates(lead: Lead, accounts: [Account], most: Int) {
   require lists_the_closest(lead, unaccounted(accounts), most)
   claim lists_the_closest(lead, accounts, most)
-  prove accounts.count(account => is_candidate(lead.stray, account))
-    == unaccounted(accounts).count(account => is_candidate(lead.stray, account))
-  prove every account in accounts {
-    if is_candidate(lead.stray, account) { unaccounted(accounts).has(account) }
-  }
 }
 
 fn lead_for(stray: Stray, pool: [Unaccounted], most: Size) -> Lead {

@@ -70,6 +70,7 @@ proof fn linked_numbers_are_joined(numbering: Renumberings, one: Number, other: 
         numbering.after(other, steps.count).base,
       )
   } by {
+    // Either number may be the older one.
     later_numbers_are_joined(numbering, one, steps.count)
     later_numbers_are_joined(numbering, other, steps.count)
   }

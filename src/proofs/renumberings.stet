@@ -18,8 +18,6 @@ proof fn becomes_after(numbering: Renumberings, from: Number, steps: Steps) {
 
 pub proof fn becomes_itself(numbering: Renumberings, number: Number) {
   claim numbering.becomes(number, number)
-
-  becomes_after(numbering, number, Steps { count: 0 })
 }
 
 proof fn becomes_next(numbering: Renumberings, from: Number, last: Number) {
@@ -40,14 +38,12 @@ proof fn first_step(numbering: Renumberings, from: Number, goal: Number) {
     == (numbering.next(from) is some(next) and numbering.becomes(next, goal))
 
   if numbering.next(from) is some(next) {
-    prove numbering.after(from, 1) == next
     prove every steps: Steps {
       if steps.count >= 0 and numbering.after(from, steps.count) == goal {
         numbering.becomes(next, goal)
       }
     } by {
       steps_add_up(numbering, from, 1, steps.count - 1)
-      becomes_after(numbering, next, Steps { count: steps.count - 1 })
     }
 
     prove every steps: Steps {
@@ -56,7 +52,6 @@ proof fn first_step(numbering: Renumberings, from: Number, goal: Number) {
       }
     } by {
       steps_add_up(numbering, from, 1, steps.count)
-      becomes_after(numbering, from, Steps { count: steps.count + 1 })
     }
   } else {
     prove every steps: Steps { numbering.after(from, steps.count) == from } by {
@@ -80,6 +75,7 @@ pub proof fn linked_numbers_end_together(
     becomes_in_turn(numbering, one, other, other_now)
     has_one_end(numbering, one, one_now, other_now)
   } else if numbering.becomes(other, one) {
+    // This mirrors the case above.
     becomes_in_turn(numbering, other, one, one_now)
     has_one_end(numbering, other, one_now, other_now)
   }
@@ -99,7 +95,6 @@ proof fn becomes_in_turn(numbering: Renumberings, first: Number, second: Number,
     }
   } by {
     steps_add_up(numbering, first, some_steps.count, more.count)
-    becomes_after(numbering, first, Steps { count: some_steps.count + more.count })
   }
 }
 
@@ -116,6 +111,7 @@ proof fn has_one_end(numbering: Renumberings, from: Number, one: Number, other: 
       }
     }
   } by {
+    // Taking both runs of steps, in either order, gives `one` and also `other`.
     steps_add_up(numbering, from, some_steps.count, more.count)
     steps_add_up(numbering, from, more.count, some_steps.count)
     current_number_stays(numbering, one, more.count)
@@ -156,8 +152,6 @@ proof fn any_number_ends(numbering: Renumberings, number: Number) {
   claim numbering.has_end(number)
 
   outfit = Number { base: number.base, part: none }
-  becomes_itself(numbering, outfit)
-  prove numbering.has_end(outfit) by { cases numbering.changes.has(outfit) }
   prove every steps: Steps {
     if steps.count >= 0 and numbering.next(numbering.after(outfit, steps.count)) is none {
       numbering.has_end(number)
@@ -173,17 +167,13 @@ proof fn part_ends(numbering: Renumberings, number: Number, count: Int) {
   claim numbering.has_end(number)
   decreases count
 
-  becomes_itself(numbering, number)
   if numbering.changes.has(number) { return }
   if numbering.next(number) is some(next) {
     outfit = Number { base: number.base, part: none }
     prove numbering.after(outfit, 1) == Number { base: next.base, part: none }
     steps_add_up(numbering, outfit, 1, count - 1)
     part_ends(numbering, next, count - 1)
-    becomes_next(numbering, number, number)
     shares_end(numbering, number, next)
-  } else {
-    prove numbering.ends_at(number, number)
   }
 }
 
@@ -212,8 +202,6 @@ proof fn letter_is_dropped_by_a_row(numbering: Renumberings, once: Number, count
     }
   } else {
     becomes_itself(numbering, before)
-    becomes_next(numbering, before, before)
-    prove numbering.changes.get(before) is some(row) and drops_a_letter(row)
   }
 }
 
