@@ -103,6 +103,7 @@ test "a long range is expanded when it's asked for" with scenarios {
   with_tool(() => {
     expect run_on("number\n1-3\n", "tag,location\n", "--longest-range 2").exit_code == 2
     expect run_on("number\n1-3\n", "tag,location\n", "--longest-range 3").exit_code == 1
+    expect run_on("number\n1-10000\n", "tag,location\n").exit_code == 1
   })
 }
 
