@@ -13,11 +13,13 @@ SPEC.md gives no file formats, so those in README.md are ours. Where a record co
 3. Community names and makers' own terms are preserved exactly as each source recorded them.
 4. A piece is found only if a tag leads to it and to no other piece, under whichever of its numbers.
 5. A loan accounts for a piece only if the piece was out on the day of the survey.
-6. Nothing drops out: every registered piece and every surveyed piece is in the reconciliation.
+6. Nothing drops out: every registered piece and every surveyed piece is in the reconciliation, and so is every open loan.
+7. A reconciliation exits with 0 only if nothing needs attention, and none is made if a file was refused.
 
 ## Other rules
 - An unlettered entry beside lettered ones, such as 45 with 45a and 45b, is one more part, and has to be found too.
-- If a renumbering moves a part from one outfit to another, the two are judged as one outfit.
+- If a renumbering moves a part from one outfit to another, the two are judged as one outfit, whether or not that part is registered.
+- A piece that has a letter, or once had one, is an outfit even if it has no other parts.
 - An entry's description applies to each piece that it covers. To give parts their own sizes, enter them in rows of their own.
 - A renumbering table that gives a number two successors, or that goes round in a circle, is refused. A row that keeps a number is ignored.
 - A piece that's tagged in two places, found while on loan or lent twice at once is accounted for, and is listed under records that disagree.
@@ -25,6 +27,7 @@ SPEC.md gives no file formats, so those in README.md are ours. Where a record co
 - A loan that wasn't open on the day of the survey isn't matched or listed.
 - A piece whose tag can't be read or matched gets suggestions, as an untagged one does.
 - Fibers and techniques are compared as lists, without case or accents, and aren't translated. Communities and terms are never compared.
-- A size is above zero, and has at most two decimal places, after a point or a comma. If only one side can be compared, it partly agrees at best.
+- A size is above zero, and has at most two decimal places, after a point or a comma. If only one side can be compared, it partly agrees at best, and isn't tried the other way round.
+- Each of a candidate's fiber, technique and size scores 2 if it agrees, 1 if it partly agrees and -1 if it differs. A tie goes to the nearer size, and then to the earlier entry.
 - An unknown column is ignored, with a note on standard error. Blank rows are skipped.
 - The report spells out a control character, such as a line break in a cell, as `<U+000A>`. The spreadsheet keeps it as it is.
