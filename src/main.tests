@@ -408,3 +408,22 @@ test "a piece that's lent twice shows both loans" with scenarios {
     )
   })
 }
+
+test "a second loan book or renumbering table doesn't take the place of the first" with scenarios {
+  (option, first, second) = each([
+    (
+      "--loans",
+      "number,borrower,out,returned\n1,M,2026-01-05,\n",
+      "number,borrower,out,returned\n",
+    ),
+    ("--renumberings", "old,new\n1,T-1\n", "old,new\nT-1,1998.1\n"),
+  ])
+  with_tool(() => {
+    write_file("first.csv", first)
+    write_file("second.csv", second)
+    options = "{option} first.csv {option} second.csv --on 2026-11-30"
+    result = run_on("number\n1\n", "tag,location\n1,A\n", options)
+    expect result.exit_code == 2 and result.stdout == ""
+    expect result.stderr.contains("{option} was given twice")
+  })
+}
