@@ -17,6 +17,8 @@ That prints [sample/report.txt](sample/report.txt), which lists what needs atten
 | `--suggestions N` | List up to N candidates for each unidentified piece. The default is 3. |
 | `--longest-range N` | Take a range of more than N numbers for a typing mistake. The default is 10,000. |
 
+An option can be given only once, so put both renumberings in one table, and all the loans in one book.
+
 It exits with 0 if everything is accounted for, 1 if something needs attention, 2 if the input has mistakes, which it lists by row, and 3 if the output couldn't be written.
 
 ## The files

@@ -53,7 +53,8 @@ fn main() -> u8 {
   // Records that could be read are always reconciled.
   claim not reconcile returned some(_) or result <= 1 or (result == 3 and io.with_stdout failed)
 
-  options = cli.read<Options>("reconcile") catch e { return cli.report(e) }
+  // A second --loans or --renumberings would otherwise take the place of the first.
+  options = cli.read<Options>("reconcile", reject_repeats: true) catch e { return cli.report(e) }
 
   reconciled = reconcile(options) else return bad_input
   output = if options.csv { export.write(reconciled) } else { report.write(reconciled) }
