@@ -427,3 +427,11 @@ test "a second loan book or renumbering table doesn't take the place of the firs
     expect result.stderr.contains("{option} was given twice")
   })
 }
+
+test "a column that has lost its heading isn't dropped in silence" with scenarios {
+  with_tool(() => {
+    // A spreadsheet saves a heading that's merged over two columns like this.
+    expect run_on("number,,object,\n45,a-c,traje,\n", "tag,location\n45,A\n").stderr
+      == "reconcile: register.csv: ignoring column 2, which has no name\n"
+  })
+}
