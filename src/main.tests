@@ -435,3 +435,48 @@ test "a column that has lost its heading isn't dropped in silence" with scenario
       == "reconcile: register.csv: ignoring column 2, which has no name\n"
   })
 }
+
+type Heading = absent | spaces | unknown
+data ExtraColumn { heading: Heading, is_filled_by_row: [Bool; 2] }
+
+test "in any file, each column that holds something is read or else pointed out" (
+  before: List<ExtraColumn>,
+  after: List<ExtraColumn>,
+) with scenarios {
+  files: List<(Text, List<Text>)> = [
+    ("register.csv", ["number", "1", "2"]),
+    ("survey.csv", ["tag,location", "1,A", "2,A"]),
+    ("changes.csv", ["old,new", "1,T-1", "2,T-2"]),
+    ("loans.csv", ["number,borrower,out,returned", "1,M,2027-01-05,", "2,M,2027-01-05,"]),
+  ]
+  with_tool(() => {
+    var notes = ""
+    for (name, lines) in files {
+      var rows = lines.map(line => line.split(',').map(cell => "{cell}"))
+      for at, extra in before + after {
+        place = if at < before.size { at } else { rows[0].size }
+        rows[0].insert(place, match extra.heading {
+          :absent => ""
+          :spaces => "  "
+          :unknown => "notas {at}"
+        })
+
+        for row, is_filled in extra.is_filled_by_row {
+          rows[row + 1].insert(place, if is_filled { "xha" } else { " " })
+        }
+
+        if extra.heading is :unknown {
+          notes.add("reconcile: {name}: ignoring the column \"notas {at}\"\n")
+        } else if extra.is_filled_by_row.has(true) {
+          notes.add("reconcile: {name}: ignoring column {place + 1}, which has no name\n")
+        }
+      }
+
+      write_file(name, rows.map(cells => cells.join(",")).join("\n"))
+    }
+
+    options = "--renumberings changes.csv --loans loans.csv --on 2026-11-30"
+    result = run_command("register.csv survey.csv {options}")
+    expect result.exit_code == 0 and result.stderr == notes
+  })
+}
