@@ -113,7 +113,13 @@ fn load<T: Owned>(file: cli.File, read: fn(Str) -> Sheet<T> fails Mistakes) -> T
     return none
   }
 
-  for column in sheet.ignored_columns { tell("{file.text()}: ignoring the column \"{column}\"") }
+  for column in sheet.ignored_columns {
+    match column {
+      :named(name) => tell("{file.text()}: ignoring the column \"{name}\"")
+      :unnamed(place) => tell("{file.text()}: ignoring column {place}, which has no name")
+    }
+  }
+
   take sheet.contents
 }
 

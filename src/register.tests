@@ -15,7 +15,7 @@ test "each piece of an entry has that entry's row and words" {
 test "a sheet from a Spanish spreadsheet is read" {
   sheet = read("\u{feff}Number; Length_cm ;Donante\r\n7;85,5;x\r\n", 100)
   expect sheet.contents[0].entry.description.length == 85.5
-  expect sheet.ignored_columns == ["donante"]
+  expect sheet.ignored_columns == [:named("donante")]
 }
 
 test "every bad row is reported" {

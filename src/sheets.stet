@@ -10,16 +10,22 @@ pub data Columns { required: List<Text>, optional: List<Text> = [] }
 pub data Mistake { row: Size, message: Text }
 pub data Mistakes { list: List<Mistake> }
 
-pub data Sheet<T> { contents: T, ignored_columns: List<Text> }
+// A column with no name is known by its place, counting from 1.
+pub type IgnoredColumn = named(Text) | unnamed(Int)
 
-pub type Row { reader: read csv.Reader }
+pub data Sheet<T> { contents: T, ignored_columns: List<IgnoredColumn> }
+
+pub type Row { names: [Text], reader: read csv.Reader }
 
 pub fn Row.number(self) -> Size { @reader.row_number }
 
 // Returns the cell exactly as it was written. An optional column that's left out reads as blank.
-pub fn Row.cell(self, column: Str) -> Str { @reader.get(column) else "" }
+pub fn Row.cell(self, column: Str) -> Str {
+  at = @names.find(column) else return ""
+  @reader.row[at]
+}
 
-pub fn Row.is_blank(self, column: Str) -> Bool { unicode.trim(@cell(column)).is_empty() }
+pub fn Row.is_blank(self, column: Str) -> Bool { is_blank(@cell(column)) }
 
 pub fn Row.filled_cell(self, column: Str) -> Str {
   if @is_blank(column) {
@@ -49,7 +55,9 @@ pub fn read<T: Owned>(
   columns: Columns,
   read_row: fn(Row) -> T fails Mistake,
 ) -> Sheet<List<T>> {
-  var reader = open(text, columns), rows = List<T>(), mistakes = List<Mistake>()
+  var reader = csv.reader(text, separator(text))
+  names = read_header(edit reader, columns)
+  var rows = List<T>(), mistakes = List<Mistake>(), is_filled = List.filled(names.size, false)
   loop {
     has_row = reader.next() catch e {
       mistakes.push(Mistake { row: reader.row_number, message: "{e.kind.message()}" })
@@ -57,8 +65,18 @@ pub fn read<T: Owned>(
     }
 
     if not has_row { break }
-    if reader.row.all(cell => unicode.trim(cell).is_empty()) { continue }
-    row = read_row(Row { reader }) catch mistake {
+    if reader.row.size != names.size {
+      message = "a row has a different number of cells than the header"
+      mistakes.push(Mistake { row: reader.row_number, message })
+      break
+    }
+
+    if reader.row.all(cell => is_blank(cell)) { continue }
+    for at, cell in reader.row {
+      if not is_blank(cell) { is_filled[at] = true }
+    }
+
+    row = read_row(Row { names, reader }) catch mistake {
       mistakes.push(mistake)
       continue
     }
@@ -67,26 +85,38 @@ pub fn read<T: Owned>(
   }
 
   if not mistakes.is_empty() { fail Mistakes { list: mistakes } }
-  known = columns.required + columns.optional
-  ignored_columns = reader.names.filter(name => not name.is_empty() and not known.has(name))
-  Sheet { contents: rows, ignored_columns }
+  Sheet { contents: rows, ignored_columns: columns.ignored(names, is_filled) }
 }
 
-fn open(text: Str, columns: Columns) -> csv.Reader {
-  var reader = csv.named_reader(text, separator(text)) catch e {
-    fail bad_header("{e.kind.message()}")
+fn Columns.has(self, name: Str) -> Bool { @required.has(name) or @optional.has(name) }
+
+// A spreadsheet may save empty columns beside the table, and those aren't worth a note.
+fn Columns.ignored(self, names: [Text], is_filled: [Bool]) -> List<IgnoredColumn> {
+  var ignored = List<IgnoredColumn>()
+  for at, name in names {
+    if name.is_empty() {
+      if is_filled[at] { ignored.push(:unnamed(at + 1)) }
+    } else if not @has(name) {
+      ignored.push(:named(name))
+    }
   }
 
-  reader.rename_columns(name => name.trim().lower_ascii()) catch e {
-    fail bad_header("{e.kind.message()}")
+  ignored
+}
+
+fn read_header(edit reader: csv.Reader, columns: Columns) -> List<Text> {
+  _ = reader.next() catch e { fail bad_header("{e.kind.message()}") }
+  names = reader.row.map(name => name.trim().lower_ascii())
+  if names.any(name => not name.is_empty() and names.count(other => other == name) > 1) {
+    fail bad_header("two columns have the same name")
   }
 
-  absent = columns.required.filter(name => not reader.names.has(name))
+  absent = columns.required.filter(name => not names.has(name))
   if not absent.is_empty() {
     fail bad_header("there's no column named {absent.join(" or ")}")
   }
 
-  reader
+  names
 }
 
 // Only the header is consulted, so that punctuation in the cells can't change how they're split.
@@ -95,3 +125,5 @@ fn separator(text: Str) -> csv.Separator {
 }
 
 fn bad_header(message: Str) -> Mistakes { Mistakes { list: [Mistake { row: 1, message }] } }
+
+fn is_blank(cell: Str) -> Bool { unicode.trim(cell).is_empty() }
