@@ -35,3 +35,17 @@ test "a file that isn't a register is refused" {
     == ["4: a row has a different number of cells than the header"]
   expect mistakes("number,term\n1,a\n2,\"b\n") == ["3: a quote isn't closed"]
 }
+
+test "a good register isn't refused for its other headings or its blank rows" {
+  text = each(
+    "number;Notas (donante, fecha, precio)\n45a,c;x\n",
+    "\"Fecha de\ningreso\";number\nx;45a,c\n",
+    "number\n45a,c\n",
+    "number,notas,notas\n\"45a,c\",x,y\n",
+    "number\u{a0},term\n\"45a,c\",x\n",
+    ",\nnumber,term\n\"45a,c\",x\n",
+    "number,term\n \n\"45a,c\",x\n,,\n",
+  )
+  expect mistakes(text) == []
+  expect read(text, 100).contents.map(piece => piece.label.text()) == ["45a", "45c"]
+}
