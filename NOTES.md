@@ -29,5 +29,5 @@ SPEC.md gives no file formats, so those in README.md are ours. Where a record co
 - Fibers and techniques are compared as lists, without case or accents, and aren't translated. Communities and terms are never compared.
 - A size is above zero, and has at most two decimal places, after a point or a comma. If only one side can be compared, it partly agrees at best, and isn't tried the other way round.
 - Each of a candidate's fiber, technique and size scores 2 if it agrees, 1 if it partly agrees and -1 if it differs. A tie goes to the nearer size, and then to the earlier entry.
-- An unknown column is ignored, with a note on standard error, as is a column that has no name but isn't empty. Blank rows are skipped.
+- An unknown column is ignored, with a note on standard error, as is a column that has no name but isn't empty. Only a known column is refused for appearing twice. Blank rows are skipped, even above the header.
 - The report spells out a control character, such as a line break in a cell, as `<U+000A>`. The spreadsheet keeps it as it is.

@@ -30,6 +30,9 @@ test "every bad row is reported" {
 
 test "a file that isn't a register is refused" {
   expect mistakes(each("", "tag,location\n")) == ["1: there's no column named number"]
+  expect mistakes(";\n\"tag\";\"location\"\n") == ["2: there's no column named number"]
+  expect mistakes("number,\"term\n") == ["1: a quote isn't closed"]
+  expect mistakes("number,term,term\n") == ["1: two columns have the same name"]
   expect mistakes("number,Number\n") == ["1: two columns have the same name"]
   expect mistakes("number,term\n1,a\n\n2,b,c\n")
     == ["4: a row has a different number of cells than the header"]

@@ -55,11 +55,11 @@ pub fn read<T: Owned>(
   columns: Columns,
   read_row: fn(Row) -> T fails Mistake,
 ) -> Sheet<List<T>> {
-  var reader = csv.reader(text, separator(text))
+  var reader = csv.reader(text, separator(text, columns))
   names = read_header(edit reader, columns)
   var rows = List<T>(), mistakes = List<Mistake>(), is_filled = List.filled(names.size, false)
   loop {
-    has_row = reader.next() catch e {
+    has_row = next_filled_row(edit reader) catch e {
       mistakes.push(Mistake { row: reader.row_number, message: "{e.kind.message()}" })
       break
     }
@@ -71,7 +71,6 @@ pub fn read<T: Owned>(
       break
     }
 
-    if reader.row.all(cell => is_blank(cell)) { continue }
     for at, cell in reader.row {
       if not is_blank(cell) { is_filled[at] = true }
     }
@@ -105,25 +104,55 @@ fn Columns.ignored(self, names: [Text], is_filled: [Bool]) -> List<IgnoredColumn
 }
 
 fn read_header(edit reader: csv.Reader, columns: Columns) -> List<Text> {
-  _ = reader.next() catch e { fail bad_header("{e.kind.message()}") }
-  names = reader.row.map(name => name.trim().lower_ascii())
-  if names.any(name => not name.is_empty() and names.count(other => other == name) > 1) {
-    fail bad_header("two columns have the same name")
+  names = read_names(edit reader) catch e { fail bad_header(reader, "{e.kind.message()}") }
+  if names.any(name => columns.has(name) and names.count(other => other == name) > 1) {
+    fail bad_header(reader, "two columns have the same name")
   }
 
   absent = columns.required.filter(name => not names.has(name))
   if not absent.is_empty() {
-    fail bad_header("there's no column named {absent.join(" or ")}")
+    fail bad_header(reader, "there's no column named {absent.join(" or ")}")
   }
 
   names
 }
 
-// Only the header is consulted, so that punctuation in the cells can't change how they're split.
-fn separator(text: Str) -> csv.Separator {
-  csv.guess_separator(text.split('\n').first_where(line => not line.is_blank()) else "")
+fn read_names(edit reader: csv.Reader) -> List<Text> {
+  if not next_filled_row(edit reader) { return [] }
+  reader.row.map(name => unicode.trim(name).lower_ascii())
 }
 
-fn bad_header(message: Str) -> Mistakes { Mistakes { list: [Mistake { row: 1, message }] } }
+fn next_filled_row(edit reader: csv.Reader) -> Bool {
+  while reader.next() {
+    if not reader.row.all(cell => is_blank(cell)) { return true }
+  }
+
+  false
+}
+
+// A register of one column fits them all. It's read with the first, since 45a,c has a comma.
+const separators: List<csv.Separator> = [';', ',', '\t', '|']
+
+// Only the names that we know are consulted, so that punctuation in another heading, or in a cell,
+// can't change how the file is split.
+fn separator(text: Str, columns: Columns) -> csv.Separator {
+  // A file with none of those names will be refused, and the guess only decides how that's worded.
+  var best = csv.guess_separator(text), most_known = 0
+  for candidate in separators {
+    var reader = csv.reader(text, candidate)
+    names = read_names(edit reader) catch _ { continue }
+    known = names.count(name => columns.has(name))
+    if known > most_known {
+      best = candidate
+      most_known = known
+    }
+  }
+
+  best
+}
+
+fn bad_header(reader: csv.Reader, message: Str) -> Mistakes {
+  Mistakes { list: [Mistake { row: reader.row_number, message }] }
+}
 
 fn is_blank(cell: Str) -> Bool { unicode.trim(cell).is_empty() }
