@@ -15,7 +15,7 @@ pub type IgnoredColumn = named(Text) | unnamed(Int)
 
 pub data Sheet<T> { contents: T, ignored_columns: List<IgnoredColumn> }
 
-pub type Row { names: [Text], reader: read csv.Reader }
+pub type Row { names: [Text], reader: read csv.Reader } where names.size == reader.row.size
 
 pub fn Row.number(self) -> Size { @reader.row_number }
 
