@@ -58,6 +58,12 @@ spec fn verdict(outfit: Outfit?) -> Text {
   if judged.is_complete() { "complete" } else { "incomplete" }
 }
 
+spec fn status_of(subject: Subject) -> Text {
+  if subject.account is some(account) { return account.status().text }
+  find = subject.find else return "unmatched loan"
+  if find.is_untagged() { "untagged" } else { "unmatched tag" }
+}
+
 spec fn cell(row: [Text], column: Text) -> Text? { row.get(header.find(column) else -1) }
 
 // Each source's words are in that source's columns, which are blank if it has no record.
@@ -73,10 +79,11 @@ spec fn shows(row: [Text], subject: Subject) -> Bool {
     and cell(row, "location") == (subject.find?.location else "")
     and cell(row, "outfit_status") == verdict(subject.outfit)
     and match subject.account {
-      some(account) => cell(row, "status") == account.status().text
+      some(account) => cell(row, "number") == account.current.text()
+        and cell(row, "registered_as") == account.piece.label.text()
       none => cell(row, "number") == "" and cell(row, "registered_as") == ""
     }
-    and (subject.loan is none or cell(row, "status") == "unmatched loan")
+    and cell(row, "status") == status_of(subject)
 }
 
 spec fn is_table_of(rows: [List<Text>], listed: [Subject]) -> Bool {

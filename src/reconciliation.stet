@@ -45,7 +45,26 @@ pub fn Reconciliation.new(
     result.leads.is_empty() and every outfit in result.outfits { outfit.is_complete() }
   }
 
+  // Every piece has its own finds and loans, and no outfit is left out, complete or not.
+  claim result.ledger.accounts.size == catalog.pieces.size
+  claim every at, account in result.ledger.accounts {
+    account.piece == catalog.pieces[at]
+      and account.current == catalog.currents[at]
+      and account.finds == accounts.finds_of(catalog, finds, at)
+      and account.loans == accounts.loans_of(catalog, loans, at)
+  }
+
+  claim every account in result.ledger.accounts {
+    if outfits.is_a_part(catalog.renumberings, account) {
+      any outfit in result.outfits { outfit.parts.has(account) }
+    }
+  }
+
+  // Every stray gets its closest candidates, and as many as were asked for.
   claim result.leads.map(lead => lead.stray) == result.ledger.strays
+  claim every lead in result.leads {
+    suggestions.lists_the_closest(lead, result.ledger.accounts, most_suggestions)
+  }
 
   ledger = accounts.draw_up(catalog, finds, loans)
   Reconciliation {

@@ -161,7 +161,7 @@ fn add_candidates(edit page: Page, lead: Lead) {
 }
 
 fn candidate_line(candidate: Candidate) -> Text {
-  claim result.starts_with("suggestion only: ")
+  claim result.starts_with("suggestion only: {candidate.account.current.text()}")
 
   "suggestion only: {name(candidate.account)}? {reasons(candidate.likeness)}"
 }
@@ -188,7 +188,9 @@ fn loan_line(stray: StrayLoan) -> Text {
 }
 
 fn account_line(account: Account) -> Text {
+  claim result.starts_with(account.current.text())
   claim every find in account.finds { result.contains("found in {find.location}") }
+  claim every open in account.loans { result.contains("on loan to {open.loan.borrower}") }
   claim if account.finds.is_empty() and account.loans.is_empty() {
     result.ends_with(account.status().text)
   }
@@ -197,13 +199,16 @@ fn account_line(account: Account) -> Text {
 }
 
 fn name(account: Account) -> Text {
+  claim result.starts_with(account.current.text())
+
   registered = account.piece.label
-  if registered.number == account.current.number { return registered.text() }
+  if registered.number == account.current.number { return account.current.text() }
   "{account.current.text()} (registered as {registered.text()})"
 }
 
 fn whereabouts(account: Account) -> Text {
   claim every find in account.finds { result.contains("found in {find.location}") }
+  claim every open in account.loans { result.contains("on loan to {open.loan.borrower}") }
 
   places =
     account.finds.map(find => "found in {find.location}") + account.loans.map(open => open.text())

@@ -54,8 +54,9 @@ spec fn Line.is_about(self, subject: Subject) -> Bool {
     and @find == subject.find
     and @outfit_status == verdict(subject.outfit)
     and match subject.account {
-      some(account) => @status == account.status().text
+      some(account) =>
+        @number == account.current.text() and @registered_as == account.piece.label.text()
       none => @number == "" and @registered_as == ""
     }
-    and (subject.loan is none or @status == "unmatched loan")
+    and @status == status_of(subject)
 }

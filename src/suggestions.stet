@@ -21,7 +21,7 @@ spec fn is_candidate(stray: Stray, account: Account) -> Bool {
 }
 
 // The list has as many candidates as it may, in order, and leaves out none that's closer.
-spec fn lists_the_closest(lead: Lead, accounts: [Account], most: Int) -> Bool {
+pub spec fn lists_the_closest(lead: Lead, accounts: [Account], most: Int) -> Bool {
   opaque
   Lead { stray, candidates, left_out } = lead
   total = accounts.count(account => is_candidate(stray, account))
