@@ -39,7 +39,7 @@ Each is CSV in UTF-8, with commas or semicolons, and column names in its first r
 | a range | `112-118`, `T-45-48`, `T-45-T-48`, `1998.12.3-7` |
 | an outfit's parts | `45a-c`, `1998.12.3a,c-e` |
 
-Case, leading zeros and the choice of punctuation don't matter, so `t45B` is `T-045b`. A dash between digits always makes a range.
+Case and leading zeros don't matter, so `t45B` is `T-045b`. Groups of digits are separated by `.` or `/`, which mean the same. A dash or a space may follow a series' letters or come before a part's letter. Any other dash after the first digit makes a range, so `1998-T-45` has to be typed as `1998.T.45`.
 
 ## How it decides
 - **Renumberings** are followed to the end of their chain, and a tag or a loan may use any number that the piece has had. A row may change a range, if both sides are as long. Parts keep their letters when their outfit is renumbered, unless they have rows of their own.
@@ -60,4 +60,6 @@ The proofs hold for all records once they've been read, in any run that finishes
 | The report | It has lines for every piece that wasn't simply found, every unidentified piece and its candidates, every unmatched loan, and every part of an incomplete outfit. A piece's line gives its current number, and where it was found or who has borrowed it. A source's line gives that source's row, community and term, unchanged except that control characters are spelled out. | The counts, the headings, the order of the lines, that there are no others, and the rest of their wording. |
 | Exit codes | Apart from `--help`, it exits with 0 or 1 only after printing the whole report or spreadsheet. That's 0 exactly when each registered piece is in one place, every surveyed piece and open loan is matched, and no loan is overdue. Nothing is reconciled if any file was refused. | That the files and options reach the reconciliation as given, and the messages about mistakes. |
 
-Reading the files is only tested, including the expansion of ranges and outfits, and that no row or cell is lost or changed on the way in. Those tests use generated numbers, ranges and surveys. Statuses, outfits and candidates are also compared with slow models, and generated names and terms are run through the whole command. A script reconciles 100,000 pieces, which takes about a second.
+Reading the files is only tested, including the expansion of ranges and outfits, and that no row or cell is lost or changed on the way in. Those tests use generated numbers, ranges and surveys. Statuses, outfits and candidates are also compared with slow models, and generated names and terms are run through the whole command. A script reconciles 100,000 pieces, 2,000 of them untagged, which takes about a second.
+
+Each unidentified piece is compared with each missing one, so it's much slower when few tags match, as when `--renumberings` is forgotten. With 10,000 of each it takes about 10 seconds, and with twice as many, four times as long.
