@@ -480,3 +480,50 @@ test "in any file, each column that holds something is read or else pointed out"
     expect result.exit_code == 0 and result.stderr == notes
   })
 }
+
+test "an outfit isn't called complete for want of reading some of its parts" with scenarios {
+  (entries, tag, row, number) = each([
+    ("45a,huipil\n45b.1-2,huarache\n", "45a", 3, "45b.1-2"),
+    ("45a/45b,huipil y enredo\n45c,faja\n", "45c", 2, "45a/45b"),
+  ])
+  with_tool(() => {
+    expect run_on("number,object\n{entries}", "tag,location\n{tag},Drawer 1\n") == CommandResult {
+      exit_code: 2,
+      stderr: "reconcile: register.csv, row {row}: number \"{number}\" {needs_own_letter}\n",
+    }
+  })
+}
+
+const needs_own_letter = "has a digit after a part's letter; give each part a letter of its own"
+
+test "a digit after a part's letter is refused in the renumberings and the loans" with scenarios {
+  (changes, loans, complaint) = each([
+    ("45b,46b1\n", "", `changes.csv, row 2: new "46b1"`),
+    ("44b.1,45b\n", "", `changes.csv, row 2: old "44b.1"`),
+    ("", "45a/45b,M,2026-01-05,,\n", `loans.csv, row 2: number "45a/45b"`),
+  ])
+  with_tool(() => {
+    write_file("changes.csv", "old,new\n{changes}")
+    survey = "tag,location\n45a,Drawer 1\n45b,Drawer 1\n"
+    expect run_with_loans("number\n45a-b\n", survey, loans, "--renumberings changes.csv")
+      == CommandResult { exit_code: 2, stderr: "reconcile: {complaint} {needs_own_letter}\n" }
+  })
+}
+
+test "a tag with a digit after its part's letter is unmatched, and refuses nothing" with scenarios {
+  with_tool(() => {
+    result = run_on("number\n1998.T.45\n", "tag,location\n1998/t/045,Drawer 1\n45b.1,Drawer 2\n")
+    expect result.exit_code == 1 and result.stderr == ""
+    expect result.stdout == """
+      Registered pieces: 1 (1 found, 0 on loan, 0 in doubt, 0 missing)
+      Surveyed pieces: 2 (1 matched, 0 untagged, 1 with unmatched tags)
+      Outfits: 0 (0 complete, 0 incomplete)
+
+      UNMATCHED TAGS (1)
+        Drawer 2: tag "45b.1" isn't a single number
+          survey row 3
+          no candidates
+
+      """
+  })
+}
