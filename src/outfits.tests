@@ -1,5 +1,6 @@
 import ./catalog { Catalog }
 import ./register
+import ./sheets { Mistakes }
 import ./survey
 
 fn outfits_of(entries: Str, tags: Str, changes: Str = "") -> List<Text> {
@@ -48,4 +49,27 @@ test "pieces that were parts only before or between their other numbers are an o
 
 test "a piece doesn't become an outfit because a part that isn't registered was renumbered" {
   expect outfits_of("4", "4", "4b,77").is_empty()
+}
+
+table Fragment | text: Str {
+  digit        | "1"
+  own_number   | "45"
+  letter       | "c"
+  dot          | "."
+  slash        | "/"
+  dash         | "-"
+  comma        | ","
+  hard_space   | "\u{a0}"
+}
+
+type Ending = List<Fragment> where it.size <= 4
+
+test "however a part's number goes on, it's refused or its outfit needs it" (ending: Ending) {
+  outfit = each("45", "T-45", "1998.T.45")
+  part = "\"{outfit}{each("b", "B")}{ending.map(each => each.text).join("")}\""
+
+  // The lost piece is registered under that number, or has become it, or once had it.
+  (lost, changes) = each([(part, ""), ("7", "7,{part}"), ("7", "{part},7")])
+  verdicts = outfits_of("{outfit}a {lost}", "{outfit}a", changes) catch Mistakes(_) { return }
+  expect verdicts.size == 1 and verdicts[0].starts_with("{outfit} is incomplete")
 }
