@@ -6,7 +6,6 @@ SPEC.md gives no file formats, so those in README.md are ours. Where a record co
 - **Does one of the museum's schemes put a hyphen between digits, as in 85-120?** We read that as a range, as museums usually write one. Such a number has to be typed as 85.120. Otherwise a loan of that one piece counts for pieces 85 to 120.
 - **Did a later scheme reuse an earlier one's numbers, or were objects entered again under their new numbers?** The files can't tell these apart. Entries that lead to the same current number are left in doubt, and none of them counts as found, so an outfit's list doesn't say where such a part's tag was seen. If only one of the two objects is registered, nothing is flagged: with 5 changed to 12, and an earlier 12 to 30, a tag that says 30 finds 5.
 - **Does a loan of 45 cover 45a, 45b and 45c?** We assume not, since a part may have been lost before the loan. The loan is listed to be checked, and counts once it's written as 45a-c.
-- **Does the register divide a part further, as in 45b.1 and 45b.2?** We read only a final letter as a part, so these are pieces of their own, as is `45a/45b`. They're listed if they're missing, but outfit 45 can be called complete without them. They could instead be joined to the outfit, or refused.
 - **Should a column that isn't read need attention?** It gets a note, and the exit code can still be 0. So with `due` headed `vence`, no loan is overdue.
 - **Can `returned` hold a date that hasn't come yet?** We take any date as written, so 2091 typed for 2019 leaves the piece on loan. A date after today could be refused.
 - **Does a row from 45b to 45b keep that part out of its outfit's renumbering?** We assume not, since such a row may mean that the number survived one change of scheme and not the next.

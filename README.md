@@ -41,6 +41,8 @@ Each is CSV in UTF-8, with commas or semicolons, and column names in its first r
 
 Case and leading zeros don't matter, so `t45B` is `T-045b`. Groups of digits are separated by `.` or `/`, which mean the same. A dash or a space may follow a series' letters or come before a part's letter. Any other dash after the first digit makes a range, so `1998-T-45` has to be typed as `1998.T.45`.
 
+Each part has one letter, at the end of its number. A number in which a letter comes straight after a digit, and a digit comes later, is refused: `45b.1`, `45b1`, `45a/45b`, and `1998T45` too. On a tag it refuses nothing, and is listed as an unmatched tag. A letter that follows a point or a slash isn't caught this way. So `45.b.1` is a piece of its own, as `1998.T.45` is, and outfit 45 can be called complete without it.
+
 ## How it decides
 - **Renumberings** are followed to the end of their chain, and a tag or a loan may use any number that the piece has had. A row may change a range, if both sides are as long. Parts keep their letters when their outfit is renumbered, unless they have rows of their own.
 - **Each registered piece** is *found* if a tag names it, or else *on loan* if it had gone out by the day of the survey and hadn't come back by that day. It's *in doubt* if another entry leads to the same current number, whatever the tags say. Otherwise it's *missing*.

@@ -18,6 +18,7 @@ pub table Unreadable | message: Str {
   backward           | "runs backward"
   mixed_series       | "starts in one series and ends in another"
   repeated_part      | "names a part twice"
+  divided_part       | "has a digit after a part's letter; give each part a letter of its own"
   too_large          | "has too many digits for a range"
 }
 
@@ -61,6 +62,11 @@ pub fn read(cell: Str) -> Span {
   last_digit = text.bytes.find_last_where(c => c.is_digit()) else fail Unreadable.not_a_number
   head = text[..last_digit + 1]
   tail = text[last_digit + 1..].trim()
+
+  // Only a final letter is read as a part, so 45b.1 would be left out of outfit 45.
+  for at in 1..head.size {
+    if head[at - 1].is_digit() and head[at].is_letter() { fail Unreadable.divided_part }
+  }
 
   // A dash before the first digit is part of the series' name, and one after it makes a range.
   if text[first_digit..last_digit].find('-') is some(offset) {

@@ -32,13 +32,23 @@ test "a cell that could be misread is refused" {
   expect read(
     each("", "s/n", "4?", "45bis", "45ñ", "-45", "45-", "45.", "45a-", "45a,")
   ) fails :not_a_number
-  expect read(
-    each("45 al 48", "45 46", "45, 46", "45..48", "1-2-3", "45-47a", "45a-45c")
-  ) fails :not_a_number
+  expect read(each("45 al 48", "45 46", "45, 46", "45..48", "1-2-3", "45-47a")) fails :not_a_number
   expect read(each("112-18", "45c-a")) fails :backward
   expect read(each("T-4-R-9", "1998.1.4-1998.2.9", "4-T9")) fails :mixed_series
   expect read("45a-c,b") fails :repeated_part
   expect read("1-99999999999999999999") fails :too_large
+}
+
+test "no digit may come after a part's letter" {
+  expect read(
+    each("45b.1", "45b.1-2", "45B1", "45a/45b", "45a-45c", "45a, 45b", "45b.1a-c", "1998t45")
+  ) fails :divided_part
+  expect read("1998.T.45-1998T48") fails :divided_part
+}
+
+test "a letter that follows a point, and has a digit after it, isn't a part's" {
+  expect expanded("1998.T.45") == "1998.T.45" and expanded("45.b.1") == "45.b.1"
+  expect number(each("1998.T.45", "45.b.1")).part is none
 }
 
 table Fragment | text: Str {
@@ -59,6 +69,21 @@ test "each number that's shown reads back as itself" (fragments: List<Fragment>)
   for label in span.expand() { expect read(label.text()).expand() == [label] }
 }
 
+test "a cell is refused for a digit after a part's letter exactly when it has one" (
+  fragments: List<Fragment>,
+) {
+  cell = fragments.map(each => each.text).join("")
+  shape = cell.replace("0", "7")
+  (_, after_part) = shape.cut_text("7b")
+  reason = refusal(cell)
+  expect (reason == :divided_part) == (after_part else "").contains("7")
+}
+
+fn refusal(cell: Str) -> Unreadable? {
+  _ = read(cell) catch reason { return reason }
+  none
+}
+
 // These tests write a number in a generated way, and know which number they meant.
 table Series | spellings: List<Text> {
   plain      | [""]
@@ -67,7 +92,7 @@ table Series | spellings: List<Text> {
   year       | ["1998.", "1998/", "01998."]
   lot        | ["1998.1.", "1998/01/", "1998.1/"]
   other_lot  | ["1998.10.", "1998/010."]
-  lettered   | ["1998.T.", "1998t"]
+  lettered   | ["1998.T.", "1998/t"]
 }
 
 type Serial = Int where 0 <= it <= 120
