@@ -527,3 +527,48 @@ test "a tag with a digit after its part's letter is unmatched, and refuses nothi
       """
   })
 }
+
+test "a return that's mistyped into the future doesn't hide a lost piece" with scenarios {
+  with_tool(() => {
+    write_file(
+      "loans.csv",
+      "number,borrower,out,returned\n7,Museo Comunitario,2019-03-01,2091-08-28\n",
+    )
+    expect run_on(
+      "number,object\n7,huipil\n",
+      "tag,location\n",
+      "--loans loans.csv --on 2024-11-30",
+    )
+      == CommandResult {
+        exit_code: 2,
+        stderr: "reconcile: loans.csv, row 2: returned \"2091-08-28\" is later than today\n",
+      }
+  })
+}
+
+test "a piece may have come back since the survey, or be due or go out in the future"
+    with scenarios {
+  with_tool(() => {
+    write_file(
+      "loans.csv",
+      """
+        number,borrower,out,due,returned
+        7,Museo Comunitario,2024-03-01,2091-03-01,2024-12-15
+        7,Casa de la Cultura,2090-01-10,,
+        """,
+    )
+    result =
+      run_on("number,object\n7,huipil\n", "tag,location\n", "--loans loans.csv --on 2024-11-30")
+    expect result.exit_code == 0 and result.stderr == ""
+    expect result.stdout == """
+      Registered pieces: 1 (0 found, 1 on loan, 0 in doubt, 0 missing)
+      Surveyed pieces: 0 (0 matched, 0 untagged, 0 with unmatched tags)
+      Outfits: 0 (0 complete, 0 incomplete)
+
+      ON LOAN (1)
+        7: on loan to Museo Comunitario since 2024-03-01, due 2091-03-01
+          register row 2: huipil
+
+      """
+  })
+}
