@@ -75,6 +75,17 @@ fn reconcile(options: Options) -> Reconciliation? {
       and renumberings.read never failed
       and loans.read never failed)
 
+  // A loan whose return is dated after today never accounts for a piece.
+  claim if result is some(reconciled) {
+    every account in reconciled.ledger.accounts {
+      every open in account.loans {
+        if open.loan.returned is some(back) {
+          any Clock.now() returned now { back <= time.date(now) }
+        }
+      }
+    }
+  }
+
   pieces = load(options.register, text => register.read(text, options.longest_range))
   finds = load(options.survey, text => survey.read(text))
   changes = load_renumberings(options)
