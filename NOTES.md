@@ -7,7 +7,6 @@ SPEC.md gives no file formats, so those in README.md are ours. Where a record co
 - **Did a later scheme reuse an earlier one's numbers, or were objects entered again under their new numbers?** The files can't tell these apart. Entries that lead to the same current number are left in doubt, and none of them counts as found, so an outfit's list doesn't say where such a part's tag was seen. If only one of the two objects is registered, nothing is flagged: with 5 changed to 12, and an earlier 12 to 30, a tag that says 30 finds 5.
 - **Does a loan of 45 cover 45a, 45b and 45c?** We assume not, since a part may have been lost before the loan. The loan is listed to be checked, and counts once it's written as 45a-c.
 - **Should a column that isn't read need attention?** It gets a note, and the exit code can still be 0. So with `due` headed `vence`, no loan is overdue.
-- **Can `returned` hold a date that hasn't come yet?** We take any date as written, so 2091 typed for 2019 leaves the piece on loan. A date after today could be refused.
 - **Does a row from 45b to 45b keep that part out of its outfit's renumbering?** We assume not, since such a row may mean that the number survived one change of scheme and not the next.
 - **Does a part that moved to another outfit still count for the old one?** We judge the two as one, under one of their numbers, so a complete outfit is listed if the other isn't complete.
 - **Do the records say "s/d" or "n/a" for an unknown fiber or technique?** Those are compared as words, so they agree with each other, and can rule out a good candidate. Only a cell with no letters or digits counts as not recorded.
@@ -21,6 +20,7 @@ SPEC.md gives no file formats, so those in README.md are ours. Where a record co
 5. A loan accounts for a piece only if the piece was out on the day of the survey.
 6. Nothing drops out: every registered piece and every surveyed piece is in the reconciliation, and so is every open loan.
 7. A reconciliation exits with 0 only if nothing needs attention, and none is made if a file was refused.
+8. A loan whose return is dated after today never accounts for a piece.
 
 ## Other rules
 - An unlettered entry beside lettered ones, such as 45 with 45a and 45b, is one more part, and has to be found too.

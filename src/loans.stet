@@ -44,7 +44,11 @@ pub fn all_open_on(book: [Loan], day: Date) -> List<OpenLoan> {
   book.filter_map(loan => loan.open_on(day))
 }
 
-pub fn read(text: Str, longest_range: Int) -> Sheet<List<Loan>> {
+pub fn read(text: Str, longest_range: Int, today: Date) -> Sheet<List<Loan>> {
+  claim if succeeds {
+    every loan in result.contents { (loan.returned else today) <= today }
+  }
+
   // If a misspelled `returned` were ignored, every loan ever made would count as open.
   columns = Columns { required: ["number", "borrower", "out", "returned"], optional: ["due"] }
   sheet = sheets.read(text, columns, row => {
@@ -53,6 +57,10 @@ pub fn read(text: Str, longest_range: Int) -> Sheet<List<Loan>> {
     out = read_date(row, "out")
     due = read_later_date(row, "due", out)
     returned = read_later_date(row, "returned", out)
+    if returned is some(back) and back > today {
+      fail row.mistake("returned", "is later than today")
+    }
+
     labels.map(label => Loan { row: row.number(), label, borrower, out, due, returned })
   })
 

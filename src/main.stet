@@ -106,7 +106,8 @@ fn load_renumberings(options: Options) -> Renumberings? {
 fn load_open_loans(options: Options) -> List<OpenLoan>? {
   file = options.loans else return List<OpenLoan>()
   day = options.on else panic("Options has a day whenever it has loans")
-  book = try load(file, text => loans.read(text, options.longest_range))
+  today = time.date(Clock.now())
+  book = try load(file, text => loans.read(text, options.longest_range, today))
   loans.all_open_on(book, day)
 }
 

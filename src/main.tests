@@ -1,5 +1,6 @@
 // These tests run the real main on a simulated machine.
 import csv
+import time
 import server/scenarios { CommandResult, run_command, start_command, write_file }
 
 fn with_tool(scene: fn()) { scenarios.run(main, autostart: false, scene) }
@@ -572,3 +573,34 @@ test "a piece may have come back since the survey, or be due or go out in the fu
       """
   })
 }
+
+type DaysAhead = Int where -2 <= it <= 2
+
+test "the clock refuses a return after today, and decides nothing else" (
+  lent: DaysAhead,
+  due: DaysAhead,
+  surveyed: DaysAhead,
+  back: DaysAhead?,
+) with scenarios {
+  with_tool(() => {
+    // It's the first or the last minute of a day.
+    midnight = time.date(Clock.now() + 24h).start_of_day()
+    scenarios.move_clock(midnight + each(30s, 24h - 30s) - Clock.now())
+
+    out = min(lent, min(due, back else due))
+    dates = [some(out), due, back].map(days => if days is some(n) {
+      "{date_after(midnight, n)}"
+    } else {
+      ""
+    })
+
+    write_file("loans.csv", "number,borrower,out,due,returned\n7,M,{dates.join(",")}\n")
+    options = "--loans loans.csv --on {date_after(midnight, surveyed)}"
+    result = run_on("number\n7\n", "tag,location\n", options)
+
+    is_settled = out <= surveyed and surveyed <= due and surveyed < (back else 9)
+    expect result.exit_code == if (back else 0) > 0 { 2 } else if is_settled { 0 } else { 1 }
+  })
+}
+
+fn date_after(start: Moment, days: Int) -> time.Date { time.date(start + 24h * days) }

@@ -155,10 +155,11 @@ fn expect_agreement(records: [Record]) {
 
   expect not world.is_contradictory()
   day = Date.of(2026, 1, survey_day) else panic("that's a date")
+  today = Date.of(2026, 1, 3) else panic("that's a date")
   result = Reconciliation.new(
     Catalog.new(register.read(world.register_file, 9).contents, numbering),
     survey.read(world.survey_file).contents,
-    loans.all_open_on(loans.read(world.loans_file, 9).contents, day),
+    loans.all_open_on(loans.read(world.loans_file, 9, today).contents, day),
     1000,
   )
 

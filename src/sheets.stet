@@ -55,6 +55,13 @@ pub fn read<T: Owned>(
   columns: Columns,
   read_row: fn(Row) -> T fails Mistake,
 ) -> Sheet<List<T>> {
+  // Whatever `read_row` makes sure of is true of every item.
+  claim if succeeds {
+    every item in result.contents {
+      any row: Row { read_row(row) returns made and identical(made, item) }
+    }
+  }
+
   var reader = csv.reader(text, separator(text, columns))
   names = read_header(edit reader, columns)
   var rows = List<T>(), mistakes = List<Mistake>(), is_filled = List.filled(names.size, false)

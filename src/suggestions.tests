@@ -152,13 +152,11 @@ fn expect_agreement(pieces: [(Cloth, Fate)], strays: [Cloth], most: Size) {
     survey_file.add("{["", "s/n", "T-1"][at % 3]},B,Mitla,xha,{stray.cells()}\n")
   }
 
+  day = Date.of(2026, 1, 1) else panic("that's a date")
   ledger = accounts.draw_up(
     Catalog.new(register.read(register_file, 1).contents, Renumberings.empty()),
     survey.read(survey_file).contents,
-    loans.all_open_on(
-      loans.read(loans_file, 1).contents,
-      Date.of(2026, 1, 1) else panic("that's a date"),
-    ),
+    loans.all_open_on(loans.read(loans_file, 1, day).contents, day),
   )
 
   leads = for_strays(ledger, most)
