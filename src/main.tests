@@ -604,3 +604,54 @@ test "the clock refuses a return after today, and decides nothing else" (
 }
 
 fn date_after(start: Moment, days: Int) -> time.Date { time.date(start + 24h * days) }
+
+test "s/d isn't taken for a fiber or a technique, and is printed as written" with scenarios {
+  with_tool(() => {
+    columns = "object,fiber,technique,length_cm,width_cm"
+    result = run_on(
+      "number,{columns}\n7,huipil,s/d,s/d,100,80\n",
+      "tag,location,{columns}\n,Box 9,huipil,algodón,brocado,100,80\n,Box 9,sarape,s/d,s/d,220,140\n",
+    )
+    expect result.exit_code == 1
+    expect result.stdout == """
+      Registered pieces: 1 (0 found, 0 on loan, 0 in doubt, 1 missing)
+      Surveyed pieces: 2 (0 matched, 2 untagged, 0 with unmatched tags)
+      Outfits: 0 (0 complete, 0 incomplete)
+
+      MISSING (1)
+        7: missing
+          register row 2: huipil | s/d | s/d | 100 x 80 cm
+
+      UNTAGGED PIECES (2)
+        Box 9: no tag
+          survey row 2: huipil | algodón | brocado | 100 x 80 cm
+          suggestion only: 7? fiber not recorded, technique not recorded, size agrees
+            register row 2: huipil | s/d | s/d | 100 x 80 cm
+        Box 9: no tag
+          survey row 3: sarape | s/d | s/d | 220 x 140 cm
+          no candidates
+
+      """
+  })
+}
+
+test "a size that wasn't recorded refuses nothing, and is printed as a blank one" with scenarios {
+  with_tool(() => {
+    result = run_on(
+      """
+        number,object,community,term,fiber,technique,length_cm,width_cm
+        7,huipil,s/d,n/a,algodón,Desconocida,S/D,?
+        """,
+      """
+        tag,location,object,fiber,technique,length_cm,width_cm
+        ,Box 9,huipil,algodón,brocado,100,sin datos
+        """,
+      "--csv",
+    )
+    expect result.exit_code == 1 and result.stderr == ""
+    expect result.stdout.lines()[1..] == [
+      "missing,7,7,,,,,,2,huipil,s/d,n/a,algodón,Desconocida,,,,,,,,,,,,",
+      "untagged,,,,,,,7?,,,,,,,,,2,,Box 9,huipil,,,algodón,brocado,100,",
+    ]
+  })
+}
