@@ -655,3 +655,55 @@ test "a size that wasn't recorded refuses nothing, and is printed as a blank one
     ]
   })
 }
+
+const ways_to_say_not_recorded: List<Text> = [
+  "s/d", "n/d", "n/a", "sin datos", "desconocido", "desconocida", "unknown",
+  "?", "-", "¿?", "—", "...", ",", "™", "",
+]
+
+type Way = Size where it < ways_to_say_not_recorded.size
+type Casing = lower | upper | capitalized
+type Cell = recorded(is_usual: Bool) | unrecorded(way: Way, casing: Casing, is_padded: Bool)
+
+// The cells are a fiber, a technique, a length and a width.
+fn description(cells: [Cell; 4], is_left_blank: Bool) -> Text {
+  values = [("lana", "seda"), ("sarga", "gasa"), ("100", "95"), ("80", "40")]
+  List
+    .filled_by(4, at => match cells[at] {
+      :recorded(is_usual) => cell(if is_usual { values[at].0 } else { values[at].1 })
+      :unrecorded(_, _, _) if is_left_blank => ""
+      :unrecorded(way, casing, is_padded) => {
+        words = ways_to_say_not_recorded[way]
+        initial = words.first_bytes(1)
+        cased: Text = match casing {
+          :lower => words
+          :upper => words.upper_ascii()
+          :capitalized => initial.upper_ascii() + words.trim_prefix(initial)
+        }
+
+        cell(if is_padded { " {cased}\u{a0}" } else { cased })
+      }
+    })
+    .join(",")
+}
+
+fn candidates_for(pieces: [[Cell; 4]], strays: [[Cell; 4]], is_left_blank: Bool) -> List<Text> {
+  columns = "fiber,technique,length_cm,width_cm"
+  var register = "number,{columns}\n", survey = "tag,location,{columns}\n"
+  for at, cells in pieces { register.add("{at},{description(cells, is_left_blank)}\n") }
+  for cells in strays { survey.add(",A,{description(cells, is_left_blank)}\n") }
+
+  result = run_on(register, survey, "--suggestions 1000")
+  expect result.stderr == ""
+  result.stdout.lines().filter(line => not line.contains(" row ")).map(line => "{line}")
+}
+
+test "any way of saying not recorded gives the candidates that a blank would" (
+  pieces: List<[Cell; 4]>,
+  strays: List<[Cell; 4]>,
+) with scenarios {
+  with_tool(() => {
+    expect candidates_for(pieces, strays, is_left_blank: false)
+      == candidates_for(pieces, strays, is_left_blank: true)
+  })
+}

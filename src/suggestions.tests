@@ -42,6 +42,8 @@ test "a piece with no description gets no suggestions" { expect suggested(",B,,,
 // The rest is a slow model of README.md's rules for candidates. It's told what each cell means.
 table Words    | cell: Str         | items: Str {
   blank        | ""                | ""
+  no_data      | "S/D"             | ""
+  unknown      | " desconocida"    | ""
   wool         | "lana"            | "wool"
   cotton       | "Algodón"         | "cotton"
   cotton_again | "ALGODON?"        | "cotton"
@@ -53,6 +55,8 @@ table Words    | cell: Str         | items: Str {
 // These are just within and just outside a tenth of each other.
 table Side  | cell: Str | hundredths: Int {
   blank     | ""        | 0
+  no_data   | "n/d"     | 0
+  queried   | "?"       | 0
   meter     | "100"     | 10_000
   shrunk    | "90"      | 9000
   shorter   | "89.99"   | 8999
@@ -71,7 +75,7 @@ fn Cloth.cells(self) -> Text {
 }
 
 fn words_verdict(one: Words, other: Words) -> Str {
-  if one is :blank or other is :blank { return "not recorded" }
+  if one.items.is_empty() or other.items.is_empty() { return "not recorded" }
   if one.items == other.items { return "agrees" }
   is_shared =
     ["wool", "cotton"].any(item => one.items.contains(item) and other.items.contains(item))
@@ -84,7 +88,7 @@ fn thousandths_apart(one: Side, other: Side) -> Int {
 
 fn size_verdict(one: Cloth, other: Cloth) -> (Str, Int) {
   sides = [(one.length, other.length), (one.width, other.width)]
-  match sides.filter(((this, that)) => this is not :blank and that is not :blank)[..] {
+  match sides.filter(((this, that)) => this.hundredths > 0 and that.hundredths > 0)[..] {
     [] => ("not recorded", 1000)
     [(this, that)] => {
       gap = thousandths_apart(this, that)
