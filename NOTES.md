@@ -9,7 +9,6 @@ SPEC.md gives no file formats, so those in README.md are ours. Where a record co
 - **Should a column that isn't read need attention?** It gets a note, and the exit code can still be 0. So with `due` headed `vence`, no loan is overdue.
 - **Does a row from 45b to 45b keep that part out of its outfit's renumbering?** We assume not, since such a row may mean that the number survived one change of scheme and not the next.
 - **Does a part that moved to another outfit still count for the old one?** We judge the two as one, under one of their numbers, so a complete outfit is listed if the other isn't complete.
-- **Do the records say "s/d" or "n/a" for an unknown fiber or technique?** Those are compared as words, so they agree with each other, and can rule out a good candidate. Only a cell with no letters or digits counts as not recorded.
 - **Will the spreadsheet be opened by a double click?** Its cells are left exactly as recorded, so Excel may take a term that begins with = or - for a formula, and show 1998.10 as 1998.1. Guarding them would add an apostrophe to the term.
 
 ## Rules that must always hold
@@ -21,6 +20,7 @@ SPEC.md gives no file formats, so those in README.md are ours. Where a record co
 6. Nothing drops out: every registered piece and every surveyed piece is in the reconciliation, and so is every open loan.
 7. A reconciliation exits with 0 only if nothing needs attention, and none is made if a file was refused.
 8. A loan whose return is dated after today never accounts for a piece.
+9. Writing "not recorded" in one of README.md's ways gives the same candidates, in the same order, as leaving the cell blank.
 
 ## Other rules
 - An unlettered entry beside lettered ones, such as 45 with 45a and 45b, is one more part, and has to be found too.

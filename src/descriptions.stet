@@ -21,6 +21,17 @@ pub const columns: List<Text> = [
   "object", "community", "term", "fiber", "technique", "length_cm", "width_cm",
 ]
 
+const words_for_not_recorded: List<Text> = [
+  "s/d", "n/d", "n/a", "sin datos", "desconocido", "desconocida", "unknown",
+]
+
+// This is for fibers, techniques and sizes. Any other cell means what it says.
+pub fn is_recorded(cell: Str) -> Bool {
+  text = unicode.trim(cell)
+  text.chars.any(c => unicode.is_letter(c) or unicode.is_digit(c))
+    and not words_for_not_recorded.any(words => text.equals_no_case_ascii(words))
+}
+
 pub fn read(row: Row) -> Description {
   claim if succeeds {
     result.community == row.cell("community") and result.term == row.cell("term")
@@ -38,7 +49,7 @@ pub fn read(row: Row) -> Description {
 }
 
 fn read_measure(row: Row, column: Str) -> Measure? {
-  if row.is_blank(column) { return none }
+  if not is_recorded(row.cell(column)) { return none }
   text = unicode.trim(row.cell(column)).replace(",", ".")
 
   // With three places, the mark may be separating thousands.

@@ -95,6 +95,7 @@ const conjunctions: List<Text> = ["y", "e", "con", "and", "with"]
 // Turns "Algodón y seda cruda" into " algodon " and " seda cruda ". The outer spaces let
 // `contains` match whole words only.
 fn phrases(cell: Str) -> List<Text> {
+  if not descriptions.is_recorded(cell) { return [] }
   var found = List<Text>()
   for item in text_search.fold(cell).split_in(list_marks) {
     words = unicode.split_where(item, c => not unicode.is_letter(c) and not c.is_digit())

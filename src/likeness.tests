@@ -32,6 +32,11 @@ test "blanks don't agree with each other" {
   expect sizes("|", each("|", "80|60")) == :unknown and sizes("80|", "|80") == :unknown
 }
 
+test "only a whole cell can say that nothing was recorded" {
+  expect fibers(each("fibra desconocida", "seda (s/d)", "s d", "sd", "ñ", "7"), "lana") == :differs
+  expect fibers("lana, s/d", "lana") == :partly
+}
+
 test "sizes agree within a tenth, either way round" {
   expect sizes("100|50", each("90|45", "45|90", "111|55.5")) == :agrees
   expect sizes("100|50", each("89.99|50", "100|44.99", "111.12|50", "100|100")) == :differs

@@ -28,6 +28,12 @@ test "every bad row is reported" {
   ]
 }
 
+test "a bad size isn't taken for one that wasn't recorded" {
+  size = each("ca. 90", "0", "-5", "90?", "s/d 90", "s/n", "x", "９０")
+  expect mistakes("number,length_cm\n1,{size}\n")
+    == ["2: length_cm \"{size}\" isn't a size like 85 or 85.5"]
+}
+
 test "a file that isn't a register is refused" {
   expect mistakes(each("", "tag,location\n")) == ["1: there's no column named number"]
   expect mistakes(";\n\"tag\";\"location\"\n") == ["2: there's no column named number"]
