@@ -61,7 +61,7 @@ The proofs hold for all records once they've been read, in any run that finishes
 | Renumberings | A table is refused exactly when it gives a number two successors or has a circle. Otherwise every row that changes a number is followed, and a piece's current number is the end of its chain. | Pairing up the numbers in a row's two ranges. |
 | Tags and loans | A tag or a loan counts for a piece exactly when one's number became the other's, or is the same, and no other entry has the same current number. A piece whose `tag` cell is empty is never counted as a registered one, and no surveyed piece is counted for two. A loan is open exactly when the piece had gone out and not come back. One whose return is dated after today never accounts for a piece. Every registered piece gets a status, and every surveyed piece and open loan is either matched or set aside. | Reading the number on a tag, and the reason that's given for setting one aside. That a return after today gets the book refused, and that one up to today doesn't. |
 | Outfits | An outfit holds all the pieces that share its number or that renumberings join to it, and no others. Each piece that has or has had a letter is in exactly one. An outfit is complete exactly when each of its parts is found or on loan. | The outfit's name. |
-| Candidates | Only a piece that's missing or in doubt, and that agrees in more ways than it differs, is suggested. The list is as long as it may be, is in order, and passes over no closer piece. Sizes agree exactly when both sides are within a tenth, either way round. | That a cell which says "not recorded" counts as a blank one. Comparing fibers and techniques, when sizes partly agree, the score that says which is closer, and the order of ties. |
+| Candidates | Only a piece that's missing or in doubt, and that agrees in more ways than it differs, is suggested. The list is as long as it may be, is in order, and passes over no closer piece. Sizes agree exactly when both sides are within a tenth, either way round. A fiber or technique that counts as not recorded is compared just as a blank one is, and such a size is left out. | Which cells count as not recorded, comparing fibers and techniques, when sizes partly agree, the score that says which is closer, and the order of ties. |
 | The spreadsheet | Read back as CSV, it has a row for every registered piece, surveyed piece and unmatched loan. Each source's community and term are unchanged, in that source's columns. Locations, `status` and `outfit_status` are right. A registered piece has its own `number` and `registered_as`, and an unidentified piece's are blank. | How a number is spelled, and the other columns. |
 | The report | It has lines for every piece that wasn't simply found, every unidentified piece and its candidates, every unmatched loan, and every part of an incomplete outfit. A piece's line gives its current number, and where it was found or who has borrowed it. A source's line gives that source's row, community and term, unchanged except that control characters are spelled out. | The counts, the headings, the order of the lines, that there are no others, and the rest of their wording. |
 | Exit codes | Apart from `--help`, it exits with 0 or 1 only after printing the whole report or spreadsheet. That's 0 exactly when each registered piece is in one place, every surveyed piece and open loan is matched, and no loan is overdue. Nothing is reconciled if any file was refused. | That the files and options reach the reconciliation as given, and the messages about mistakes. |

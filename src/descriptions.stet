@@ -27,6 +27,8 @@ const words_for_not_recorded: List<Text> = [
 
 // This is for fibers, techniques and sizes. Any other cell means what it says.
 pub fn is_recorded(cell: Str) -> Bool {
+  claim if cell.is_empty() { not result }
+
   text = unicode.trim(cell)
   text.chars.any(c => unicode.is_letter(c) or unicode.is_digit(c))
     and not words_for_not_recorded.any(words => text.equals_no_case_ascii(words))
@@ -35,6 +37,13 @@ pub fn is_recorded(cell: Str) -> Bool {
 pub fn read(row: Row) -> Description {
   claim if succeeds {
     result.community == row.cell("community") and result.term == row.cell("term")
+  }
+
+  claim if succeeds {
+    result.fiber == row.cell("fiber")
+      and result.technique == row.cell("technique")
+      and (result.length is not none) == is_recorded(row.cell("length_cm"))
+      and (result.width is not none) == is_recorded(row.cell("width_cm"))
   }
 
   Description {

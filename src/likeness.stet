@@ -33,8 +33,13 @@ pub fn Traits.new(description: Description) -> Traits {
   }
 }
 
+spec fn say_the_same(one: Text, other: Text) -> Bool {
+  one == other or (not descriptions.is_recorded(one) and not descriptions.is_recorded(other))
+}
+
+// Nor does it matter whether a cell is blank, or how else it says that nothing was recorded.
 pub proof fn only_fiber_technique_and_size_count(one: Description, other: Description) {
-  require one.fiber == other.fiber, one.technique == other.technique
+  require say_the_same(one.fiber, other.fiber), say_the_same(one.technique, other.technique)
   require one.length == other.length, one.width == other.width
   claim Traits.new(one) == Traits.new(other)
 }
