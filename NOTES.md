@@ -1,15 +1,7 @@
 # Notes
 
 ## Open questions
-SPEC.md gives no file formats, so those in README.md are ours. Where a record could be read two ways, the program prefers the reading that doesn't hide a lost piece. The questions say where one could still be hidden.
-
-- **Does one of the museum's schemes put a hyphen between digits, as in 85-120?** We read that as a range, as museums usually write one. Such a number has to be typed as 85.120. Otherwise a loan of that one piece counts for pieces 85 to 120.
-- **Did a later scheme reuse an earlier one's numbers, or were objects entered again under their new numbers?** The files can't tell these apart. Entries that lead to the same current number are left in doubt, and none of them counts as found, so an outfit's list doesn't say where such a part's tag was seen. If only one of the two objects is registered, nothing is flagged: with 5 changed to 12, and an earlier 12 to 30, a tag that says 30 finds 5.
-- **Does a loan of 45 cover 45a, 45b and 45c?** We assume not, since a part may have been lost before the loan. The loan is listed to be checked, and counts once it's written as 45a-c.
-- **Should a column that isn't read need attention?** It gets a note, and the exit code can still be 0. So with `due` headed `vence`, no loan is overdue.
-- **Does a row from 45b to 45b keep that part out of its outfit's renumbering?** We assume not, since such a row may mean that the number survived one change of scheme and not the next.
-- **Does a part that moved to another outfit still count for the old one?** We judge the two as one, under one of their numbers, so a complete outfit is listed if the other isn't complete.
-- **Will the spreadsheet be opened by a double click?** Its cells are left exactly as recorded, so Excel may take a term that begins with = or - for a formula, and show 1998.10 as 1998.1. Guarding them would add an apostrophe to the term.
+None.
 
 ## Rules that must always hold
 1. An outfit is complete only when every registered part is found or on loan.
@@ -24,10 +16,11 @@ SPEC.md gives no file formats, so those in README.md are ours. Where a record co
 
 ## Other rules
 - An unlettered entry beside lettered ones, such as 45 with 45a and 45b, is one more part, and has to be found too.
-- If a renumbering moves a part from one outfit to another, the two are judged as one outfit, whether or not that part is registered.
+- If a renumbering moves a part from one outfit to another, the two are judged as one outfit, whether or not that part is registered. They go under one of their numbers, so a complete outfit is listed if the other isn't complete.
 - A piece that has a letter, or once had one, is an outfit even if it has no other parts.
 - An entry's description applies to each piece that it covers. To give parts their own sizes, enter them in rows of their own.
-- A renumbering table that gives a number two successors, or that goes round in a circle, is refused. A row that keeps a number is ignored.
+- A renumbering table that gives a number two successors, or that goes round in a circle, is refused.
+- Entries that are in doubt never count as found, so an outfit's list doesn't say where such a part's tag was seen.
 - A piece that's tagged in two places, found while on loan or lent twice at once is accounted for, and is listed under records that disagree.
 - An overdue loan still accounts for its piece. It's flagged, and it needs attention.
 - A loan that wasn't open on the day of the survey isn't matched or listed.
@@ -35,5 +28,5 @@ SPEC.md gives no file formats, so those in README.md are ours. Where a record co
 - Fibers and techniques are compared as lists, without case or accents, and aren't translated. Communities and terms are never compared.
 - A size is above zero, and has at most two decimal places, after a point or a comma. If only one side can be compared, it partly agrees at best, and isn't tried the other way round.
 - Each of a candidate's fiber, technique and size scores 2 if it agrees, 1 if it partly agrees and -1 if it differs. A tie goes to the nearer size, and then to the earlier entry.
-- An unknown column is ignored, with a note on standard error, as is a column that has no name but isn't empty. Only a known column is refused for appearing twice. Blank rows are skipped, even above the header.
+- An unknown column is ignored, with a note on standard error, as is a column that has no name but isn't empty. Neither changes the exit code, so with `due` headed `vence`, no loan is overdue. Only a known column is refused for appearing twice. Blank rows are skipped, even above the header.
 - The report spells out a control character, such as a line break in a cell, as `<U+000A>`. The spreadsheet keeps it as it is.

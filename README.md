@@ -31,7 +31,7 @@ Each is CSV in UTF-8, with commas or semicolons, and column names in its first r
 | Renumberings | `old`, `new` | |
 | Loans | `number`, `borrower`, `out`, `returned` (blank until it's back) | `due` |
 
-`term` is the maker's own word for the piece. Dates are written as 2026-11-30. In a spreadsheet, format or import the columns as text, or it may turn 1998.10 into 1998.1, or run a cell that begins with = as a formula.
+`term` is the maker's own word for the piece. Dates are written as 2026-11-30. The cells of `--csv` go out as recorded, with nothing to guard them. So in a spreadsheet, format or import the columns as text, or it may turn 1998.10 into 1998.1, or run a cell that begins with = or - as a formula.
 
 A fiber, technique, length or width counts as not recorded if the whole cell, apart from case and outer spaces, is `s/d`, `n/d`, `n/a`, `sin datos`, `desconocido`, `desconocida` or `unknown`, or has no letters or digits, like `?` or `-`. Such a fiber or technique is still printed as written, and such a size is printed as a blank one is. Any other bad size, such as `ca. 90` or `0`, is refused.
 
@@ -43,14 +43,15 @@ A loan book is refused if any `returned` is later than today, by the computer's 
 | a range | `112-118`, `T-45-48`, `T-45-T-48`, `1998.12.3-7` |
 | an outfit's parts | `45a-c`, `1998.12.3a,c-e` |
 
-Case and leading zeros don't matter, so `t45B` is `T-045b`. Groups of digits are separated by `.` or `/`, which mean the same. A dash or a space may follow a series' letters or come before a part's letter. Any other dash after the first digit makes a range, so `1998-T-45` has to be typed as `1998.T.45`.
+Case and leading zeros don't matter, so `t45B` is `T-045b`. Groups of digits are separated by `.` or `/`, which mean the same. A dash or a space may follow a series' letters or come before a part's letter. Any other dash after the first digit makes a range, so `1998-T-45` has to be typed as `1998.T.45`. A hyphen between digits is always a range: a loan of `85-120` counts for pieces 85 to 120, and one piece with that number has to be typed as `85.120`.
 
 Each part has one letter, at the end of its number. A number in which a letter comes straight after a digit, and a digit comes later, is refused: `45b.1`, `45b1`, `45a/45b`, and `1998T45` too. On a tag it refuses nothing, and is listed as an unmatched tag. A letter that follows a point or a slash isn't caught this way. So `45.b.1` is a piece of its own, as `1998.T.45` is, and outfit 45 can be called complete without it.
 
 ## How it decides
-- **Renumberings** are followed to the end of their chain, and a tag or a loan may use any number that the piece has had. A row may change a range, if both sides are as long. Parts keep their letters when their outfit is renumbered, unless they have rows of their own.
+- **Renumberings** are followed to the end of their chain, and a tag or a loan may use any number that the piece has had. A row may change a range, if both sides are as long. Parts keep their letters when their outfit is renumbered, unless a row of their own gives them another number. A row that keeps a number, such as 45b to 45b, is ignored, so that part still follows its outfit.
+- **A number is taken never to have been reused.** A museum whose schemes did reuse numbers must give each scheme a prefix. Otherwise, with 5 changed to 12, and an earlier 12 that isn't registered changed to 30, a tag that says 30 finds 5.
 - **Each registered piece** is *found* if a tag names it, or else *on loan* if it had gone out by the day of the survey and hadn't come back by that day. It's *in doubt* if another entry leads to the same current number, whatever the tags say. Otherwise it's *missing*.
-- **An outfit** is all the pieces that share a number apart from their letters, before or after any renumbering. A tag that says only `45`, or `45a-c`, doesn't find any of its lettered parts.
+- **An outfit** is all the pieces that share a number apart from their letters, before or after any renumbering. A tag that says only `45`, or `45a-c`, doesn't find any of its lettered parts. Nor does a loan of `45` cover them: it's listed as unmatched, and counts once it's written as `45a-c`.
 - **A candidate** is a piece that's missing or in doubt, and that agrees in more of fiber, technique and size than it differs in. Sizes agree within a tenth, either way round. The closest come first. Only a person can confirm one, by tagging the piece and correcting the survey.
 
 ## What's proved and what's tested
@@ -68,4 +69,4 @@ The proofs hold for all records once they've been read, in any run that finishes
 
 Reading the files is only tested, including the expansion of ranges and outfits, and that no row or cell is lost or changed on the way in. Those tests use generated numbers, ranges and surveys. Statuses, outfits and candidates are also compared with slow models, and generated names and terms are run through the whole command. A script reconciles 100,000 pieces, 2,000 of them untagged, which takes about a second.
 
-Each unidentified piece is compared with each missing one, so it's much slower when few tags match, as when `--renumberings` is forgotten. With 10,000 of each it takes about 10 seconds, and with twice as many, four times as long.
+Each unidentified piece is compared with each missing one, so it's much slower when few tags match, as when `--renumberings` is forgotten. With 10,000 of each it takes about 10 seconds, and with twice as many, four times as long. That's fast enough for this collection, which has about 10,000 pieces.

@@ -29,6 +29,10 @@ test "a kept number and a repeated row are harmless" {
   expect now("45,045 45,T-1 45,T1", "45") == "T-1"
 }
 
+test "a row that keeps a part's number doesn't stop it from following its outfit" {
+  expect now(each("45b,45b 45,T-1", "45,T-1 45b,45b"), "45b") == "T-1b"
+}
+
 test "two numbers that became the same aren't linked to each other" {
   changes = table_of("1,9 2,9")
   expect changes.are_linked(label("9").number, label("1").number)
