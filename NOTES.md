@@ -13,6 +13,9 @@ None.
 7. A reconciliation exits with 0 only if nothing needs attention, and none is made if a file was refused.
 8. A loan whose return is dated after today never accounts for a piece.
 9. Writing "not recorded" in one of README.md's ways gives the same candidates, in the same order, as leaving the cell blank.
+10. Garments only rule candidates out: the rest are the same, in the same order, as without the table.
+11. A run that finds a tag on a different garment never exits with 0.
+12. Neither a garment nor a location ever gives a piece a number, changes its status or completes an outfit.
 
 ## Other rules
 - An unlettered entry beside lettered ones, such as 45 with 45a and 45b, is one more part, and has to be found too.
@@ -21,12 +24,16 @@ None.
 - An entry's description applies to each piece that it covers. To give parts their own sizes, enter them in rows of their own.
 - A renumbering table that gives a number two successors, or that goes round in a circle, is refused.
 - Entries that are in doubt never count as found, so an outfit's list doesn't say where such a part's tag was seen.
-- A piece that's tagged in two places, found while on loan or lent twice at once is accounted for, and is listed under records that disagree.
+- A piece that's tagged in two places, found while on loan, lent twice at once or tagged on a different garment is accounted for, and is listed once under records that disagree. Each of its rows in the spreadsheet has that note.
 - An overdue loan still accounts for its piece. It's flagged, and it needs attention.
 - A loan that wasn't open on the day of the survey isn't matched or listed.
 - A piece whose tag can't be read or matched gets suggestions, as an untagged one does.
 - Fibers and techniques are compared as lists, without case or accents, and aren't translated. Communities and terms are never compared.
 - A size is above zero, and has at most two decimal places, after a point or a comma. If only one side can be compared, it partly agrees at best, and isn't tried the other way round.
-- Each of a candidate's fiber, technique and size scores 2 if it agrees, 1 if it partly agrees and -1 if it differs. A tie goes to the nearer size, and then to the earlier entry.
+- Each of a candidate's fiber, technique and size scores 2 if it agrees, 1 if it partly agrees and -1 if it differs. Being beside its outfit scores 3. A tie goes to the nearer size, and then to the earlier entry.
+- A part puts the rest of its outfit beside every place where its tag was found, even on a different garment. A part that's on loan or in doubt, and wasn't found, puts them beside nothing.
+- Locations and garments' words lose only their case and their accents, so ñ is n. Spaces and punctuation inside a location count. A glottal stop that's typed as a letter (ꞌ or ʼ) is part of its word, and one that's typed as an apostrophe (' or ’) separates words.
+- Garments go to an entry's letters as those are written, so `45c,a` with "faja y huipil" makes 45c the faja.
+- A garments table may repeat a row, or spell a garment in several ways that have the same words. Of two rows that give a word different garments, the later one is reported.
 - An unknown column is ignored, with a note on standard error, as is a column that has no name but isn't empty. Neither changes the exit code, so with `due` headed `vence`, no loan is overdue. Only a known column is refused for appearing twice. Blank rows are skipped, even above the header.
 - The report spells out a control character, such as a line break in a cell, as `<U+000A>`. The spreadsheet keeps it as it is.
