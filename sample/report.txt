@@ -9,6 +9,7 @@ INCOMPLETE OUTFITS (1)
       survey row 4: huipil | community "Juchitán de Zaragoza" | term "bidaani’" | terciopelo | bordado | 52 x 58 cm
     1998.1.4b (registered as 115b): missing
       register row 3: traje de fiesta | community "Juchitan" | terciopelo | bordado
+      suggestion only: survey row 9 in Box 9?
     1998.1.4c (registered as 115c): on loan to Casa de la Cultura since 2026-09-01, due 2027-02-28
       register row 3: traje de fiesta | community "Juchitan" | terciopelo | bordado
 

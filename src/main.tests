@@ -707,3 +707,56 @@ test "any way of saying not recorded gives the candidates that a blank would" (
       == candidates_for(pieces, strays, is_left_blank: true)
   })
 }
+
+// The lines under one of the report's headings.
+fn section(report: Str, title: Str) -> List<Text> {
+  block = report.split_text("\n\n").first_where(each => each.starts_with(title)) else return []
+  block.lines()[1..].map(line => "{line}")
+}
+
+test "an incomplete outfit says where to look for each part that's a shown candidate"
+    with scenarios {
+  with_tool(() => {
+    result = run_on(
+      "number,fiber\n4a-b,lana\n4c,seda\n",
+      "tag,location,fiber\n99,Box 2,lana\n,Box 3,seda\n,\"Box\n1\",lana\n",
+      "--suggestions 1",
+    )
+    expect section(result.stdout, "INCOMPLETE OUTFITS") == [
+      "  4: 0 of 3 parts accounted for",
+      "    4a: missing",
+      "      register row 2: lana",
+      "      suggestion only: survey row 2 in Box 2?",
+      "      suggestion only: survey row 4 in Box<U+000A>1?",
+      "    4b: missing",
+      "      register row 2: lana",
+      "    4c: missing",
+      "      register row 3: seda",
+      "      suggestion only: survey row 3 in Box 3?",
+    ]
+    expect result.stdout.count("suggestion only: survey row") == 3
+  })
+}
+
+test "parts that share a number don't share the places to look for them" with scenarios {
+  with_tool(() => {
+    write_file("changes.csv", "old,new\n4a,4c\n4b,4c\n")
+    result = run_on(
+      "number,fiber\n4a-b,lana\n4a,seda\n",
+      "tag,location,fiber\n,Box 2,lana\n,Box 3,seda\n",
+      "--suggestions 1 --renumberings changes.csv",
+    )
+    expect section(result.stdout, "INCOMPLETE OUTFITS") == [
+      "  4: 0 of 3 parts accounted for",
+      "    4c (registered as 4a): in doubt",
+      "      register row 2: lana",
+      "      suggestion only: survey row 2 in Box 2?",
+      "    4c (registered as 4b): in doubt",
+      "      register row 2: lana",
+      "    4c (registered as 4a): in doubt",
+      "      register row 3: seda",
+      "      suggestion only: survey row 3 in Box 3?",
+    ]
+    expect result.stdout.count("suggestion only: survey row") == 2
+  })
+}

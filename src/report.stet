@@ -2,6 +2,7 @@
 import ./accounts { Account, Ledger, Status, Stray, StrayLoan }
 import ./descriptions { Description, Measure }
 import ./likeness { Likeness }
+import ./numbers { Number }
 import ./outfits { Outfit }
 import ./page { Page, has_line }
 import ./reconciliation { Reconciliation }
@@ -26,6 +27,21 @@ spec fn lists_lead(text: [u8], lead: Lead) -> Bool {
     }
 }
 
+// Each stray that's offered this part is given as a place to look for it.
+spec fn says_where_to_look(text: [u8], part: Account, leads: [Lead]) -> Bool {
+  every lead in leads {
+    if any candidate in lead.candidates { candidate.account == part } {
+      has_line(text, 3, hint_line(lead.stray.find))
+    }
+  }
+}
+
+spec fn lists_outfit(text: [u8], outfit: Outfit, leads: [Lead]) -> Bool {
+  every part in outfit.parts {
+    lists_account(text, 2, part) and says_where_to_look(text, part, leads)
+  }
+}
+
 pub fn write(reconciliation: Reconciliation) -> Text {
   // Only a piece that was found once, and isn't also on loan, may go unlisted.
   claim every account in reconciliation.ledger.accounts {
@@ -33,16 +49,16 @@ pub fn write(reconciliation: Reconciliation) -> Text {
   }
 
   claim every outfit in reconciliation.outfits {
-    outfit.is_complete() or every part in outfit.parts { lists_account(result, 2, part) }
+    outfit.is_complete() or lists_outfit(result, outfit, reconciliation.leads)
   }
 
   claim every lead in reconciliation.leads { lists_lead(result, lead) }
   claim every stray in reconciliation.ledger.stray_loans { has_line(result, 2, loan_line(stray)) }
 
-  ledger = reconciliation.ledger
+  Reconciliation { ledger, outfits, leads } = reconciliation
   var page = Page.new()
   add_summary(edit page, ledger)
-  add_outfits(edit page, reconciliation.outfits)
+  add_outfits(edit page, outfits, leads)
   add_accounts(edit page, "MISSING", ledger.with_status(:missing))
   add_accounts(edit page, "IN DOUBT: ENTRIES THAT SHARE A NUMBER", ledger.with_status(:in_doubt))
   add_accounts(
@@ -50,7 +66,6 @@ pub fn write(reconciliation: Reconciliation) -> Text {
     "RECORDS THAT DISAGREE",
     ledger.accounts.filter(each => each.has_conflict()),
   )
-  leads = reconciliation.leads
   add_leads(edit page, "UNTAGGED PIECES", leads.filter(lead => lead.stray.find.is_untagged()))
   add_leads(edit page, "UNMATCHED TAGS", leads.filter(lead => not lead.stray.find.is_untagged()))
   add_stray_loans(edit page, ledger.stray_loans)
@@ -71,9 +86,9 @@ fn add_summary(edit page: Page, ledger: Ledger) {
   page.line(0, "Surveyed pieces: {matched + ledger.strays.size} ({kinds})")
 }
 
-fn add_outfits(edit page: Page, outfits: [Outfit]) {
+fn add_outfits(edit page: Page, outfits: [Outfit], leads: [Lead]) {
   claim every outfit in outfits {
-    outfit.is_complete() or every part in outfit.parts { lists_account(page.text, 2, part) }
+    outfit.is_complete() or lists_outfit(page.text, outfit, leads)
   }
 
   incomplete = outfits.filter(outfit => not outfit.is_complete())
@@ -82,24 +97,62 @@ fn add_outfits(edit page: Page, outfits: [Outfit]) {
   if incomplete.is_empty() { return }
 
   page.heading("INCOMPLETE OUTFITS", incomplete.size)
+  hints = hints_of(leads)
   for done, outfit in incomplete {
-    invariant every listed in incomplete[..done] {
-      every part in listed.parts { lists_account(page.text, 2, part) }
-    }
+    invariant every listed in incomplete[..done] { lists_outfit(page.text, listed, leads) }
 
-    add_outfit(edit page, outfit)
+    add_outfit(edit page, outfit, hints)
   }
 }
 
-fn add_outfit(edit page: Page, outfit: Outfit) {
-  claim page.keeps(old page) and every part in outfit.parts { lists_account(page.text, 2, part) }
+// Parts that are in doubt may share a number, and an entry's parts share a row, but none share
+// both.
+data PartKey { row: Size, registered_as: Number }
+
+fn key_of(part: Account) -> PartKey {
+  PartKey { row: part.piece.entry.row, registered_as: part.piece.label.number }
+}
+
+// The lines that say where to look for each piece, in the survey's order.
+type Hints = Map<PartKey, List<Text>>
+
+fn hints_of(leads: [Lead]) -> Hints {
+  claim every lead in leads {
+    every candidate in lead.candidates {
+      result.get(key_of(candidate.account)) is some(lines) and lines.has(hint_line(lead.stray.find))
+    }
+  }
+
+  var hints = Hints()
+  for lead in leads {
+    for candidate in lead.candidates {
+      hints.get_or_insert(key_of(candidate.account), []).push(hint_line(lead.stray.find))
+    }
+  }
+
+  hints
+}
+
+fn hint_line(find: Find) -> Text { "suggestion only: survey row {find.row} in {find.location}?" }
+
+fn add_outfit(edit page: Page, outfit: Outfit, hints: Hints) {
+  claim page.keeps(old page) and every part in outfit.parts {
+    lists_account(page.text, 2, part)
+      and if hints.get(key_of(part)) is some(lines) {
+        every line in lines { has_line(page.text, 3, line) }
+      }
+  }
 
   present = outfit.parts.count(part => part.status().is_accounted_for)
   page.line(
     1,
     "{outfit.name}: {present} of {outfit.parts.size.with_noun("part", "parts")} accounted for",
   )
-  for part in outfit.parts { add_account(edit page, 2, part) }
+  for part in outfit.parts {
+    add_account(edit page, 2, part)
+    lines = hints.get(key_of(part)) else continue
+    for line in lines { page.line(3, line) }
+  }
 }
 
 fn add_accounts(edit page: Page, title: Str, accounts: [Account]) {
