@@ -53,6 +53,7 @@ Each part has one letter, at the end of its number. A number in which a letter c
 - **Each registered piece** is *found* if a tag names it, or else *on loan* if it had gone out by the day of the survey and hadn't come back by that day. It's *in doubt* if another entry leads to the same current number, whatever the tags say. Otherwise it's *missing*.
 - **An outfit** is all the pieces that share a number apart from their letters, before or after any renumbering. A tag that says only `45`, or `45a-c`, doesn't find any of its lettered parts. Nor does a loan of `45` cover them: it's listed as unmatched, and counts once it's written as `45a-c`.
 - **A candidate** is a piece that's missing or in doubt, and that agrees in more of fiber, technique and size than it differs in. Sizes agree within a tenth, either way round. The closest come first. Only a person can confirm one, by tagging the piece and correcting the survey.
+- **A candidate is beside its outfit** if another part of that outfit was found in the unidentified piece's location, apart from case, accents and outer spaces. That counts as one more agreement, and weighs more than any other. The suggestion ends with `, beside 45a`, the current number of the first such part in the register.
 - **The list of incomplete outfits** says where to look. Under a part it has a line such as `suggestion only: survey row 9 in Box 9?` for each unidentified piece whose shown candidates include that part, in the survey's order.
 
 ## What's proved and what's tested

@@ -5,7 +5,7 @@ import csv
 import ./accounts { Account, StrayLoan }
 import ./descriptions { Description }
 import ./numbers { Number }
-import ./outfits { Outfit }
+import ./outfits { Outfit, outfit_of }
 import ./reconciliation { Reconciliation }
 import ./register { Entry }
 import ./suggestions { Lead }
@@ -45,12 +45,6 @@ spec fn subjects_of(account: Account, outfits: [Outfit]) -> [Subject] {
   outfit = outfit_of(outfits, account.piece.label.number)
   if account.finds.is_empty() { return [Subject { account, outfit }] }
   account.finds.map(find => Subject { account, outfit, find })
-}
-
-spec fn outfit_of(outfits: [Outfit], number: Number) -> Outfit? {
-  last = outfits.last() else return none
-  if any part in last.parts { part.piece.label.number == number } { return last }
-  outfit_of(outfits[..outfits.size - 1], number)
 }
 
 spec fn verdict(outfit: Outfit?) -> Text {

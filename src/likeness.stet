@@ -17,7 +17,15 @@ pub type Gap = Int where 0 <= it <= 1000
 const widest_gap = 1000
 const tolerated_gap = 100  // Cloth stretches and shrinks, and fringes may or may not be measured.
 
-pub data Likeness { fiber: Agreement, technique: Agreement, size: Agreement, gap: Gap }
+const points_for_lying_beside = 3
+
+pub data Likeness {
+  fiber: Agreement,
+  technique: Agreement,
+  size: Agreement,
+  gap: Gap,
+  is_beside_outfit: Bool = false,  // The descriptions alone can't tell.
+}
 
 // A folded copy of a description, which is only compared and never shown.
 pub type Traits { fibers: List<Text>, techniques: List<Text>, length: Measure?, width: Measure? }
@@ -73,14 +81,20 @@ pub fn Traits.likeness(self, other: Traits) -> Likeness {
 pub fn Likeness.is_plausible(self) -> Bool {
   claim result
     == ([@fiber, @technique, @size].count(each => each is :agrees | :partly)
+        + (if @is_beside_outfit { 1 } else { 0 })
       > [@fiber, @technique, @size].count(each => each is :differs))
 
-  [@fiber, @technique, @size].sum(agreement => Int(agreement.points).sign()) > 0
+  votes = [@fiber, @technique, @size].sum(agreement => Int(agreement.points).sign())
+  votes + @points_for_place().sign() > 0
+}
+
+fn Likeness.points_for_place(self) -> Int {
+  if @is_beside_outfit { points_for_lying_beside } else { 0 }
 }
 
 // The smaller rank is the better one.
 pub fn Likeness.rank(self) -> (Int, Int) {
-  (-(Int(@fiber.points) + @technique.points + @size.points), @gap)
+  (-(Int(@fiber.points) + @technique.points + @size.points + @points_for_place()), @gap)
 }
 
 spec fn is_no_worse(one: Agreement, other: Agreement) -> Bool {
@@ -91,6 +105,7 @@ spec fn is_no_worse(one: Agreement, other: Agreement) -> Bool {
 pub proof fn closer_ranks_first(one: Likeness, other: Likeness) {
   require is_no_worse(one.fiber, other.fiber), is_no_worse(one.technique, other.technique)
   require is_no_worse(one.size, other.size), one.gap <= other.gap, one != other
+  require one.is_beside_outfit or not other.is_beside_outfit
   claim one.rank() < other.rank()
 }
 

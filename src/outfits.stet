@@ -15,6 +15,13 @@ pub fn Outfit.is_complete(self) -> Bool {
   @parts.all(part => part.status().is_accounted_for)
 }
 
+// The outfit of the piece that was registered under this number.
+pub spec fn outfit_of(outfits: [Outfit], number: Number) -> Outfit? {
+  last = outfits.last() else return none
+  if any part in last.parts { part.piece.label.number == number } { return last }
+  outfit_of(outfits[..outfits.size - 1], number)
+}
+
 // Two bases are joined if they're the same, or if these rows lead from one to the other. A row
 // counts in either direction, and whatever its letters are.
 pub spec fn are_joined(changes: [Change], one: Text, other: Text) -> Bool {

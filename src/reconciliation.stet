@@ -63,13 +63,14 @@ pub fn Reconciliation.new(
   // Every stray gets its closest candidates, and as many as were asked for.
   claim result.leads.map(lead => lead.stray) == result.ledger.strays
   claim every lead in result.leads {
-    suggestions.lists_the_closest(lead, result.ledger.accounts, most_suggestions)
+    suggestions.lists_the_closest(lead, result.ledger.accounts, result.outfits, most_suggestions)
   }
 
   ledger = accounts.draw_up(catalog, finds, loans)
+  gathered = outfits.gather(ledger.accounts, catalog.renumberings)
   Reconciliation {
     ledger,
-    outfits: outfits.gather(ledger.accounts, catalog.renumberings),
-    leads: suggestions.for_strays(ledger, most_suggestions),
+    outfits: gathered,
+    leads: suggestions.for_strays(ledger, gathered, most_suggestions),
   }
 }

@@ -10,13 +10,19 @@ type Part = whole | a | b
 type Day = Int where 1 <= it <= 3
 data Id { base: Base, part: Part }
 
+table Place    | cell: Str | id: Int {
+  drawer       | "Cajón"   | 1
+  drawer_again | " CAJON " | 1
+  box          | "Caja"    | 2
+}
+
 type Record =
   | entry(Id)
   | outfit(Base)
   | change(Id, Id)
   | outfit_change(Base, Base)
-  | tag(Id)
-  | no_tag
+  | tag(Id, Place)
+  | no_tag(Place)
   | loan(Id, Day, Day?)
 
 const survey_day = 2
@@ -33,7 +39,7 @@ type World {
   loans_file: Text = "number,borrower,out,returned\n",
   pieces: List<Id> = [],
   changes: List<(Id, Id)> = [],
-  tags: List<Id?> = [],
+  tags: List<(Id?, Place)> = [],
   lent: List<Id> = [],
 }
 
@@ -50,13 +56,13 @@ fn World.add(edit self, record: Record) {
     :change(from, to) => @add_change(from, to)
     :outfit_change(from, to) =>
       @add_change(Id { base: from, part: :whole }, Id { base: to, part: :whole })
-    :tag(id) => {
-      @survey_file.add("0{id.text().upper_ascii()},A,lana\n")
-      @tags.push(id)
+    :tag(id, place) => {
+      @survey_file.add("0{id.text().upper_ascii()},{place.cell},lana\n")
+      @tags.push((id, place))
     }
-    :no_tag => {
-      @survey_file.add(",A,lana\n")
-      @tags.push(none)
+    :no_tag(place) => {
+      @survey_file.add(",{place.cell},lana\n")
+      @tags.push((none, place))
     }
     :loan(id, out, back) => {
       returned = if back is some(day) { "2026-01-0{max(out, day)}" } else { "" }
@@ -107,7 +113,7 @@ fn World.names(self, id: Id, piece: Id) -> Bool {
 }
 
 fn World.status(self, piece: Id) -> Str {
-  if @tags.any(tag => tag is some(id) and @names(id, piece)) { return "found" }
+  if @tags.any(((tag, _)) => tag is some(id) and @names(id, piece)) { return "found" }
   if @lent.any(id => @names(id, piece)) { return "on loan" }
   if @is_shared(piece) { "in doubt" } else { "missing" }
 }
@@ -130,6 +136,16 @@ fn World.has_had_a_letter(self, piece: Id) -> Bool {
   }
 
   false
+}
+
+fn World.beside(self, piece: Id, place: Place) -> Id? {
+  parts = @family(piece)
+  if not parts.any(part => @has_had_a_letter(part)) { return none }
+  first = try parts.first_where(part => @tags.any(((tag, seen)) => {
+    seen.id == place.id and tag is some(id) and @names(id, part)
+  }))
+
+  @now(first)
 }
 
 fn World.outfits(self) -> List<(List<Text>, Bool)> {
@@ -170,14 +186,18 @@ fn expect_agreement(records: [Record]) {
   ) == world.outfits()
   expect result.ledger.stray_loans.size
     == world.lent.count(id => not world.pieces.any(piece => world.names(id, piece)))
-  expect result.leads.size == world.tags.count(
-    tag => not world.pieces.any(piece => tag is some(id) and world.names(id, piece))
+  strays = world.tags.filter(
+    ((tag, _)) => not world.pieces.any(piece => tag is some(id) and world.names(id, piece))
   )
+  expect result.leads.size == strays.size
 
-  // Everything is wool, so each stray is offered every piece that isn't accounted for.
+  // Everything is wool, so each stray is offered every piece that isn't accounted for, and
+  // those that are beside their outfits come first.
   lost = world.pieces.filter(piece => world.status(piece) is "missing" | "in doubt")
-  for lead in result.leads {
-    expect lead.candidates.map(each => each.account.piece.label.text()) == lost.map(id => id.text())
+  for at, lead in result.leads {
+    expected = lost.map(id => (id.text(), world.beside(id, strays[at].1)?.text()))
+    expect lead.candidates.map(each => (each.account.piece.label.text(), each.beside?.text()))
+      == expected.sorted_by(each => each.1 is none)
   }
 }
 
@@ -198,8 +218,9 @@ test "every pair of renumberings among three bases agrees with the model" {
           :outfit(1),
           first,
           :change(from, to),
-          :tag(Id { base: 1, part: :a }),
-          :tag(tag),
+          :tag(Id { base: 1, part: :a }, :drawer),
+          :tag(tag, :box),
+          :no_tag(:drawer_again),
         ])
       }
     }

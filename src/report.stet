@@ -215,8 +215,10 @@ fn add_candidates(edit page: Page, lead: Lead) {
 
 fn candidate_line(candidate: Candidate) -> Text {
   claim result.starts_with("suggestion only: {candidate.account.current.text()}")
+  claim if candidate.beside is some(part) { result.ends_with(", beside {part.text()}") }
 
-  "suggestion only: {name(candidate.account)}? {reasons(candidate.likeness)}"
+  line = "suggestion only: {name(candidate.account)}? {reasons(candidate.likeness)}"
+  if candidate.beside is some(part) { "{line}, beside {part.text()}" } else { line }
 }
 
 fn reasons(likeness: Likeness) -> Text {

@@ -2,50 +2,76 @@
 // and the same candidate may be suggested for several strays.
 import ./accounts { Account, Ledger, Stray }
 import ./likeness { Likeness, Traits }
+import ./neighbors { Neighbors, neighbor }
+import ./numbers { Label }
+import ./outfits { Outfit }
 
-pub data Candidate { account: Account, likeness: Likeness }
+// `beside` is the first part of the candidate's outfit that was found where the stray lies.
+pub data Candidate { account: Account, likeness: Likeness, beside: Label? }
 
 // `left_out` counts the plausible candidates that didn't fit in the list.
 pub data Lead { stray: Stray, candidates: List<Candidate>, left_out: Int }
 
-data Unaccounted { account: Account, traits: Traits }
+// The two sides of a comparison, each with what can be worked out beforehand.
+data Unidentified { traits: Traits, place: Text }
+data Unaccounted { account: Account, traits: Traits, neighbors: Frozen<Neighbors>? }
 
-spec fn likeness_of(stray: Stray, account: Account) -> Likeness {
-  Traits.new(stray.find.description).likeness(Traits.new(account.piece.entry.description))
+fn Unaccounted.neighbor_in(self, place: Text) -> read Label? { (try @neighbors).get(place) }
+
+fn Unidentified.likeness(self, other: Unaccounted) -> Likeness {
+  is_beside_outfit = other.neighbor_in(@place) is not none
+  Likeness { ..@traits.likeness(other.traits), is_beside_outfit }
 }
 
-spec fn is_candidate(stray: Stray, account: Account) -> Bool {
+spec fn beside(stray: Stray, account: Account, outfits: [Outfit]) -> Label? {
+  neighbor(outfits, account.piece.label.number, stray.find.place())
+}
+
+spec fn likeness_of(stray: Stray, account: Account, outfits: [Outfit]) -> Likeness {
+  Likeness {
+    ..Traits.new(stray.find.description).likeness(Traits.new(account.piece.entry.description)),
+    is_beside_outfit: beside(stray, account, outfits) is not none,
+  }
+}
+
+spec fn is_candidate(stray: Stray, account: Account, outfits: [Outfit]) -> Bool {
   account.finds.is_empty()
     and account.loans.is_empty()
-    and likeness_of(stray, account).is_plausible()
+    and likeness_of(stray, account, outfits).is_plausible()
 }
 
 // The list has as many candidates as it may, in order, and leaves out none that's closer.
-pub spec fn lists_the_closest(lead: Lead, accounts: [Account], most: Int) -> Bool {
+pub spec fn lists_the_closest(
+  lead: Lead,
+  accounts: [Account],
+  outfits: [Outfit],
+  most: Int,
+) -> Bool {
   opaque
   Lead { stray, candidates, left_out } = lead
-  total = accounts.count(account => is_candidate(stray, account))
+  total = accounts.count(account => is_candidate(stray, account, outfits))
   candidates.size == min(total, most)
     and left_out == total - candidates.size
     and (every at, listed in candidates {
-      is_candidate(stray, listed.account)
-        and listed.likeness == likeness_of(stray, listed.account)
+      is_candidate(stray, listed.account, outfits)
+        and listed.likeness == likeness_of(stray, listed.account, outfits)
+        and listed.beside == beside(stray, listed.account, outfits)
         and every earlier in 0..at {
           candidates[earlier].likeness.rank() <= listed.likeness.rank()
         }
     })
-    and every account in accounts { not is_passed_over(lead, account) }
+    and every account in accounts { not is_passed_over(lead, account, outfits) }
 }
 
-spec fn is_passed_over(lead: Lead, account: Account) -> Bool {
-  is_candidate(lead.stray, account)
+spec fn is_passed_over(lead: Lead, account: Account, outfits: [Outfit]) -> Bool {
+  is_candidate(lead.stray, account, outfits)
     and (every listed in lead.candidates { listed.account != account })
     and (lead.left_out == 0 or any listed in lead.candidates {
-      likeness_of(lead.stray, account).rank() < listed.likeness.rank()
+      likeness_of(lead.stray, account, outfits).rank() < listed.likeness.rank()
     })
 }
 
-pub fn for_strays(ledger: Ledger, most: Size) -> List<Lead> {
+pub fn for_strays(ledger: Ledger, outfits: [Outfit], most: Size) -> List<Lead> {
   claim result.map(lead => lead.stray) == ledger.strays
 
   // A piece that was found or is on loan is never suggested.
@@ -57,15 +83,22 @@ pub fn for_strays(ledger: Ledger, most: Size) -> List<Lead> {
     }
   }
 
-  claim every lead in result { lists_the_closest(lead, ledger.accounts, most) }
+  claim every lead in result { lists_the_closest(lead, ledger.accounts, outfits, most) }
 
+  by_part = neighbors.by_part(outfits)
   pool = ledger.accounts
     .filter(account => not account.status().is_accounted_for)
-    .map(account => Unaccounted { account, traits: Traits.new(account.piece.entry.description) })
-  leads = ledger.strays.map(stray => lead_for(stray, pool, most))
+    .map(account => Unaccounted {
+      account,
+      traits: Traits.new(account.piece.entry.description),
+      neighbors: by_part.get(account.piece.label.number),
+    })
+
+  gathered: ProofOnly<List<Outfit>> = proof_only(outfits)
+  leads = ledger.strays.map(stray => lead_for(stray, pool, gathered, most))
   prove pool.map(each => each.account) == unaccounted(ledger.accounts)
-  prove every lead in leads { lists_the_closest(lead, ledger.accounts, most) } by {
-    the_rest_are_no_candidates(lead, ledger.accounts, most)
+  prove every lead in leads { lists_the_closest(lead, ledger.accounts, outfits, most) } by {
+    the_rest_are_no_candidates(lead, ledger.accounts, outfits, most)
   }
 
   leads
@@ -75,22 +108,34 @@ spec fn unaccounted(accounts: [Account]) -> [Account] {
   accounts.filter(account => account.finds.is_empty() and account.loans.is_empty())
 }
 
-proof fn the_rest_are_no_candidates(lead: Lead, accounts: [Account], most: Int) {
-  require lists_the_closest(lead, unaccounted(accounts), most)
-  claim lists_the_closest(lead, accounts, most)
+proof fn the_rest_are_no_candidates(lead: Lead, accounts: [Account], outfits: [Outfit], most: Int) {
+  require lists_the_closest(lead, unaccounted(accounts), outfits, most)
+  claim lists_the_closest(lead, accounts, outfits, most)
 }
 
-fn lead_for(stray: Stray, pool: [Unaccounted], most: Size) -> Lead {
+fn lead_for(
+  stray: Stray,
+  pool: [Unaccounted],
+  outfits: ProofOnly<List<Outfit>>,
+  most: Size,
+) -> Lead {
   proved require every each in pool {
     each.account.finds.is_empty()
       and each.account.loans.is_empty()
       and each.traits == Traits.new(each.account.piece.entry.description)
+      and each.neighbor_in(stray.find.place()) == beside(stray, each.account, outfits)
   }
 
-  claim lists_the_closest(result, pool.map(each => each.account), most)
+  claim lists_the_closest(result, pool.map(each => each.account), outfits, most)
 
-  (best, plausible) = closest(Traits.new(stray.find.description), pool, most)
-  candidates = best.map(((at, likeness)) => Candidate { account: pool[at].account, likeness })
+  piece = Unidentified { traits: Traits.new(stray.find.description), place: stray.find.place() }
+  (best, plausible) = closest(piece, pool, most)
+  candidates = best.map(((at, likeness)) => Candidate {
+    account: pool[at].account,
+    likeness,
+    beside: pool[at].neighbor_in(piece.place),
+  })
+
   Lead { stray, candidates, left_out: plausible - best.size }
 }
 
@@ -101,38 +146,36 @@ spec fn precedes(one: (Int, Likeness), other: (Int, Likeness)) -> Bool {
 
 spec fn are_closest(
   best: [(Size, Likeness)],
-  traits: Traits,
+  piece: Unidentified,
   pool: [Unaccounted],
   is_cut_short: Bool,
 ) -> Bool {
   (every place, (at, likeness) in best {
     at < pool.size
-      and likeness == traits.likeness(pool[at].traits)
+      and likeness == piece.likeness(pool[at])
       and likeness.is_plausible()
       and every earlier in 0..place { precedes(best[earlier], best[place]) }
   })
     and every at, other in pool {
-      if traits.likeness(other.traits).is_plausible() {
+      if piece.likeness(other).is_plausible() {
         (any kept in best { kept.0 == at })
-          or (is_cut_short
-            and every kept in best { precedes(kept, (at, traits.likeness(other.traits))) })
+          or (is_cut_short and every kept in best { precedes(kept, (at, piece.likeness(other))) })
       }
     }
 }
 
 // Returns the best few, with their positions in the pool, and how many are plausible in all.
-fn closest(traits: Traits, pool: [Unaccounted], most: Size) -> (List<(Size, Likeness)>, Int) {
-  claim result.1 == pool.count(other => traits.likeness(other.traits).is_plausible())
-  claim result.0.size == min(result.1, most)
-    and are_closest(result.0, traits, pool, result.1 > most)
+fn closest(piece: Unidentified, pool: [Unaccounted], most: Size) -> (List<(Size, Likeness)>, Int) {
+  claim result.1 == pool.count(other => piece.likeness(other).is_plausible())
+  claim result.0.size == min(result.1, most) and are_closest(result.0, piece, pool, result.1 > most)
 
   var best = List<(Size, Likeness)>(), plausible = 0
   for at, other in pool {
-    invariant plausible == pool[..at].count(each => traits.likeness(each.traits).is_plausible())
+    invariant plausible == pool[..at].count(each => piece.likeness(each).is_plausible())
     invariant best.size == min(plausible, most)
-      and are_closest(best, traits, pool[..at], plausible > most)
+      and are_closest(best, piece, pool[..at], plausible > most)
 
-    likeness = traits.likeness(other.traits)
+    likeness = piece.likeness(other)
     if not likeness.is_plausible() { continue }
     plausible += 1
     rank = likeness.rank()

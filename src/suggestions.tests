@@ -1,6 +1,7 @@
 import time { Date }
 import ./catalog { Catalog }
 import ./loans
+import ./outfits
 import ./register
 import ./renumberings { Renumberings }
 import ./survey
@@ -19,7 +20,7 @@ const entries = """
 fn suggested(rows: Str, most: Size) -> List<Text> {
   catalog = Catalog.new(register.read(entries, 100).contents, Renumberings.empty())
   finds = survey.read("tag,location,fiber,technique,length_cm,width_cm\n8,A,,,,\n{rows}").contents
-  for_strays(accounts.draw_up(catalog, finds, []), most).map(lead => {
+  for_strays(accounts.draw_up(catalog, finds, []), [], most).map(lead => {
     "{lead.candidates.map(each => each.account.current.text()).join(" ")} +{lead.left_out}"
   })
 }
@@ -66,9 +67,13 @@ table Side  | cell: Str | hundredths: Int {
 
 data Cloth { fiber: Words, technique: Words, length: Side, width: Side }
 type Fate = missing | in_doubt | found | on_loan
+
+// Whether a piece has a fellow part, and where that was found.
+type Company = alone | elsewhere | beside
+data Registered { cloth: Cloth, fate: Fate, company: Company }
 type Most = Int where 0 <= it <= 4
 
-data Verdict { fiber: Str, technique: Str, size: Str, gap: Int }
+data Verdict { fiber: Str, technique: Str, size: Str, gap: Int, is_beside: Bool }
 
 fn Cloth.cells(self) -> Text {
   "{@fiber.cell},{@technique.cell},{@length.cell},{@width.cell}"
@@ -104,31 +109,43 @@ fn size_verdict(one: Cloth, other: Cloth) -> (Str, Int) {
   }
 }
 
-fn verdict(one: Cloth, other: Cloth) -> Verdict {
+fn verdict(one: Cloth, other: Cloth, is_beside: Bool) -> Verdict {
   (size, gap) = size_verdict(one, other)
   fiber = words_verdict(one.fiber, other.fiber)
-  Verdict { fiber, technique: words_verdict(one.technique, other.technique), size, gap }
+  Verdict { fiber, technique: words_verdict(one.technique, other.technique), size, gap, is_beside }
 }
 
 fn Verdict.count(self, text: Str) -> Int { [@fiber, @technique, @size].count(each => each == text) }
 
 fn Verdict.score(self) -> Int {
-  2 * @count("agrees") + @count("partly agrees") - @count("differs")
+  2 * @count("agrees")
+    + @count("partly agrees")
+    - @count("differs")
+    + if @is_beside { 3 } else { 0 }
+}
+
+fn Verdict.agreements(self) -> Int {
+  @count("agrees") + @count("partly agrees") + if @is_beside { 1 } else { 0 }
 }
 
 // Gives every candidate, the closest first.
-fn model_candidates(pieces: [(Cloth, Fate)], stray: Cloth) -> List<Text> {
+fn model_candidates(pieces: [Registered], stray: Cloth) -> List<Text> {
   var ranked = List<(Int, Int, Int, Text)>()
-  for at, (cloth, fate) in pieces {
-    each = verdict(stray, cloth)
-    if fate is :found | :on_loan
-        or each.count("agrees") + each.count("partly agrees") <= each.count("differs") {
-      continue
-    }
+  for at, piece in pieces {
+    Registered { cloth, fate, company } = piece
+    each = verdict(stray, cloth, company is :beside)
+    if fate is :found | :on_loan or each.agreements() <= each.count("differs") { continue }
 
+    number = if company is :alone { "{at}" } else { "{at}a" }
+    fellow = if company is :beside { "{at}b" } else { "" }
     for _ in 0..if fate is :in_doubt { 2 } else { 1 } {
       ranked.push(
-        (-each.score(), each.gap, at, "{at}: {each.fiber}, {each.technique}, {each.size}")
+        (
+          -each.score(),
+          each.gap,
+          at,
+          "{number}: {each.fiber}, {each.technique}, {each.size}, {fellow}",
+        )
       )
     }
   }
@@ -136,19 +153,27 @@ fn model_candidates(pieces: [(Cloth, Fate)], stray: Cloth) -> List<Text> {
   ranked.sorted().map(each => each.3)
 }
 
-fn expect_agreement(pieces: [(Cloth, Fate)], strays: [Cloth], most: Size) {
+fn expect_agreement(pieces: [Registered], strays: [Cloth], most: Size) {
   // Every other piece has the strays' community and term, which must make no difference.
   columns = "community,term,fiber,technique,length_cm,width_cm"
   var register_file = "number,{columns}\n", survey_file = "tag,location,{columns}\n"
   var loans_file = "number,borrower,out,returned\n"
-  for at, (cloth, fate) in pieces {
-    entry = "{at},{if at % 2 == 1 { "Mitla,xha" } else { "Juchitán,bidaani" }},{cloth.cells()}\n"
+  for at, piece in pieces {
+    Registered { cloth, fate, company } = piece
+    number = if company is :alone { "{at}" } else { "{at}a" }
+    entry =
+      "{number},{if at % 2 == 1 { "Mitla,xha" } else { "Juchitán,bidaani" }},{cloth.cells()}\n"
     register_file.add(entry)
     match fate {
       :missing => {}
       :in_doubt => register_file.add(entry)
-      :found => survey_file.add("{at},A,,,{cloth.cells()}\n")
-      :on_loan => loans_file.add("{at},M,2026-01-01,\n")
+      :found => survey_file.add("{number},B,,,{cloth.cells()}\n")
+      :on_loan => loans_file.add("{number},M,2026-01-01,\n")
+    }
+
+    if company is not :alone {
+      register_file.add("{at}b,,,,,,\n")
+      survey_file.add("{at}b,{if company is :beside { "b" } else { "A" }},,,,,,\n")
     }
   }
 
@@ -163,13 +188,14 @@ fn expect_agreement(pieces: [(Cloth, Fate)], strays: [Cloth], most: Size) {
     loans.all_open_on(loans.read(loans_file, 1, day).contents, day),
   )
 
-  leads = for_strays(ledger, most)
+  leads = for_strays(ledger, outfits.gather(ledger.accounts, Renumberings.empty()), most)
   expect leads.size == strays.size
   for at, lead in leads {
     expected = model_candidates(pieces, strays[at])
     expect lead.candidates.map(each => {
       Likeness { fiber, technique, size, .. } = each.likeness
-      "{each.account.current.text()}: {fiber.text}, {technique.text}, {size.text}"
+      fellow = each.beside?.text() else ""
+      "{each.account.current.text()}: {fiber.text}, {technique.text}, {size.text}, {fellow}"
     }) == expected.first_items(most)
 
     expect lead.left_out == max(expected.size - most, 0)
@@ -177,7 +203,7 @@ fn expect_agreement(pieces: [(Cloth, Fate)], strays: [Cloth], most: Size) {
 }
 
 test "generated descriptions get the model's candidates" (
-  pieces: List<(Cloth, Fate)>,
+  pieces: List<Registered>,
   strays: List<Cloth>,
   most: Most,
 ) {
@@ -186,12 +212,15 @@ test "generated descriptions get the model's candidates" (
 }
 
 test "every size, against every mix of agreements, is ranked as the model ranks it" {
-  var pieces = List<(Cloth, Fate)>()
+  var pieces = List<Registered>()
   for length in Side.all {
     for width in Side.all {
       for fiber in [Words.blank, :wool, :cotton_again, :blend] {
         for technique in [Words.blank, :wool, :brown_cotton, :blend_again] {
-          pieces.push((Cloth { fiber, technique, length, width }, :missing))
+          cloth = Cloth { fiber, technique, length, width }
+          for company in [Company.alone, :beside] {
+            pieces.push(Registered { cloth, fate: :missing, company })
+          }
         }
       }
     }

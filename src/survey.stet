@@ -3,6 +3,7 @@ import unicode
 import ./descriptions { Description }
 import ./numbers { Label }
 import ./sheets { Columns, Sheet }
+import ./spelling
 
 pub data Find { row: Size, tag: Text, location: Text, description: Description }
 
@@ -12,6 +13,9 @@ pub fn Find.is_untagged(self) -> Bool {
 
   unicode.trim(@tag).is_empty()
 }
+
+// The location in the form that's compared, so that "Cajón 4" and " CAJON 4" are one place.
+pub fn Find.place(self) -> Text { spelling.folded(unicode.trim(@location)) }
 
 // Returns none unless the tag has exactly one number on it. A tag that says 45a-c is tied to one
 // piece of cloth, and doesn't say which of the three that is.

@@ -58,3 +58,12 @@ test "every row is read once, in order, with its own number and words" (
     (Int(find.row), seen)
   }) == expected
 }
+
+fn place(location: Str) -> Text {
+  read("tag,location\n,{quoted(location)}\n").contents[0].place()
+}
+
+test "a place is the same apart from case, accents and outer spaces, and nothing else" {
+  expect place(each("CAJON 4", "cajo\u{301}n 4", "\u{a0}Cajón 4 \t")) == place("Cajón 4")
+  expect place(each("Cajón  4", "Cajón4", "Cajón 04", "Cajón 4.", "Cajón 41")) != place("Cajón 4")
+}
