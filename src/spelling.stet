@@ -1,4 +1,4 @@
-// The form in which locations are compared. It's never shown.
+// The form in which locations and garments' words are compared. It's never shown.
 import unicode
 
 // Drops case and accents, and nothing else. `text_search.fold` would also turn one letter for a
