@@ -13,6 +13,7 @@ That prints [sample/report.txt](sample/report.txt), which lists what needs atten
 |-|-|
 | `--renumberings FILE` | The table of old and new numbers. |
 | `--loans FILE --on DATE` | The loan book, and the day of the survey. |
+| `--garments FILE` | The table of words for garments. Without it, no piece has a garment. |
 | `--csv` | Print a spreadsheet of every piece, found ones too, with the register's and the survey's words side by side. |
 | `--suggestions N` | List up to N candidates for each unidentified piece. The default is 3. |
 | `--longest-range N` | Take a range of more than N numbers for a typing mistake. The default is 10,000. |
@@ -30,12 +31,15 @@ Each is CSV in UTF-8, with commas or semicolons, and column names in its first r
 | Survey, with a row for each piece seen | `tag` (blank if it has none), `location` | the same |
 | Renumberings | `old`, `new` | |
 | Loans | `number`, `borrower`, `out`, `returned` (blank until it's back) | `due` |
+| Garments | `word`, `garment` | |
 
 `term` is the maker's own word for the piece. Dates are written as 2026-11-30. The cells of `--csv` go out as recorded, with nothing to guard them. So in a spreadsheet, format or import the columns as text, or it may turn 1998.10 into 1998.1, or run a cell that begins with = or - as a formula.
 
 A fiber, technique, length or width counts as not recorded if the whole cell, apart from case and outer spaces, is `s/d`, `n/d`, `n/a`, `sin datos`, `desconocido`, `desconocida` or `unknown`, or has no letters or digits, like `?` or `-`. Such a fiber or technique is still printed as written, and such a size is printed as a blank one is. Any other bad size, such as `ca. 90` or `0`, is refused.
 
 A loan book is refused if any `returned` is later than today, by the computer's clock in UTC. `out`, `due` and `--on` may lie in the future, and the clock decides nothing else.
+
+A row of the garments table, such as `pozahuanco,enredo`, gives a word and the garment that it names. Either cell may have several words, and each garment is also a word for itself. The table is refused if a cell has no letters or digits, or if a word would have two garments.
 
 | A number is written as | Such as |
 |-|-|
@@ -54,6 +58,9 @@ Each part has one letter, at the end of its number. A number in which a letter c
 - **An outfit** is all the pieces that share a number apart from their letters, before or after any renumbering. A tag that says only `45`, or `45a-c`, doesn't find any of its lettered parts. Nor does a loan of `45` cover them: it's listed as unmatched, and counts once it's written as `45a-c`.
 - **A candidate** is a piece that's missing or in doubt, and that agrees in more of fiber, technique and size than it differs in. Sizes agree within a tenth, either way round. The closest come first. Only a person can confirm one, by tagging the piece and correcting the survey.
 - **A candidate is beside its outfit** if another part of that outfit was found in the unidentified piece's location, apart from case, accents and outer spaces. That counts as one more agreement, and weighs more than any other. The suggestion ends with `, beside 45a`, the current number of the first such part in the register.
+- **An `object` cell names the garments** whose words are in it. Whole words are matched, without case or accents, from left to right, taking the longest that fits, and anything but a letter or digit separates words. So with `falda,enagua` and `falda de enredo,enredo`, "Falda de enredo" names only an enredo. Words outside the table name nothing, and communities and terms are never compared.
+- **A piece has all the garments that its cell names,** unless its entry has several lettered parts. Those get one each, in the order written, if the cell names just as many, counting repeats: `45a-c`, "traje: huipil, enredo y faja". With any other count they get none. A part keeps its garment when it's renumbered. **Garments that are listed out of their letters' order are misread,** so that the right part is ruled out and a good tag is doubted. To mend that, give each part a row of its own.
+- **Two pieces are different garments** if each has a garment and they share none. The registered one is then no candidate for the surveyed one, even beside its outfit, and isn't counted among those not shown. Sharing a garment scores nothing.
 - **The list of incomplete outfits** says where to look. Under a part it has a line such as `suggestion only: survey row 9 in Box 9?` for each unidentified piece whose shown candidates include that part, in the survey's order.
 
 ## What's proved and what's tested

@@ -84,3 +84,16 @@ fn Glossary.longest_match(self, words: [Text]) -> (Size, Garment)? {
 
   none
 }
+
+pub spec fn are_different(these: [Garment], those: [Garment]) -> Bool {
+  these.size > 0 and those.size > 0 and every this in these {
+    every that in those { this != that }
+  }
+}
+
+// A piece that has no garment could be any.
+pub fn differ(these: [Garment], those: [Garment]) -> Bool {
+  claim result == are_different(these, those)
+
+  not these.is_empty() and not those.is_empty() and not these.any(this => those.has(this))
+}

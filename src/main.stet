@@ -4,6 +4,7 @@ import io
 import time { Date }
 import ./catalog { Catalog }
 import ./export
+import ./garments { Glossary }
 import ./loans { OpenLoan }
 import ./page
 import ./reconciliation { Reconciliation }
@@ -20,6 +21,7 @@ data Options {
   renumberings: cli.File?,  // the table of old and new numbers
   loans: cli.File?,  // the loan book
   on: Date?,  // the day of the survey, as in 2026-11-30, which decides what was on loan
+  garments: cli.File?,  // the table of words for garments
   csv: Bool,  // print a spreadsheet of every piece in place of the report
   suggestions: Size = 3,  // how many candidates to list for each unidentified piece
   longest_range: Positive = 10_000,  // take a longer range of numbers for a typing mistake
@@ -70,6 +72,7 @@ fn reconcile(options: Options) -> Reconciliation? {
   // Nothing is reconciled from a part of the records.
   claim result is none
     or (io.read_text never failed
+      and garments.read never failed
       and register.read never failed
       and survey.read never failed
       and renumberings.read never failed
@@ -86,16 +89,24 @@ fn reconcile(options: Options) -> Reconciliation? {
     }
   }
 
-  pieces = load(options.register, text => register.read(text, options.longest_range))
-  finds = load(options.survey, text => survey.read(text))
+  glossary = load_glossary(options)
+  known = glossary else Glossary.empty()
+  pieces = load(options.register, text => register.read(text, options.longest_range, known))
+  finds = load(options.survey, text => survey.read(text, known))
   changes = load_renumberings(options)
   open_loans = load_open_loans(options)
+  if glossary is none { return none }
   Reconciliation.new(
     Catalog.new(try pieces, try changes),
     try finds,
     try open_loans,
     options.suggestions,
   )
+}
+
+fn load_glossary(options: Options) -> Glossary? {
+  file = options.garments else return Glossary.empty()
+  load(file, text => garments.read(text))
 }
 
 fn load_renumberings(options: Options) -> Renumberings? {

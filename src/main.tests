@@ -410,13 +410,14 @@ test "a piece that's lent twice shows both loans" with scenarios {
   })
 }
 
-test "a second loan book or renumbering table doesn't take the place of the first" with scenarios {
+test "a second loan book or table doesn't take the place of the first" with scenarios {
   (option, first, second) = each([
     (
       "--loans",
       "number,borrower,out,returned\n1,M,2026-01-05,\n",
       "number,borrower,out,returned\n",
     ),
+    ("--garments", "word,garment\nfaja,faja\n", "word,garment\n"),
     ("--renumberings", "old,new\n1,T-1\n", "old,new\nT-1,1998.1\n"),
   ])
   with_tool(() => {
@@ -445,6 +446,7 @@ test "in any file, each column that holds something is read or else pointed out"
   after: List<ExtraColumn>,
 ) with scenarios {
   files: List<(Text, List<Text>)> = [
+    ("garments.csv", ["word,garment", "falda,enagua", "faja,faja"]),
     ("register.csv", ["number", "1", "2"]),
     ("survey.csv", ["tag,location", "1,A", "2,A"]),
     ("changes.csv", ["old,new", "1,T-1", "2,T-2"]),
@@ -476,7 +478,7 @@ test "in any file, each column that holds something is read or else pointed out"
       write_file(name, rows.map(cells => cells.join(",")).join("\n"))
     }
 
-    options = "--renumberings changes.csv --loans loans.csv --on 2026-11-30"
+    options = "--renumberings changes.csv --loans loans.csv --on 2026-11-30 --garments garments.csv"
     result = run_command("register.csv survey.csv {options}")
     expect result.exit_code == 0 and result.stderr == notes
   })
@@ -867,5 +869,94 @@ test "lying beside its outfit is one agreement, and names the first part by its 
             register row 2: traje | algodón
 
       """
+  })
+}
+
+const garment_words = """
+  word,garment
+  huipil,huipil
+  pozahuanco,enredo
+  falda de enredo,enredo
+  falda,enagua
+  ceñidor,faja
+  """
+
+fn run_with_garments(register: Str, survey: Str, options: Str = "") -> CommandResult {
+  write_file("garments.csv", garment_words)
+  run_on(register, survey, "--garments garments.csv {options}")
+}
+
+test "a different garment is no candidate, even beside its outfit, and isn't counted"
+    with scenarios {
+  with_tool(() => {
+    result = run_with_garments(
+      """
+        number,object,fiber
+        45a-c,"traje: huipil, Falda de enredo y CEÑIDOR",algodón
+        8,falda,algodón
+        9,textil,algodón
+        """,
+      """
+        tag,location,object,fiber
+        45a,Drawer 1,huipil,
+        ,Drawer 1,faja,algodón
+        ,Box 9,enagua,algodón
+        """,
+      "--suggestions 1",
+    )
+    expect result.exit_code == 1 and result.stderr == ""
+    expect result.stdout == """
+      Registered pieces: 5 (1 found, 0 on loan, 0 in doubt, 4 missing)
+      Surveyed pieces: 3 (1 matched, 2 untagged, 0 with unmatched tags)
+      Outfits: 1 (0 complete, 1 incomplete)
+
+      INCOMPLETE OUTFITS (1)
+        45: 1 of 3 parts accounted for
+          45a: found in Drawer 1
+            register row 2: traje: huipil, Falda de enredo y CEÑIDOR | algodón
+            survey row 2: huipil
+          45b: missing
+            register row 2: traje: huipil, Falda de enredo y CEÑIDOR | algodón
+          45c: missing
+            register row 2: traje: huipil, Falda de enredo y CEÑIDOR | algodón
+            suggestion only: survey row 3 in Drawer 1?
+
+      MISSING (4)
+        45b: missing
+          register row 2: traje: huipil, Falda de enredo y CEÑIDOR | algodón
+        45c: missing
+          register row 2: traje: huipil, Falda de enredo y CEÑIDOR | algodón
+        8: missing
+          register row 3: falda | algodón
+        9: missing
+          register row 4: textil | algodón
+
+      UNTAGGED PIECES (2)
+        Drawer 1: no tag
+          survey row 3: faja | algodón
+          suggestion only: 45c? fiber agrees, technique not recorded, size not recorded, beside 45a
+            register row 2: traje: huipil, Falda de enredo y CEÑIDOR | algodón
+          1 candidate not shown; raise --suggestions for more
+        Box 9: no tag
+          survey row 4: enagua | algodón
+          suggestion only: 8? fiber agrees, technique not recorded, size not recorded
+            register row 3: falda | algodón
+          1 candidate not shown; raise --suggestions for more
+
+      """
+  })
+}
+
+test "a mistake in the garments stops the reconciliation, and hides no other" with scenarios {
+  with_tool(() => {
+    write_file("garments.csv", "word,garment\npozahuanco,enredo\nenredo,enagua\n")
+    complaint =
+      "reconcile: garments.csv, row 3: word \"enredo\" already names \"enredo\" in row 2\n"
+    expect run_on("number\n7\n", "tag,location\n7,Drawer 1\n", "--garments garments.csv")
+      == CommandResult { exit_code: 2, stderr: complaint }
+    expect run_on("number\n7\n", "tag,location\n7,\n", "--garments garments.csv").stderr
+      == "{complaint}reconcile: survey.csv, row 2: location is blank\n"
+    expect run_on("number\n7\n", "tag,location\n7,Drawer 1\n", "--garments absent.csv")
+      == CommandResult { exit_code: 2, stderr: "reconcile: absent.csv: no such file or folder\n" }
   })
 }

@@ -1,3 +1,4 @@
+import ./garments
 import ./sheets { Mistakes }
 
 fn mistakes(text: Str) -> List<Text> {
@@ -57,4 +58,27 @@ test "a good register isn't refused for its other headings or its blank rows" {
   )
   expect mistakes(text) == []
   expect read(text, 100).contents.map(piece => piece.label.text()) == ["45a", "45c"]
+}
+
+// Gives each piece's number and garments.
+fn garments_of(number: Str, object: Str) -> Text {
+  glossary = garments.read("word,garment\nhuipil,huipil\nceñidor,faja\n").contents
+  pieces = read("number;object\n{number};{object}\n", 100, glossary).contents
+  pieces.map(each => "{each.label.text()}:{each.garments.map(name => name[0]).join("+")}").join(" ")
+}
+
+test "an outfit's garments go to its parts in the order written, counting repeats" {
+  expect garments_of("45a-c", "traje: huipil, faja y ceñidor") == "45a:huipil 45b:faja 45c:faja"
+  expect garments_of("45c,a", "faja y huipil") == "45c:faja 45a:huipil"
+}
+
+test "with any other count, the parts have no garment" {
+  expect garments_of("45a-b", each("traje", "traje con huipil", "huipil, faja, faja"))
+    == "45a: 45b:"
+}
+
+test "any other piece has all the garments that its entry names" {
+  expect garments_of("1-2", "huipil y faja") == "1:huipil+faja 2:huipil+faja"
+  expect garments_of("45a", "huipil y faja") == "45a:huipil+faja"
+  expect garments_of("45", "huipil") == "45:huipil"
 }

@@ -1,6 +1,7 @@
 // Suggests what each stray might be. This only reads the ledger, so a suggestion settles nothing,
 // and the same candidate may be suggested for several strays.
 import ./accounts { Account, Ledger, Stray }
+import ./garments { Garment, are_different }
 import ./likeness { Likeness, Traits }
 import ./neighbors { Neighbors, neighbor }
 import ./numbers { Label }
@@ -13,7 +14,7 @@ pub data Candidate { account: Account, likeness: Likeness, beside: Label? }
 pub data Lead { stray: Stray, candidates: List<Candidate>, left_out: Int }
 
 // The two sides of a comparison, each with what can be worked out beforehand.
-data Unidentified { traits: Traits, place: Text }
+data Unidentified { traits: Traits, place: Text, garments: List<Garment> }
 data Unaccounted { account: Account, traits: Traits, neighbors: Frozen<Neighbors>? }
 
 fn Unaccounted.neighbor_in(self, place: Text) -> read Label? { (try @neighbors).get(place) }
@@ -21,6 +22,14 @@ fn Unaccounted.neighbor_in(self, place: Text) -> read Label? { (try @neighbors).
 fn Unidentified.likeness(self, other: Unaccounted) -> Likeness {
   is_beside_outfit = other.neighbor_in(@place) is not none
   Likeness { ..@traits.likeness(other.traits), is_beside_outfit }
+}
+
+fn Unidentified.could_be(self, other: Unaccounted) -> Bool {
+  not garments.differ(other.account.piece.garments, @garments)
+}
+
+spec fn Unidentified.accepts(self, other: Unaccounted) -> Bool {
+  @could_be(other) and @likeness(other).is_plausible()
 }
 
 spec fn beside(stray: Stray, account: Account, outfits: [Outfit]) -> Label? {
@@ -37,6 +46,7 @@ spec fn likeness_of(stray: Stray, account: Account, outfits: [Outfit]) -> Likene
 spec fn is_candidate(stray: Stray, account: Account, outfits: [Outfit]) -> Bool {
   account.finds.is_empty()
     and account.loans.is_empty()
+    and not are_different(account.piece.garments, stray.find.garments)
     and likeness_of(stray, account, outfits).is_plausible()
 }
 
@@ -128,7 +138,13 @@ fn lead_for(
 
   claim lists_the_closest(result, pool.map(each => each.account), outfits, most)
 
-  piece = Unidentified { traits: Traits.new(stray.find.description), place: stray.find.place() }
+  find = stray.find
+  piece = Unidentified {
+    traits: Traits.new(find.description),
+    place: find.place(),
+    garments: find.garments,
+  }
+
   (best, plausible) = closest(piece, pool, most)
   candidates = best.map(((at, likeness)) => Candidate {
     account: pool[at].account,
@@ -153,11 +169,11 @@ spec fn are_closest(
   (every place, (at, likeness) in best {
     at < pool.size
       and likeness == piece.likeness(pool[at])
-      and likeness.is_plausible()
+      and piece.accepts(pool[at])
       and every earlier in 0..place { precedes(best[earlier], best[place]) }
   })
     and every at, other in pool {
-      if piece.likeness(other).is_plausible() {
+      if piece.accepts(other) {
         (any kept in best { kept.0 == at })
           or (is_cut_short and every kept in best { precedes(kept, (at, piece.likeness(other))) })
       }
@@ -166,15 +182,16 @@ spec fn are_closest(
 
 // Returns the best few, with their positions in the pool, and how many are plausible in all.
 fn closest(piece: Unidentified, pool: [Unaccounted], most: Size) -> (List<(Size, Likeness)>, Int) {
-  claim result.1 == pool.count(other => piece.likeness(other).is_plausible())
+  claim result.1 == pool.count(other => piece.accepts(other))
   claim result.0.size == min(result.1, most) and are_closest(result.0, piece, pool, result.1 > most)
 
   var best = List<(Size, Likeness)>(), plausible = 0
   for at, other in pool {
-    invariant plausible == pool[..at].count(each => piece.likeness(each).is_plausible())
+    invariant plausible == pool[..at].count(each => piece.accepts(each))
     invariant best.size == min(plausible, most)
       and are_closest(best, piece, pool[..at], plausible > most)
 
+    if not piece.could_be(other) { continue }
     likeness = piece.likeness(other)
     if not likeness.is_plausible() { continue }
     plausible += 1

@@ -1,5 +1,6 @@
 import time { Date }
 import ./catalog { Catalog }
+import ./garments
 import ./loans
 import ./outfits
 import ./register
@@ -65,7 +66,18 @@ table Side  | cell: Str | hundredths: Int {
   half      | "50"      | 5000
 }
 
-data Cloth { fiber: Words, technique: Words, length: Side, width: Side }
+// Each letter stands for a garment.
+table Object | cell: Str       | letters: Str {
+  unlisted   | "textil"        | ""
+  tunic      | "Huipil"        | "t"
+  sash       | "faja"          | "s"
+  sash_again | "ceñidor"       | "s"
+  both       | "faja y huipil" | "st"
+}
+
+const garment_words = "word,garment\nhuipil,huipil\nceñidor,faja\n"
+
+data Cloth { object: Object = :unlisted, fiber: Words, technique: Words, length: Side, width: Side }
 type Fate = missing | in_doubt | found | on_loan
 
 // Whether a piece has a fellow part, and where that was found.
@@ -76,7 +88,7 @@ type Most = Int where 0 <= it <= 4
 data Verdict { fiber: Str, technique: Str, size: Str, gap: Int, is_beside: Bool }
 
 fn Cloth.cells(self) -> Text {
-  "{@fiber.cell},{@technique.cell},{@length.cell},{@width.cell}"
+  "{@object.cell},{@fiber.cell},{@technique.cell},{@length.cell},{@width.cell}"
 }
 
 fn words_verdict(one: Words, other: Words) -> Str {
@@ -128,11 +140,18 @@ fn Verdict.agreements(self) -> Int {
   @count("agrees") + @count("partly agrees") + if @is_beside { 1 } else { 0 }
 }
 
+fn are_other_garments(one: Object, other: Object) -> Bool {
+  one is not :unlisted
+    and other is not :unlisted
+    and not one.letters.bytes.any(each => other.letters.has(each))
+}
+
 // Gives every candidate, the closest first.
 fn model_candidates(pieces: [Registered], stray: Cloth) -> List<Text> {
   var ranked = List<(Int, Int, Int, Text)>()
   for at, piece in pieces {
     Registered { cloth, fate, company } = piece
+    if are_other_garments(stray.object, cloth.object) { continue }
     each = verdict(stray, cloth, company is :beside)
     if fate is :found | :on_loan or each.agreements() <= each.count("differs") { continue }
 
@@ -155,7 +174,7 @@ fn model_candidates(pieces: [Registered], stray: Cloth) -> List<Text> {
 
 fn expect_agreement(pieces: [Registered], strays: [Cloth], most: Size) {
   // Every other piece has the strays' community and term, which must make no difference.
-  columns = "community,term,fiber,technique,length_cm,width_cm"
+  columns = "community,term,object,fiber,technique,length_cm,width_cm"
   var register_file = "number,{columns}\n", survey_file = "tag,location,{columns}\n"
   var loans_file = "number,borrower,out,returned\n"
   for at, piece in pieces {
@@ -172,8 +191,8 @@ fn expect_agreement(pieces: [Registered], strays: [Cloth], most: Size) {
     }
 
     if company is not :alone {
-      register_file.add("{at}b,,,,,,\n")
-      survey_file.add("{at}b,{if company is :beside { "b" } else { "A" }},,,,,,\n")
+      register_file.add("{at}b,,,,,,,\n")
+      survey_file.add("{at}b,{if company is :beside { "b" } else { "A" }},,,,,,,\n")
     }
   }
 
@@ -182,9 +201,10 @@ fn expect_agreement(pieces: [Registered], strays: [Cloth], most: Size) {
   }
 
   day = Date.of(2026, 1, 1) else panic("that's a date")
+  glossary = garments.read(garment_words).contents
   ledger = accounts.draw_up(
-    Catalog.new(register.read(register_file, 1).contents, Renumberings.empty()),
-    survey.read(survey_file).contents,
+    Catalog.new(register.read(register_file, 1, glossary).contents, Renumberings.empty()),
+    survey.read(survey_file, glossary).contents,
     loans.all_open_on(loans.read(loans_file, 1, day).contents, day),
   )
 

@@ -1,11 +1,18 @@
 // The storeroom survey, which has a row for each piece that was seen.
 import unicode
 import ./descriptions { Description }
+import ./garments { Garment, Glossary }
 import ./numbers { Label }
 import ./sheets { Columns, Sheet }
 import ./spelling
 
-pub data Find { row: Size, tag: Text, location: Text, description: Description }
+pub data Find {
+  row: Size,
+  tag: Text,
+  location: Text,
+  description: Description,
+  garments: List<Garment>,
+}
 
 pub fn Find.is_untagged(self) -> Bool {
   claim if @tag.is_empty() { result }
@@ -26,12 +33,13 @@ pub fn Find.label(self) -> Label? {
   span.expand()[0]
 }
 
-pub fn read(text: Str) -> Sheet<List<Find>> {
+pub fn read(text: Str, glossary: Glossary = Glossary.empty()) -> Sheet<List<Find>> {
   columns = Columns { required: ["tag", "location"], optional: descriptions.columns }
   sheets.read(text, columns, row => Find {
     row: row.number(),
     tag: row.cell("tag"),
     location: row.filled_cell("location"),
     description: descriptions.read(row),
+    garments: glossary.named_in(row.cell("object")),
   })
 }
