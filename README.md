@@ -60,7 +60,7 @@ Each part has one letter, at the end of its number. A number in which a letter c
 - **A candidate is beside its outfit** if another part of that outfit was found in the unidentified piece's location, apart from case, accents and outer spaces. That counts as one more agreement, and weighs more than any other. The suggestion ends with `, beside 45a`, the current number of the first such part in the register.
 - **An `object` cell names the garments** whose words are in it. Whole words are matched, without case or accents, from left to right, taking the longest that fits, and anything but a letter or digit separates words. So with `falda,enagua` and `falda de enredo,enredo`, "Falda de enredo" names only an enredo. Words outside the table name nothing, and communities and terms are never compared.
 - **A piece has all the garments that its cell names,** unless its entry has several lettered parts. Those get one each, in the order written, if the cell names just as many, counting repeats: `45a-c`, "traje: huipil, enredo y faja". With any other count they get none. A part keeps its garment when it's renumbered. **Garments that are listed out of their letters' order are misread,** so that the right part is ruled out and a good tag is doubted. To mend that, give each part a row of its own.
-- **Two pieces are different garments** if each has a garment and they share none. The registered one is then no candidate for the surveyed one, even beside its outfit, and isn't counted among those not shown. Sharing a garment scores nothing.
+- **Two pieces are different garments** if each has a garment and they share none. The registered one is then no candidate for the surveyed one, even beside its outfit, and isn't counted among those not shown. Sharing a garment scores nothing. If a tag joins them, the piece is still found, but needs attention, since tags get swapped. It's listed under RECORDS THAT DISAGREE, as `found in Drawer 1 (garment differs)`, and has the note `records disagree` in the spreadsheet.
 - **The list of incomplete outfits** says where to look. Under a part it has a line such as `suggestion only: survey row 9 in Box 9?` for each unidentified piece whose shown candidates include that part, in the survey's order.
 
 ## What's proved and what's tested

@@ -1,5 +1,6 @@
 // Says what became of each registered piece.
 import ./catalog { Catalog, Lookup, Unmatched, has_rival }
+import ./garments { are_different }
 import ./loans { OpenLoan, is_late }
 import ./numbers { Label }
 import ./register { Piece }
@@ -37,8 +38,17 @@ pub fn Account.status(self) -> Status {
   if @is_number_shared { :in_doubt } else { :missing }
 }
 
-// A piece can only be in one place.
-pub fn Account.has_conflict(self) -> Bool { @finds.size + @loans.size > 1 }
+pub spec fn is_on_another_garment(piece: Piece, finds: [Find]) -> Bool {
+  any find in finds { are_different(piece.garments, find.garments) }
+}
+
+// A piece can only be in one place, and a tag on a different garment may have been swapped.
+pub fn Account.has_conflict(self) -> Bool {
+  claim result == (@finds.size + @loans.size > 1 or is_on_another_garment(@piece, @finds))
+
+  @finds.size + @loans.size > 1
+    or @finds.any(find => garments.differ(@piece.garments, find.garments))
+}
 
 fn Account.is_settled(self) -> Bool {
   @status().is_accounted_for and not @has_conflict() and not @loans.any(open => open.is_overdue())
@@ -52,6 +62,7 @@ pub fn Ledger.is_settled(self) -> Bool {
   claim result
     == (@strays.is_empty() and @stray_loans.is_empty() and every account in @accounts {
       account.finds.size + account.loans.size == 1
+        and not is_on_another_garment(account.piece, account.finds)
         and every open in account.loans { not is_late(open) }
     })
 

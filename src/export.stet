@@ -52,6 +52,10 @@ spec fn verdict(outfit: Outfit?) -> Text {
   if judged.is_complete() { "complete" } else { "incomplete" }
 }
 
+spec fn note_on(account: Account) -> Text {
+  if account.has_conflict() { "records disagree" } else { "" }
+}
+
 spec fn status_of(subject: Subject) -> Text {
   if subject.account is some(account) { return account.status().text }
   find = subject.find else return "unmatched loan"
@@ -75,6 +79,7 @@ spec fn shows(row: [Text], subject: Subject) -> Bool {
     and match subject.account {
       some(account) => cell(row, "number") == account.current.text()
         and cell(row, "registered_as") == account.piece.label.text()
+        and cell(row, "note") == note_on(account)
       none => cell(row, "number") == "" and cell(row, "registered_as") == ""
     }
     and cell(row, "status") == status_of(subject)

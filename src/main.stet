@@ -52,6 +52,18 @@ fn main() -> u8 {
     }
   }
 
+  // A run that finds a tag on a different garment never exits with 0.
+  claim every reconcile(_) returned made {
+    result != 0
+      or (made is some(reconciled) and every account in reconciled.ledger.accounts {
+        every find in account.finds {
+          account.piece.garments.is_empty()
+            or find.garments.is_empty()
+            or any garment in find.garments { account.piece.garments.has(garment) }
+        }
+      })
+  }
+
   // Records that could be read are always reconciled.
   claim not reconcile returned some(_) or result <= 1 or (result == 3 and io.with_stdout failed)
 

@@ -960,3 +960,126 @@ test "a mistake in the garments stops the reconciliation, and hides no other" wi
       == CommandResult { exit_code: 2, stderr: "reconcile: absent.csv: no such file or folder\n" }
   })
 }
+
+test "swapped tags still find their pieces, but need attention" with scenarios {
+  with_tool(() => {
+    result = run_with_garments(
+      "number,object\n45a-b,huipil y enredo\n",
+      "tag,location,object\n45a,Drawer 1,pozahuanco\n45b,Drawer 2,huipil\n",
+    )
+    expect result.exit_code == 1 and result.stderr == ""
+    expect result.stdout == """
+      Registered pieces: 2 (2 found, 0 on loan, 0 in doubt, 0 missing)
+      Surveyed pieces: 2 (2 matched, 0 untagged, 0 with unmatched tags)
+      Outfits: 1 (1 complete, 0 incomplete)
+
+      RECORDS THAT DISAGREE (2)
+        45a: found in Drawer 1 (garment differs)
+          register row 2: huipil y enredo
+          survey row 2: pozahuanco
+        45b: found in Drawer 2 (garment differs)
+          register row 2: huipil y enredo
+          survey row 3: huipil
+
+      """
+  })
+}
+
+test "only the find that's a different garment is marked, and its piece is listed once"
+    with scenarios {
+  with_tool(() => {
+    result = run_with_garments(
+      "number,object\n45a-b,huipil y enredo\n",
+      "tag,location,object\n45a,Drawer 1,faja\n45a,Drawer 2,huipil\n",
+    )
+    expect result.exit_code == 1 and result.stderr == ""
+    expect result.stdout == """
+      Registered pieces: 2 (1 found, 0 on loan, 0 in doubt, 1 missing)
+      Surveyed pieces: 2 (2 matched, 0 untagged, 0 with unmatched tags)
+      Outfits: 1 (0 complete, 1 incomplete)
+
+      INCOMPLETE OUTFITS (1)
+        45: 1 of 2 parts accounted for
+          45a: found in Drawer 1 (garment differs); also found in Drawer 2
+            register row 2: huipil y enredo
+            survey row 2: faja
+            survey row 3: huipil
+          45b: missing
+            register row 2: huipil y enredo
+
+      MISSING (1)
+        45b: missing
+          register row 2: huipil y enredo
+
+      RECORDS THAT DISAGREE (1)
+        45a: found in Drawer 1 (garment differs); also found in Drawer 2
+          register row 2: huipil y enredo
+          survey row 2: faja
+          survey row 3: huipil
+
+      """
+  })
+}
+
+test "pieces that share a garment, or of which one has none, need no attention" with scenarios {
+  with_tool(() => {
+    result = run_with_garments(
+      """
+        number,object,term
+        1-2,huipil y faja,
+        3,refajado,huipil
+        45a-b,traje con huipil,
+        46a-c,huipil/faja/faja,
+        """,
+      """
+        tag,location,object
+        1,Drawer 1,cenidor
+        2,Drawer 1,huipil con falda
+        3,Drawer 1,enredo
+        45a,Drawer 2,enredo
+        45b,Drawer 2,faja
+        46a,Drawer 3,huipil
+        46b,Drawer 3,faja
+        46c,Drawer 3,faja
+        """,
+    )
+    expect result.exit_code == 0 and result.stderr == ""
+    expect result.stdout == """
+      Registered pieces: 8 (8 found, 0 on loan, 0 in doubt, 0 missing)
+      Surveyed pieces: 8 (8 matched, 0 untagged, 0 with unmatched tags)
+      Outfits: 2 (2 complete, 0 incomplete)
+
+      """
+  })
+}
+
+test "the spreadsheet notes a different garment, and a renumbered part keeps its own"
+    with scenarios {
+  with_tool(() => {
+    write_file("changes.csv", "old,new\n45a,46b\n45b,46a\n")
+    result = run_with_garments(
+      "number,object,fiber\n7,huipil,\n45a-b,huipil y enredo,lana\n",
+      "tag,location,object,fiber\n7,Drawer 1,faja,\n,Box 9,pozahuanco,lana\n",
+      "--renumberings changes.csv --csv",
+    )
+    expect result.exit_code == 1 and result.stderr == ""
+    expect result.stdout.lines()[1..] == [
+      "found,7,7,,,,records disagree,,2,huipil,,,,,,,2,7,Drawer 1,faja,,,,,,",
+      "missing,46b,45a,46,incomplete,,,,3,huipil y enredo,,,lana,,,,,,,,,,,,,",
+      "missing,46a,45b,46,incomplete,,,,3,huipil y enredo,,,lana,,,,,,,,,,,,,",
+      "untagged,,,,,,,46a?,,,,,,,,,3,,Box 9,pozahuanco,,,lana,,,",
+    ]
+  })
+}
+
+test "a part whose tag is on a different garment still has its outfit beside it" with scenarios {
+  with_tool(() => {
+    result = run_with_garments(
+      "number,object\n45a-b,huipil y enredo\n",
+      "tag,location,object\n45a,Drawer 1,faja\n,Drawer 1,enredo\n",
+    )
+    expect result.stdout.contains(
+      "45b? fiber not recorded, technique not recorded, size not recorded, beside 45a\n"
+    )
+  })
+}

@@ -30,11 +30,15 @@ pub fn Reconciliation.new(
     }
   }
 
-  // All is settled exactly when each piece is in one place, and no find or loan is left over or
-  // late.
+  // All is settled exactly when each piece is in one place, no tag is on a different garment, and
+  // no find or loan is left over or late.
   claim result.ledger.is_settled()
     == ((every at in 0..catalog.pieces.size {
       accounts.finds_of(catalog, finds, at).size + accounts.loans_of(catalog, loans, at).size == 1
+        and not accounts.is_on_another_garment(
+          catalog.pieces[at],
+          accounts.finds_of(catalog, finds, at),
+        )
     })
       and (every find in finds { not accounts.is_stray(catalog, find) })
       and every open in loans {

@@ -1,6 +1,7 @@
 // The report that people read. It lists what needs attention, and only counts the rest.
 import ./accounts { Account, Ledger, Status, Stray, StrayLoan }
 import ./descriptions { Description, Measure }
+import ./garments { are_different }
 import ./likeness { Likeness }
 import ./numbers { Number }
 import ./outfits { Outfit }
@@ -43,9 +44,13 @@ spec fn lists_outfit(text: [u8], outfit: Outfit, leads: [Lead]) -> Bool {
 }
 
 pub fn write(reconciliation: Reconciliation) -> Text {
-  // Only a piece that was found once, and isn't also on loan, may go unlisted.
+  // Only a piece that was found once, on no different garment, and isn't also on loan, may go
+  // unlisted.
   claim every account in reconciliation.ledger.accounts {
-    (account.finds.size == 1 and account.loans.is_empty()) or lists_account(result, 1, account)
+    (account.finds.size == 1
+        and account.loans.is_empty()
+        and not are_different(account.piece.garments, account.finds[0].garments))
+      or lists_account(result, 1, account)
   }
 
   claim every outfit in reconciliation.outfits {
@@ -245,6 +250,12 @@ fn loan_line(stray: StrayLoan) -> Text {
 fn account_line(account: Account) -> Text {
   claim result.starts_with(account.current.text())
   claim every find in account.finds { result.contains("found in {find.location}") }
+  claim every find in account.finds {
+    if are_different(account.piece.garments, find.garments) {
+      result.contains("found in {find.location} (garment differs)")
+    }
+  }
+
   claim every open in account.loans { result.contains("on loan to {open.loan.borrower}") }
   claim if account.finds.is_empty() and account.loans.is_empty() {
     result.ends_with(account.status().text)
@@ -263,11 +274,22 @@ fn name(account: Account) -> Text {
 
 fn whereabouts(account: Account) -> Text {
   claim every find in account.finds { result.contains("found in {find.location}") }
+  claim every find in account.finds {
+    if are_different(account.piece.garments, find.garments) {
+      result.contains("found in {find.location} (garment differs)")
+    }
+  }
+
   claim every open in account.loans { result.contains("on loan to {open.loan.borrower}") }
 
   places =
-    account.finds.map(find => "found in {find.location}") + account.loans.map(open => open.text())
+    account.finds.map(find => found_in(account, find)) + account.loans.map(open => open.text())
   if places.is_empty() { account.status().text } else { places.join("; also ") }
+}
+
+fn found_in(account: Account, find: Find) -> Text {
+  is_doubtful = garments.differ(account.piece.garments, find.garments)
+  "found in {find.location}{if is_doubtful { " (garment differs)" } else { "" }}"
 }
 
 spec fn quotes(line: [u8], description: Description) -> Bool {

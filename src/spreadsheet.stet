@@ -54,8 +54,9 @@ spec fn Line.is_about(self, subject: Subject) -> Bool {
     and @find == subject.find
     and @outfit_status == verdict(subject.outfit)
     and match subject.account {
-      some(account) =>
-        @number == account.current.text() and @registered_as == account.piece.label.text()
+      some(account) => @number == account.current.text()
+        and @registered_as == account.piece.label.text()
+        and @note == note_on(account)
       none => @number == "" and @registered_as == ""
     }
     and @status == status_of(subject)
