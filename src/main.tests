@@ -1083,3 +1083,78 @@ test "a part whose tag is on a different garment still has its outfit beside it"
     )
   })
 }
+
+table Object | cell: Str {
+  unlisted   | "traje"
+  tunic      | "huipil"
+  sash       | "ceñidor"
+  both       | "huipil y faja"
+}
+
+table Fiber | cell: Str {
+  blank     | ""
+  wool      | "lana"
+  silk      | "seda"
+}
+
+type Drawer = Int where 1 <= it <= 2
+type Tag = Size where it <= 5
+data Textile { object: Object, fiber: Fiber }
+data Seen { tag: Tag, drawer: Drawer, textile: Textile }
+type Survey = List<Seen> where it.size <= 8
+
+// Reconciles the outfits 1a-b and 2a-b and the piece 3, and gives each row's cells by column.
+fn spreadsheet_of(entries: [Textile; 3], seen: [Seen], options: Str) -> List<Map<Text, Text>> {
+  var register = "number,object,fiber\n", survey = "tag,location,object,fiber\n"
+  for at, entry in entries {
+    register.add("{["1a-b", "2a-b", "3"][at]},{entry.object.cell},{entry.fiber.cell}\n")
+  }
+
+  for each in seen {
+    tag = ["", "1a", "1b", "2a", "3", "99"][each.tag]
+    survey.add("{tag},{each.drawer},{each.textile.object.cell},{each.textile.fiber.cell}\n")
+  }
+
+  write_file("garments.csv", garment_words)
+  rows = csv.rows(run_on(register, survey, "--csv --suggestions 9 {options}").stdout, ',')
+  rows[1..].map(row => Map.of_pairs(List.filled_by(row.size, at => (rows[0][at], row[at]))))
+}
+
+test "garments only rule candidates out, and leave the rest in their order" (
+  entries: [Textile; 3],
+  seen: Survey,
+) with scenarios {
+  with_tool(() => {
+    without = spreadsheet_of(entries, seen, "")
+    for at, row in spreadsheet_of(entries, seen, "--garments garments.csv") {
+      kept = row["suggestions"].words().list()
+      expect kept == without[at]["suggestions"].words().filter(each => kept.has(each))
+    }
+  })
+}
+
+test "no garment or location gives a number, changes a status or completes an outfit" (
+  entries: [Textile; 3],
+  seen: Survey,
+) with scenarios {
+  columns = ["status", "number", "registered_as", "outfit", "outfit_status", "survey_row"]
+  with_tool(() => {
+    together = spreadsheet_of(entries, seen.map(each => Seen { ..each, drawer: 1 }), "")
+    apart = spreadsheet_of(entries, seen, "--garments garments.csv")
+    expect apart.map(row => columns.map(name => row[name]))
+      == together.map(row => columns.map(name => row[name]))
+  })
+}
+
+test "a tag on a different garment is all that it takes to exit with 1" with scenarios {
+  (registered, surveyed) = (each(Object.all), each(Object.all))
+  with_tool(() => {
+    result = run_with_garments(
+      "number,object\n7,{registered.cell}\n",
+      "tag,location,object\n7,A,{surveyed.cell}\n",
+      each("", "--csv"),
+    )
+    expect result.exit_code
+      == if (registered, surveyed) is (:tunic, :sash) | (:sash, :tunic) { 1 } else { 0 }
+  })
+}
