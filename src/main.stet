@@ -127,6 +127,14 @@ fn load_renumberings(options: Options) -> Renumberings? {
 }
 
 fn load_open_loans(options: Options) -> List<OpenLoan>? {
+  claim if result is some(lent) {
+    every open in lent {
+      if open.loan.returned is some(back) {
+        any Clock.now() returned now { back <= time.date(now) }
+      }
+    }
+  }
+
   file = options.loans else return List<OpenLoan>()
   day = options.on else panic("Options has a day whenever it has loans")
   today = time.date(Clock.now())

@@ -17,17 +17,50 @@ spec fn first_in(parts: [Account], place: Text) -> Label? {
 
 // The first part of this piece's outfit that was found in that place, if the outfit is incomplete.
 pub spec fn neighbor(outfits: [Outfit], number: Number, place: Text) -> Label? {
-  outfit = try outfit_of(outfits.filter(each => not each.is_complete()), number)
-  first_in(outfit.parts, place)
+  first_in((try incomplete_outfit_of(outfits, number)).parts, place)
+}
+
+spec fn incomplete_outfit_of(outfits: [Outfit], number: Number) -> Outfit? {
+  outfit_of(outfits.filter(each => not each.is_complete()), number)
+}
+
+spec fn are_those_of(neighbors: Frozen<Neighbors>?, outfit: Outfit?) -> Bool {
+  match (neighbors, outfit) {
+    (some(known), some(whole)) => every place: Text {
+      known.get(place) == first_in(whole.parts, place)
+    }
+    (none, none) => true
+    else => false
+  }
 }
 
 // Gives each part's neighbors, under the number that it was registered as. Most outfits are
 // complete, and those have no candidates, so they're left out.
 pub fn by_part(outfits: [Outfit]) -> Map<Number, Frozen<Neighbors>> {
+  claim every number: Number {
+    are_those_of(result.get(number), incomplete_outfit_of(outfits, number))
+  }
+
+  incomplete = outfits.filter(each => not each.is_complete())
   var by_number = Map<Number, Frozen<Neighbors>>()
-  for outfit in outfits.filter(each => not each.is_complete()) {
+  for done, outfit in incomplete {
+    invariant every number: Number {
+      are_those_of(by_number.get(number), outfit_of(incomplete[..done], number))
+    }
+
     neighbors = Frozen.of(among(outfit.parts))
-    for part in outfit.parts { by_number[part.piece.label.number] = neighbors }
+    spec earlier = by_number
+    for at, part in outfit.parts {
+      invariant every number: Number {
+        if any each in outfit.parts[..at] { each.piece.label.number == number } {
+          are_those_of(by_number.get(number), outfit)
+        } else {
+          identical(by_number.get(number), earlier.get(number))
+        }
+      }
+
+      by_number[part.piece.label.number] = neighbors
+    }
   }
 
   by_number
@@ -37,8 +70,21 @@ fn among(parts: [Account]) -> Neighbors {
   claim every place: Text { result.get(place) == first_in(parts, place) }
 
   var neighbors = Neighbors()
-  for part in parts {
-    for find in part.finds { _ = neighbors.get_or_insert(find.place(), part.current) }
+  for done, part in parts {
+    invariant every place: Text { neighbors.get(place) == first_in(parts[..done], place) }
+
+    spec earlier = neighbors
+    for at, find in part.finds {
+      invariant every place: Text {
+        if not earlier.has(place) and any each in part.finds[..at] { each.place() == place } {
+          neighbors.get(place) == part.current
+        } else {
+          neighbors.get(place) == earlier.get(place)
+        }
+      }
+
+      _ = neighbors.get_or_insert(find.place(), part.current)
+    }
   }
 
   neighbors
