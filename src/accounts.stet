@@ -160,6 +160,45 @@ pub fn draw_up(catalog: Catalog, finds: [Find], loans: [OpenLoan]) -> Ledger {
   Ledger { accounts, strays, stray_loans }
 }
 
+// Change all but the numbers and the tags, garments and locations included. Each registered piece
+// keeps its status, and each surveyed one is counted for the same piece as before.
+pub proof fn only_numbers_and_tags_count(
+  catalog: Catalog,
+  finds: [Find],
+  other_catalog: Catalog,
+  other_finds: [Find],
+  loans: [OpenLoan],
+) {
+  require identical(catalog.renumberings, other_catalog.renumberings)
+  require catalog.currents == other_catalog.currents, finds.size == other_finds.size
+  require every at, piece in catalog.pieces { piece.label == other_catalog.pieces[at].label }
+  require every at, find in finds { find.tag == other_finds[at].tag }
+
+  claim every at, account in draw_up(catalog, finds, loans).accounts {
+    account.status() == draw_up(other_catalog, other_finds, loans).accounts[at].status()
+  }
+
+  claim every at, find in finds {
+    every piece in 0..catalog.pieces.size {
+      is_tagged_as(catalog, find, piece) == is_tagged_as(other_catalog, other_finds[at], piece)
+    }
+  }
+
+  prove every at, find in finds {
+    every piece in 0..catalog.pieces.size {
+      is_tagged_as(catalog, find, piece) == is_tagged_as(other_catalog, other_finds[at], piece)
+    }
+  }
+
+  prove every at in 0..catalog.pieces.size {
+    finds_of(catalog, finds, at).is_empty() == finds_of(other_catalog, other_finds, at).is_empty()
+  }
+
+  prove every at in 0..catalog.pieces.size {
+    loans_of(catalog, loans, at).is_empty() == loans_of(other_catalog, loans, at).is_empty()
+  }
+}
+
 // Only the tag is looked at. However well a piece fits a description, that confirms nothing.
 fn identify(catalog: Catalog, find: Find) -> Lookup {
   claim every at in 0..catalog.pieces.size {

@@ -7,11 +7,11 @@ import ./outfits { Outfit, outfit_of }
 // For each place, the current number of the outfit's first part that was found there.
 pub type Neighbors = Map<Text, Label>
 
-pub spec fn was_found_in(part: Account, place: Text) -> Bool {
+spec fn was_found_in(part: Account, place: Text) -> Bool {
   any find in part.finds { find.place() == place }
 }
 
-spec fn first_in(parts: [Account], place: Text) -> Label? {
+pub spec fn first_in(parts: [Account], place: Text) -> Label? {
   parts.first_where(part => was_found_in(part, place))?.current
 }
 
@@ -32,6 +32,24 @@ spec fn are_those_of(neighbors: Frozen<Neighbors>?, outfit: Outfit?) -> Bool {
     (none, none) => true
     else => false
   }
+}
+
+// If no other outfit has a part under the same number, a lost part's neighbors are its own
+// outfit's.
+pub proof fn neighbors_share_an_outfit(
+  outfits: [Outfit],
+  outfit: Outfit,
+  lost: Account,
+  place: Text,
+) {
+  require outfits.has(outfit), outfit.parts.has(lost), lost.finds.is_empty(), lost.loans.is_empty()
+  require every other in outfits {
+    every part in other.parts {
+      if part.piece.label.number == lost.piece.label.number { other == outfit }
+    }
+  }
+
+  claim neighbor(outfits, lost.piece.label.number, place) == first_in(outfit.parts, place)
 }
 
 // Gives each part's neighbors, under the number that it was registered as. Most outfits are

@@ -17,6 +17,14 @@ pub fn Outfit.is_complete(self) -> Bool {
 
 // The outfit of the piece that was registered under this number.
 pub spec fn outfit_of(outfits: [Outfit], number: Number) -> Outfit? {
+  claim match result {
+    some(outfit) => outfits.has(outfit)
+      and any part in outfit.parts { part.piece.label.number == number }
+    none => every outfit in outfits {
+      every part in outfit.parts { part.piece.label.number != number }
+    }
+  }
+
   last = outfits.last() else return none
   if any part in last.parts { part.piece.label.number == number } { return last }
   outfit_of(outfits[..outfits.size - 1], number)

@@ -2,6 +2,7 @@
 import ./accounts { Ledger }
 import ./catalog { Catalog }
 import ./loans { OpenLoan, is_late }
+import ./neighbors
 import ./outfits { Outfit }
 import ./suggestions { Lead }
 import ./survey { Find }
@@ -70,11 +71,37 @@ pub fn Reconciliation.new(
     suggestions.lists_the_closest(lead, result.ledger.accounts, result.outfits, most_suggestions)
   }
 
+  // A candidate is beside a part of its own outfit that was found in the stray's place, if there's
+  // any such part.
+  claim every lead in result.leads {
+    every candidate in lead.candidates {
+      every outfit in result.outfits {
+        if outfit.parts.has(candidate.account) {
+          candidate.beside == neighbors.first_in(outfit.parts, lead.stray.find.place())
+        }
+      }
+    }
+  }
+
   ledger = accounts.draw_up(catalog, finds, loans)
   gathered = outfits.gather(ledger.accounts, catalog.renumberings)
-  Reconciliation {
-    ledger,
-    outfits: gathered,
-    leads: suggestions.for_strays(ledger, gathered, most_suggestions),
+  leads = suggestions.for_strays(ledger, gathered, most_suggestions)
+  prove every lead in leads {
+    every candidate in lead.candidates {
+      every outfit in gathered {
+        if outfit.parts.has(candidate.account) {
+          candidate.beside == neighbors.first_in(outfit.parts, lead.stray.find.place())
+        }
+      }
+    }
+  } by {
+    neighbors.neighbors_share_an_outfit(
+      gathered,
+      outfit,
+      candidate.account,
+      lead.stray.find.place(),
+    )
   }
+
+  Reconciliation { ledger, outfits: gathered, leads }
 }

@@ -180,6 +180,39 @@ spec fn are_closest(
     }
 }
 
+// Take the garments away from both sides, and ask for every candidate. Those that were listed are
+// still there, with the same likeness and in the same order, and only different garments are added.
+pub proof fn garments_only_rule_out(
+  piece: Unidentified,
+  pool: [Unaccounted],
+  bare_piece: Unidentified,
+  bare_pool: [Unaccounted],
+  most: Size,
+) {
+  require bare_piece.traits == piece.traits, bare_piece.place == piece.place
+  require bare_piece.garments.is_empty(), bare_pool.size == pool.size, pool.size <= most
+  require every at, other in pool {
+    bare_pool[at].traits == other.traits and identical(bare_pool[at].neighbors, other.neighbors)
+  }
+
+  spec kept = closest(piece, pool, most).0
+  spec whole = closest(bare_piece, bare_pool, most).0
+  claim every each in kept { whole.has(each) }
+  claim every each in whole {
+    kept.has(each) == not are_different(pool[each.0].account.piece.garments, piece.garments)
+  }
+
+  claim every later in 0..kept.size {
+    every earlier in 0..later {
+      every i in 0..whole.size {
+        every j in 0..whole.size {
+          if whole[i] == kept[earlier] and whole[j] == kept[later] { i < j }
+        }
+      }
+    }
+  }
+}
+
 // Returns the best few, with their positions in the pool, and how many are plausible in all.
 fn closest(piece: Unidentified, pool: [Unaccounted], most: Size) -> (List<(Size, Likeness)>, Int) {
   claim result.1 == pool.count(other => piece.accepts(other))
