@@ -184,18 +184,8 @@ pub proof fn only_numbers_and_tags_count(
     }
   }
 
-  prove every at, find in finds {
-    every piece in 0..catalog.pieces.size {
-      is_tagged_as(catalog, find, piece) == is_tagged_as(other_catalog, other_finds[at], piece)
-    }
-  }
-
   prove every at in 0..catalog.pieces.size {
     finds_of(catalog, finds, at).is_empty() == finds_of(other_catalog, other_finds, at).is_empty()
-  }
-
-  prove every at in 0..catalog.pieces.size {
-    loans_of(catalog, loans, at).is_empty() == loans_of(other_catalog, loans, at).is_empty()
   }
 }
 

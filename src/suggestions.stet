@@ -145,6 +145,12 @@ fn lead_for(
     garments: find.garments,
   }
 
+  // The comparison that was prepared is the one that the claims describe.
+  prove every other in pool {
+    piece.likeness(other) == likeness_of(stray, other.account, outfits)
+      and piece.accepts(other) == is_candidate(stray, other.account, outfits)
+  }
+
   (best, plausible) = closest(piece, pool, most)
   candidates = best.map(((at, likeness)) => Candidate {
     account: pool[at].account,
