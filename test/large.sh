@@ -3,20 +3,21 @@
 set -eu
 
 awk 'BEGIN {
-  print "number,community,fiber,technique,length_cm,width_cm"
+  print "number,object,community,fiber,technique,length_cm,width_cm"
   for (n = 1; n <= 50000; n++)
-    printf "%da-b,Yalálag,algodón y seda,telar de cintura,%d,%d\n", n, 40 + n % 199, 30 + n % 97
+    printf "%da-b,traje: huipil y enredo,Yalálag,algodón y seda,telar de cintura,%d,%d\n", n, 40 + n % 199, 30 + n % 97
 }' > register.csv
 
 printf 'old,new\n1-50000,T-1-50000\nT-1-50000,1998.1-50000\n' > renumberings.csv
 
 awk 'BEGIN {
   split(",T-,1998.", scheme, ",")
-  print "tag,location,fiber,technique,length_cm,width_cm"
+  print "tag,location,object,fiber,technique,length_cm,width_cm"
   for (n = 1; n <= 50000; n++) {
-    printf "%s%da,Drawer %d,,,,\n", scheme[1 + n % 3], n, n % 500
-    if (n % 25 == 0) printf ",Box %d,algodón,telar de cintura,%d,%d\n", n, 40 + n % 199, 30 + n % 97
-    else if (n > 100) printf "%s%db,Drawer %d,,,,\n", scheme[1 + n % 3], n, n % 500
+    printf "%s%da,Drawer %d,%s,,,,\n", scheme[1 + n % 3], n, n % 500, n % 1000 ? "huipil" : "faja"
+    if (n % 25 == 0)
+      printf ",Box %d,pozahuanco,algodón,telar de cintura,%d,%d\n", n, 40 + n % 199, 30 + n % 97
+    else if (n > 100) printf "%s%db,Drawer %d,Falda de enredo,,,,\n", scheme[1 + n % 3], n, n % 500
   }
 }' > survey.csv
 
@@ -43,3 +44,16 @@ head -3 out | diff expected -
 reconcile --csv
 [ "$(wc -l < out)" -eq 102001 ]
 grep -q '^untagged,,,,,,,1998.25b? .*,Box 25,' out
+
+# The boxes become the drawers that hold the other parts. 50 of those parts are the wrong garment.
+awk -F, -v OFS=, '$2 ~ /^Box/ { $2 = "DRAWER " substr($2, 5) % 500 } 1' survey.csv > moved.csv
+mv moved.csv survey.csv
+printf 'word,garment\nhuipil,huipil\npozahuanco,enredo\nfalda de enredo,enredo\nfaja,faja\n' \
+  > garments.csv
+
+reconcile --garments garments.csv
+head -3 out | diff expected -
+grep -qx 'RECORDS THAT DISAGREE (50)' out
+grep -A1 'survey row .*pozahuanco' out > firsts  # each untagged piece, and its first candidate
+[ "$(grep -c 'size agrees, beside 1998\.[0-9]*a$' firsts)" -eq 2000 ]
+[ "$(grep -c '^      suggestion only: survey row ' out)" -eq 6000 ]
