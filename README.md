@@ -56,7 +56,7 @@ Each part has one letter, at the end of its number. A number in which a letter c
 - **A number is taken never to have been reused.** A museum whose schemes did reuse numbers must give each scheme a prefix. Otherwise, with 5 changed to 12, and an earlier 12 that isn't registered changed to 30, a tag that says 30 finds 5.
 - **Each registered piece** is *found* if a tag names it, or else *on loan* if it had gone out by the day of the survey and hadn't come back by that day. It's *in doubt* if another entry leads to the same current number, whatever the tags say. Otherwise it's *missing*.
 - **An outfit** is all the pieces that share a number apart from their letters, before or after any renumbering. A tag that says only `45`, or `45a-c`, doesn't find any of its lettered parts. Nor does a loan of `45` cover them: it's listed as unmatched, and counts once it's written as `45a-c`.
-- **A candidate** is a piece that's missing or in doubt, and that agrees in more of fiber, technique and size than it differs in. Sizes agree within a tenth, either way round. The closest come first. Only a person can confirm one, by tagging the piece and correcting the survey.
+- **A candidate** is a piece that's missing or in doubt, and that agrees in more of fiber, technique and size than it differs in, subject to the rules below. Sizes agree within a tenth, either way round. The closest come first. Only a person can confirm one, by tagging the piece and correcting the survey.
 - **A candidate is beside its outfit** if another part of that outfit was found in the unidentified piece's location, apart from case, accents and outer spaces. That counts as one more agreement, and weighs more than any other. The suggestion ends with `, beside 45a`, the current number of the first such part in the register.
 - **An `object` cell names the garments** whose words are in it. Whole words are matched, without case or accents, from left to right, taking the longest that fits, and anything but a letter or digit separates words. So with `falda,enagua` and `falda de enredo,enredo`, "Falda de enredo" names only an enredo. Words outside the table name nothing, and communities and terms are never compared.
 - **A piece has all the garments that its cell names,** unless its entry has several lettered parts. Those get one each, in the order written, if the cell names just as many, counting repeats: `45a-c`, "traje: huipil, enredo y faja". With any other count they get none. A part keeps its garment when it's renumbered. **Garments that are listed out of their letters' order are misread,** so that the right part is ruled out and a good tag is doubted. To mend that, give each part a row of its own.
@@ -71,11 +71,12 @@ The proofs hold for all records once they've been read, in any run that finishes
 | Renumberings | A table is refused exactly when it gives a number two successors or has a circle. Otherwise every row that changes a number is followed, and a piece's current number is the end of its chain. | Pairing up the numbers in a row's two ranges. |
 | Tags and loans | A tag or a loan counts for a piece exactly when one's number became the other's, or is the same, and no other entry has the same current number. A piece whose `tag` cell is empty is never counted as a registered one, and no surveyed piece is counted for two. A loan is open exactly when the piece had gone out and not come back. One whose return is dated after today never accounts for a piece. Every registered piece gets a status, and every surveyed piece and open loan is either matched or set aside. | Reading the number on a tag, and the reason that's given for setting one aside. That a return after today gets the book refused, and that one up to today doesn't. |
 | Outfits | An outfit holds all the pieces that share its number or that renumberings join to it, and no others. Each piece that has or has had a letter is in exactly one. An outfit is complete exactly when each of its parts is found or on loan. | The outfit's name. |
-| Candidates | Only a piece that's missing or in doubt, and that agrees in more ways than it differs, is suggested. The list is as long as it may be, is in order, and passes over no closer piece. Sizes agree exactly when both sides are within a tenth, either way round. A fiber or technique that counts as not recorded is compared just as a blank one is, and such a size is left out. | Which cells count as not recorded, comparing fibers and techniques, when sizes partly agree, the score that says which is closer, and the order of ties. |
-| The spreadsheet | Read back as CSV, it has a row for every registered piece, surveyed piece and unmatched loan. Each source's community and term are unchanged, in that source's columns. Locations, `status` and `outfit_status` are right. A registered piece has its own `number` and `registered_as`, and an unidentified piece's are blank. | How a number is spelled, and the other columns. |
-| The report | It has lines for every piece that wasn't simply found, every unidentified piece and its candidates, every unmatched loan, and every part of an incomplete outfit. A piece's line gives its current number, and where it was found or who has borrowed it. A source's line gives that source's row, community and term, unchanged except that control characters are spelled out. | The counts, the headings, the order of the lines, that there are no others, and the rest of their wording. |
-| Exit codes | Apart from `--help`, it exits with 0 or 1 only after printing the whole report or spreadsheet. That's 0 exactly when each registered piece is in one place, every surveyed piece and open loan is matched, and no loan is overdue. Nothing is reconciled if any file was refused. | That the files and options reach the reconciliation as given, and the messages about mistakes. |
+| Candidates | Only a piece that's missing or in doubt, that isn't a different garment, and that agrees in more ways than it differs, is suggested. It's beside its outfit exactly when a part of that outfit was found in the same place, and the first such part is named. The list is as long as it may be, is in order, and passes over no closer piece. Sizes agree exactly when both sides are within a tenth, either way round. A fiber or technique that counts as not recorded is compared just as a blank one is, and such a size is left out. | Which cells count as not recorded, which locations are the same place, comparing fibers and techniques, when sizes partly agree, the score that says which is closer, and the order of ties. |
+| Garments | Two pieces are different garments exactly when each has one and they share none. Given the garments that an entry names, its pieces get them as described above. With room for every candidate, garments take out just those that are different garments, and leave the rest in their order. Whatever the garments and locations are, each tag counts for the same piece, and each piece has the same status, which is all that completes an outfit. | Reading the table and refusing a bad one, and which garments a cell names. |
+| The spreadsheet | Read back as CSV, it has a row for every registered piece, surveyed piece and unmatched loan. Each source's community and term are unchanged, in that source's columns. Locations, `status` and `outfit_status` are right, and so is a registered piece's `note`. A registered piece has its own `number` and `registered_as`, and an unidentified piece's are blank. | How a number is spelled, and the other columns. |
+| The report | It has lines for every piece that wasn't simply found or whose tag is on a different garment, every unidentified piece and its candidates, every unmatched loan, every part of an incomplete outfit, and each place to look for such a part. A piece's line gives its current number, and where it was found or who has borrowed it, and marks a find that's a different garment. A candidate's line ends with the part that it's beside, if any. A source's line gives that source's row, community and term, unchanged except that control characters are spelled out. | The counts, the headings, the order of the lines, that there are no others, that no other find is marked, and the rest of their wording. |
+| Exit codes | Apart from `--help`, it exits with 0 or 1 only after printing the whole report or spreadsheet. That's 0 exactly when each registered piece is in one place, no tag is on a different garment, every surveyed piece and open loan is matched, and no loan is overdue. Nothing is reconciled if any file was refused. | That the files and options reach the reconciliation as given, and the messages about mistakes. |
 
-Reading the files is only tested, including the expansion of ranges and outfits, and that no row or cell is lost or changed on the way in. Those tests use generated numbers, ranges and surveys. Statuses, outfits and candidates are also compared with slow models, and generated names and terms are run through the whole command. A script reconciles 100,000 pieces, 2,000 of them untagged, which takes about a second.
+Reading the files is only tested, including the expansion of ranges and outfits, and that no row or cell is lost or changed on the way in. Those tests use generated numbers, ranges and surveys. Statuses, outfits, candidates and the garments that a cell names are also compared with slow models, and generated names and terms are run through the whole command. A script reconciles 100,000 pieces, 2,000 of them untagged, with and without garments, which takes about a second each time.
 
 Each unidentified piece is compared with each missing one, so it's much slower when few tags match, as when `--renumberings` is forgotten. With 10,000 of each it takes about 10 seconds, and with twice as many, four times as long. That's fast enough for this collection, which has about 10,000 pieces.
