@@ -138,7 +138,11 @@ fn hints_of(leads: [Lead]) -> Hints {
   hints
 }
 
-fn hint_line(find: Find) -> Text { "suggestion only: survey row {find.row} in {find.location}?" }
+fn hint_line(find: Find) -> Text {
+  claim result.starts_with("suggestion only: survey row {find.row} in {find.location}")
+
+  "suggestion only: survey row {find.row} in {find.location}?"
+}
 
 fn add_outfit(edit page: Page, outfit: Outfit, hints: Hints) {
   claim page.keeps(old page) and every part in outfit.parts {
