@@ -1,7 +1,7 @@
 # Notes
 
 ## Open questions
-None.
+- Should an outfit that lacks only deaccessioned parts still be listed as incomplete? The ticket on deaccessions doesn't mention outfits, and SPEC.md calls one complete only when every registered part is found or on loan. So for now it's incomplete, and is listed, but it needs no attention: a run can list it and exit with 0.
 
 ## Rules that must always hold
 1. An outfit is complete only when every registered part is found or on loan.
@@ -16,6 +16,9 @@ None.
 10. Garments only rule candidates out: the rest are the same, in the same order, as without the table.
 11. A run that finds a tag on a different garment never exits with 0.
 12. Neither a garment nor a location ever gives a piece a number, changes its status or completes an outfit.
+13. A deaccessioned piece is never suggested.
+14. A run never exits with 0 if a piece in the table of deaccessions is found or on loan.
+15. Without `--deaccessions`, no piece is deaccessioned, and neither the report nor the spreadsheet mentions deaccessions.
 
 ## Other rules
 - An unlettered entry beside lettered ones, such as 45 with 45a and 45b, is one more part, and has to be found too.
@@ -24,9 +27,12 @@ None.
 - An entry's description applies to each piece that it covers. To give parts their own sizes, enter them in rows of their own.
 - A renumbering table that gives a number two successors, or that goes round in a circle, is refused.
 - Entries that are in doubt never count as found, so an outfit's list doesn't say where such a part's tag was seen.
-- A piece that's tagged in two places, found while on loan, lent twice at once or tagged on a different garment is accounted for, and is listed once under records that disagree. Each of its rows in the spreadsheet has that note.
+- A piece that's tagged in two places, found while on loan, lent twice at once, tagged on a different garment, or in the table of deaccessions though found or on loan, is accounted for, and is listed once under records that disagree. Each of its rows in the spreadsheet has that note.
 - An overdue loan still accounts for its piece. It's flagged, and it needs attention.
 - A loan that wasn't open on the day of the survey isn't matched or listed.
+- A deaccessioned part isn't counted in its outfit's "1 of 2 parts accounted for". One that's listed but was found is counted, and puts the rest of its outfit beside it.
+- Every row of the deaccessions is checked, even one whose pieces were all named earlier. A refused row names only the first of its numbers that's at fault. If the register or the renumberings are refused, the deaccessions' numbers are read but aren't looked up.
+- A deaccession's reason is kept as it's written, and only a cell that's empty or all spaces is blank, so `s/d` is a reason.
 - A piece whose tag can't be read or matched gets suggestions, as an untagged one does.
 - Fibers and techniques are compared as lists, without case or accents, and aren't translated. Communities and terms are never compared.
 - A size is above zero, and has at most two decimal places, after a point or a comma. If only one side can be compared, it partly agrees at best, and isn't tried the other way round.
