@@ -1,16 +1,19 @@
 // Says what became of each registered piece.
 import ./catalog { Catalog, Lookup, Unmatched, has_rival }
+import ./deaccessions { Deaccession }
 import ./garments { are_different }
 import ./loans { OpenLoan, is_late }
 import ./numbers { Label }
 import ./register { Piece }
 import ./survey { Find }
 
-pub table Status | text: Str  | is_accounted_for: Bool {
-  found          | "found"    | true
-  on_loan        | "on loan"  | true
-  in_doubt       | "in doubt" | false
-  missing        | "missing"  | false
+// A deaccessioned piece isn't looked for, but it completes no outfit.
+pub table Status | text: Str       | is_accounted_for: Bool | is_sought: Bool {
+  found          | "found"         | true                   | false
+  on_loan        | "on loan"       | true                   | false
+  in_doubt       | "in doubt"      | false                  | true
+  missing        | "missing"       | false                  | true
+  deaccessioned  | "deaccessioned" | false                  | false
 }
 
 pub data Account {
@@ -19,6 +22,7 @@ pub data Account {
   is_number_shared: Bool,
   finds: List<Find> = [],
   loans: List<OpenLoan> = [],
+  deaccession: Text? = none,  // the reason, if the piece is listed as given away or destroyed
 }
 
 // A surveyed piece that no tag ties to the register.
@@ -31,11 +35,24 @@ pub data Ledger { accounts: List<Account>, strays: List<Stray>, stray_loans: Lis
 pub fn Account.status(self) -> Status {
   claim (result == :found) == not @finds.is_empty()
   claim (result == :on_loan) == (@finds.is_empty() and not @loans.is_empty())
-  claim (result == :in_doubt) == (@finds.is_empty() and @loans.is_empty() and @is_number_shared)
+  claim (result == :deaccessioned)
+    == (@finds.is_empty() and @loans.is_empty() and @deaccession is not none)
+  claim (result == :in_doubt) == (is_sought(self) and @is_number_shared)
 
   if not @finds.is_empty() { return :found }
   if not @loans.is_empty() { return :on_loan }
+  if @deaccession is not none { return :deaccessioned }
   if @is_number_shared { :in_doubt } else { :missing }
+}
+
+// No record says what became of the piece.
+pub spec fn is_sought(account: Account) -> Bool {
+  account.finds.is_empty() and account.loans.is_empty() and account.deaccession is none
+}
+
+// A piece is in one place if it was found once, or is lent once, or else was deaccessioned.
+pub spec fn place_count(finds: [Find], loans: [OpenLoan], deaccession: Text?) -> Int {
+  finds.size + loans.size + if deaccession is none { 0 } else { 1 }
 }
 
 pub spec fn is_on_another_garment(piece: Piece, finds: [Find]) -> Bool {
@@ -44,14 +61,16 @@ pub spec fn is_on_another_garment(piece: Piece, finds: [Find]) -> Bool {
 
 // A piece can only be in one place, and a tag on a different garment may have been swapped.
 pub fn Account.has_conflict(self) -> Bool {
-  claim result == (@finds.size + @loans.size > 1 or is_on_another_garment(@piece, @finds))
+  claim result
+    == (place_count(@finds, @loans, @deaccession) > 1 or is_on_another_garment(@piece, @finds))
 
   @finds.size + @loans.size > 1
+    or (@deaccession is not none and @status().is_accounted_for)
     or @finds.any(find => garments.differ(@piece.garments, find.garments))
 }
 
 fn Account.is_settled(self) -> Bool {
-  @status().is_accounted_for and not @has_conflict() and not @loans.any(open => open.is_overdue())
+  not @status().is_sought and not @has_conflict() and not @loans.any(open => open.is_overdue())
 }
 
 pub fn Ledger.with_status(self, status: Status) -> List<Account> {
@@ -61,7 +80,7 @@ pub fn Ledger.with_status(self, status: Status) -> List<Account> {
 pub fn Ledger.is_settled(self) -> Bool {
   claim result
     == (@strays.is_empty() and @stray_loans.is_empty() and every account in @accounts {
-      account.finds.size + account.loans.size == 1
+      place_count(account.finds, account.loans, account.deaccession) == 1
         and not is_on_another_garment(account.piece, account.finds)
         and every open in account.loans { not is_late(open) }
     })
@@ -90,8 +109,18 @@ pub spec fn loans_of(catalog: Catalog, loans: [OpenLoan], at: Int) -> [OpenLoan]
   loans.filter(open => catalog.stands_for(open.loan.label.number, at))
 }
 
-pub fn draw_up(catalog: Catalog, finds: [Find], loans: [OpenLoan]) -> Ledger {
-  // Each registered piece has an account, with just the finds and loans that name it.
+pub spec fn reason_of(catalog: Catalog, deaccessions: [Deaccession], at: Int) -> Text? {
+  deaccessions.first_where(each => catalog.stands_for(each.label.number, at))?.reason
+}
+
+pub fn draw_up(
+  catalog: Catalog,
+  finds: [Find],
+  loans: [OpenLoan],
+  deaccessions: [Deaccession] = [],
+) -> Ledger {
+  // Each registered piece has an account, with just the finds and loans that name it, and the
+  // reason from the first deaccession that does.
   claim result.accounts.size == catalog.pieces.size
   claim every at, account in result.accounts {
     account.piece == catalog.pieces[at]
@@ -99,6 +128,7 @@ pub fn draw_up(catalog: Catalog, finds: [Find], loans: [OpenLoan]) -> Ledger {
       and account.is_number_shared == has_rival(catalog.currents, at)
       and account.finds == finds_of(catalog, finds, at)
       and account.loans == loans_of(catalog, loans, at)
+      and account.deaccession == reason_of(catalog, deaccessions, at)
   }
 
   // Every other find or loan is a stray.
@@ -157,6 +187,15 @@ pub fn draw_up(catalog: Catalog, finds: [Find], loans: [OpenLoan]) -> Ledger {
     }
   }
 
+  for done, each in deaccessions {
+    invariant every at, account in accounts {
+      account.deaccession == reason_of(catalog, deaccessions[..done], at)
+    }
+
+    :piece(at) = catalog.look_up(each.label) else panic("a deaccession of no piece is refused")
+    if accounts[at].deaccession is none { accounts[at].deaccession = each.reason }
+  }
+
   Ledger { accounts, strays, stray_loans }
 }
 
@@ -168,14 +207,16 @@ pub proof fn only_numbers_and_tags_count(
   other_catalog: Catalog,
   other_finds: [Find],
   loans: [OpenLoan],
+  deaccessions: [Deaccession],
 ) {
   require identical(catalog.renumberings, other_catalog.renumberings)
   require catalog.currents == other_catalog.currents, finds.size == other_finds.size
   require every at, piece in catalog.pieces { piece.label == other_catalog.pieces[at].label }
   require every at, find in finds { find.tag == other_finds[at].tag }
 
-  claim every at, account in draw_up(catalog, finds, loans).accounts {
-    account.status() == draw_up(other_catalog, other_finds, loans).accounts[at].status()
+  claim every at, account in draw_up(catalog, finds, loans, deaccessions).accounts {
+    account.status()
+      == draw_up(other_catalog, other_finds, loans, deaccessions).accounts[at].status()
   }
 
   claim every at, find in finds {

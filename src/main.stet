@@ -112,6 +112,7 @@ fn reconcile(options: Options) -> Reconciliation? {
     Catalog.new(try pieces, try changes),
     try finds,
     try open_loans,
+    [],
     options.suggestions,
   )
 }

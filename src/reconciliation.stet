@@ -1,6 +1,7 @@
 // Everything that's worked out from the museum's records, before any of it is worded.
 import ./accounts { Ledger }
 import ./catalog { Catalog }
+import ./deaccessions { Deaccession }
 import ./loans { OpenLoan, is_late }
 import ./neighbors
 import ./outfits { Outfit }
@@ -13,6 +14,7 @@ pub fn Reconciliation.new(
   catalog: Catalog,
   finds: [Find],
   loans: [OpenLoan],
+  deaccessions: [Deaccession],
   most_suggestions: Size,
 ) -> Reconciliation {
   // If an outfit is called complete, each piece that was registered under its number, or that a
@@ -31,11 +33,15 @@ pub fn Reconciliation.new(
     }
   }
 
-  // All is settled exactly when each piece is in one place, no tag is on a different garment, and
-  // no find or loan is left over or late.
+  // All is settled exactly when each piece is in one place or else deaccessioned, no tag is on a
+  // different garment, and no find or loan is left over or late.
   claim result.ledger.is_settled()
     == ((every at in 0..catalog.pieces.size {
-      accounts.finds_of(catalog, finds, at).size + accounts.loans_of(catalog, loans, at).size == 1
+      accounts.place_count(
+        accounts.finds_of(catalog, finds, at),
+        accounts.loans_of(catalog, loans, at),
+        accounts.reason_of(catalog, deaccessions, at),
+      ) == 1
         and not accounts.is_on_another_garment(
           catalog.pieces[at],
           accounts.finds_of(catalog, finds, at),
@@ -46,17 +52,23 @@ pub fn Reconciliation.new(
         not accounts.is_stray_loan(catalog, open) and not is_late(open)
       })
 
+  // If all is settled, an outfit can only be incomplete for want of deaccessioned parts.
   claim if result.ledger.is_settled() {
-    result.leads.is_empty() and every outfit in result.outfits { outfit.is_complete() }
+    result.leads.is_empty() and every outfit in result.outfits {
+      every part in outfit.parts {
+        not part.finds.is_empty() or not part.loans.is_empty() or part.deaccession is not none
+      }
+    }
   }
 
-  // Every piece has its own finds and loans, and no outfit is left out, complete or not.
+  // Every piece has its own finds, loans and deaccession, and no outfit is left out.
   claim result.ledger.accounts.size == catalog.pieces.size
   claim every at, account in result.ledger.accounts {
     account.piece == catalog.pieces[at]
       and account.current == catalog.currents[at]
       and account.finds == accounts.finds_of(catalog, finds, at)
       and account.loans == accounts.loans_of(catalog, loans, at)
+      and account.deaccession == accounts.reason_of(catalog, deaccessions, at)
   }
 
   claim every account in result.ledger.accounts {
@@ -83,7 +95,7 @@ pub fn Reconciliation.new(
     }
   }
 
-  ledger = accounts.draw_up(catalog, finds, loans)
+  ledger = accounts.draw_up(catalog, finds, loans, deaccessions)
   gathered = outfits.gather(ledger.accounts, catalog.renumberings)
   leads = suggestions.for_strays(ledger, gathered, most_suggestions)
   prove every lead in leads {

@@ -1,8 +1,10 @@
 // Compares the reconciliation with a slow model of README.md's rules, in a world of few numbers.
 import time { Date }
+import ./deaccessions
 import ./loans
 import ./register
 import ./renumberings
+import ./sheets { Mistakes }
 import ./survey
 
 type Base = Int where 1 <= it <= 5
@@ -24,6 +26,7 @@ type Record =
   | tag(Id, Place)
   | no_tag(Place)
   | loan(Id, Day, Day?)
+  | deaccession(Id)
 
 const survey_day = 2
 
@@ -41,6 +44,7 @@ type World {
   changes: List<(Id, Id)> = [],
   tags: List<(Id?, Place)> = [],
   lent: List<Id> = [],
+  listed: List<Id> = [],
 }
 
 fn World.add(edit self, record: Record) {
@@ -69,6 +73,7 @@ fn World.add(edit self, record: Record) {
       @loans_file.add("{id.text()},M,2026-01-0{out},{returned}\n")
       if out <= survey_day and (back else 9) > survey_day { @lent.push(id) }
     }
+    :deaccession(id) => @listed.push(id)
   }
 }
 
@@ -115,7 +120,41 @@ fn World.names(self, id: Id, piece: Id) -> Bool {
 fn World.status(self, piece: Id) -> Str {
   if @tags.any(((tag, _)) => tag is some(id) and @names(id, piece)) { return "found" }
   if @lent.any(id => @names(id, piece)) { return "on loan" }
-  if @is_shared(piece) { "in doubt" } else { "missing" }
+  if @is_shared(piece) { return "in doubt" }
+  if @listed.any(id => @names(id, piece)) { "deaccessioned" } else { "missing" }
+}
+
+fn World.is_registered(self, id: Id) -> Bool { @pieces.any(piece => @names(id, piece)) }
+
+// Each row's reason is its own number, so that the rows that name one piece can be told apart.
+fn deaccessions_file(ids: [Id]) -> Text {
+  "number,reason\n{ids.map(id => "{id.text()},as {id.text()}\n").join("")}"
+}
+
+fn World.reason(self, piece: Id) -> Text? {
+  first = try @listed.first_where(id => @names(id, piece))
+  "as {first.text()}"
+}
+
+fn World.disagrees(self, piece: Id) -> Bool {
+  seen = @tags.count(((tag, _)) => tag is some(id) and @names(id, piece))
+    + @lent.count(id => @names(id, piece))
+  seen > 1 or (seen == 1 and @reason(piece) is not none)
+}
+
+// Expects just the rows that name no one piece to be refused, and reads the table without them.
+fn World.mended_deaccessions(self, catalog: Catalog) -> List<Deaccession> {
+  var refused = List<Id>()
+  _ = deaccessions.read(deaccessions_file(@listed), 9, catalog) catch Mistakes(e) {
+    refused = e.list.map(mistake => @listed[mistake.row - 2])
+  }
+
+  expect refused == @listed.filter(id => not @is_registered(id))
+  deaccessions.read(
+    deaccessions_file(@listed.filter(id => @is_registered(id))),
+    9,
+    catalog,
+  ).contents
 }
 
 fn World.family(self, piece: Id) -> List<Id> {
@@ -172,15 +211,19 @@ fn expect_agreement(records: [Record]) {
   expect not world.is_contradictory()
   day = Date.of(2026, 1, survey_day) else panic("that's a date")
   today = Date.of(2026, 1, 3) else panic("that's a date")
+  catalog = Catalog.new(register.read(world.register_file, 9).contents, numbering)
   result = Reconciliation.new(
-    Catalog.new(register.read(world.register_file, 9).contents, numbering),
+    catalog,
     survey.read(world.survey_file).contents,
     loans.all_open_on(loans.read(world.loans_file, 9, today).contents, day),
+    world.mended_deaccessions(catalog),
     1000,
   )
 
   expect result.ledger.accounts.map(each => "{each.current.text()} {each.status().text}")
     == world.pieces.map(piece => "{world.now(piece).text()} {world.status(piece)}")
+  expect result.ledger.accounts.map(each => (each.deaccession, each.has_conflict()))
+    == world.pieces.map(piece => (world.reason(piece), world.disagrees(piece)))
   expect result.outfits.map(
     each => (each.parts.map(part => part.piece.label.text()), each.is_complete())
   ) == world.outfits()
@@ -191,7 +234,7 @@ fn expect_agreement(records: [Record]) {
   )
   expect result.leads.size == strays.size
 
-  // Everything is wool, so each stray is offered every piece that isn't accounted for, and
+  // Everything is wool, so each stray is offered every piece that's missing or in doubt, and
   // those that are beside their outfits come first.
   lost = world.pieces.filter(piece => world.status(piece) is "missing" | "in doubt")
   for at, lead in result.leads {
@@ -220,6 +263,17 @@ test "every pair of renumberings among three bases agrees with the model" {
           :change(from, to),
           :tag(Id { base: 1, part: :a }, :drawer),
           :tag(tag, :box),
+          :no_tag(:drawer_again),
+        ])
+
+        // The number that was on the tag is listed instead, before another name for 1b.
+        expect_agreement([
+          :outfit(1),
+          first,
+          :change(from, to),
+          :deaccession(tag),
+          :deaccession(Id { base: 1, part: :b }),
+          :tag(Id { base: 1, part: :a }, :drawer),
           :no_tag(:drawer_again),
         ])
       }

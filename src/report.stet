@@ -79,9 +79,9 @@ pub fn write(reconciliation: Reconciliation) -> Text {
 }
 
 fn add_summary(edit page: Page, ledger: Ledger) {
-  counts = Status.all.map(
-    status => "{ledger.accounts.count(each => each.status() == status)} {status.text}"
-  )
+  counts = Status.all
+    .filter(status => status != :deaccessioned)
+    .map(status => "{ledger.accounts.count(each => each.status() == status)} {status.text}")
   page.line(0, "Registered pieces: {ledger.accounts.size} ({counts.join(", ")})")
 
   matched = ledger.accounts.sum(account => account.finds.size)

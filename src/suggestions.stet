@@ -1,6 +1,6 @@
 // Suggests what each stray might be. This only reads the ledger, so a suggestion settles nothing,
 // and the same candidate may be suggested for several strays.
-import ./accounts { Account, Ledger, Stray }
+import ./accounts { Account, Ledger, Stray, is_sought }
 import ./garments { Garment, are_different }
 import ./likeness { Likeness, Traits }
 import ./neighbors { Neighbors, neighbor }
@@ -44,8 +44,7 @@ spec fn likeness_of(stray: Stray, account: Account, outfits: [Outfit]) -> Likene
 }
 
 spec fn is_candidate(stray: Stray, account: Account, outfits: [Outfit]) -> Bool {
-  account.finds.is_empty()
-    and account.loans.is_empty()
+  is_sought(account)
     and not are_different(account.piece.garments, stray.find.garments)
     and likeness_of(stray, account, outfits).is_plausible()
 }
@@ -84,25 +83,24 @@ spec fn is_passed_over(lead: Lead, account: Account, outfits: [Outfit]) -> Bool 
 pub fn for_strays(ledger: Ledger, outfits: [Outfit], most: Size) -> List<Lead> {
   claim result.map(lead => lead.stray) == ledger.strays
 
-  // A piece that was found or is on loan is never suggested.
+  // A piece that was found, is on loan or was deaccessioned is never suggested.
   claim every lead in result {
     every candidate in lead.candidates {
       ledger.accounts.has(candidate.account)
         and candidate.account.finds.is_empty()
         and candidate.account.loans.is_empty()
+        and candidate.account.deaccession is none
     }
   }
 
   claim every lead in result { lists_the_closest(lead, ledger.accounts, outfits, most) }
 
   by_part = neighbors.by_part(outfits)
-  pool = ledger.accounts
-    .filter(account => not account.status().is_accounted_for)
-    .map(account => Unaccounted {
-      account,
-      traits: Traits.new(account.piece.entry.description),
-      neighbors: by_part.get(account.piece.label.number),
-    })
+  pool = ledger.accounts.filter(account => account.status().is_sought).map(account => Unaccounted {
+    account,
+    traits: Traits.new(account.piece.entry.description),
+    neighbors: by_part.get(account.piece.label.number),
+  })
 
   gathered: ProofOnly<List<Outfit>> = proof_only(outfits)
   leads = ledger.strays.map(stray => lead_for(stray, pool, gathered, most))
@@ -115,7 +113,7 @@ pub fn for_strays(ledger: Ledger, outfits: [Outfit], most: Size) -> List<Lead> {
 }
 
 spec fn unaccounted(accounts: [Account]) -> [Account] {
-  accounts.filter(account => account.finds.is_empty() and account.loans.is_empty())
+  accounts.filter(account => is_sought(account))
 }
 
 proof fn the_rest_are_no_candidates(lead: Lead, accounts: [Account], outfits: [Outfit], most: Int) {
@@ -130,8 +128,7 @@ fn lead_for(
   most: Size,
 ) -> Lead {
   proved require every each in pool {
-    each.account.finds.is_empty()
-      and each.account.loans.is_empty()
+    is_sought(each.account)
       and each.traits == Traits.new(each.account.piece.entry.description)
       and each.neighbor_in(stray.find.place()) == beside(stray, each.account, outfits)
   }

@@ -1,5 +1,6 @@
 import time { Date }
 import ./catalog { Catalog }
+import ./deaccessions
 import ./garments
 import ./loans
 import ./outfits
@@ -78,7 +79,7 @@ table Object | cell: Str       | letters: Str {
 const garment_words = "word,garment\nhuipil,huipil\nceñidor,faja\n"
 
 data Cloth { object: Object = :unlisted, fiber: Words, technique: Words, length: Side, width: Side }
-type Fate = missing | in_doubt | found | on_loan
+type Fate = missing | in_doubt | found | on_loan | deaccessioned
 
 // Whether a piece has a fellow part, and where that was found.
 type Company = alone | elsewhere | beside
@@ -153,7 +154,9 @@ fn model_candidates(pieces: [Registered], stray: Cloth) -> List<Text> {
     Registered { cloth, fate, company } = piece
     if are_other_garments(stray.object, cloth.object) { continue }
     each = verdict(stray, cloth, company is :beside)
-    if fate is :found | :on_loan or each.agreements() <= each.count("differs") { continue }
+    if fate is :found | :on_loan | :deaccessioned or each.agreements() <= each.count("differs") {
+      continue
+    }
 
     number = if company is :alone { "{at}" } else { "{at}a" }
     fellow = if company is :beside { "{at}b" } else { "" }
@@ -176,7 +179,7 @@ fn expect_agreement(pieces: [Registered], strays: [Cloth], most: Size) {
   // Every other piece has the strays' community and term, which must make no difference.
   columns = "community,term,object,fiber,technique,length_cm,width_cm"
   var register_file = "number,{columns}\n", survey_file = "tag,location,{columns}\n"
-  var loans_file = "number,borrower,out,returned\n"
+  var loans_file = "number,borrower,out,returned\n", deaccessions_file = "number,reason\n"
   for at, piece in pieces {
     Registered { cloth, fate, company } = piece
     number = if company is :alone { "{at}" } else { "{at}a" }
@@ -188,6 +191,7 @@ fn expect_agreement(pieces: [Registered], strays: [Cloth], most: Size) {
       :in_doubt => register_file.add(entry)
       :found => survey_file.add("{number},B,,,{cloth.cells()}\n")
       :on_loan => loans_file.add("{number},M,2026-01-01,\n")
+      :deaccessioned => deaccessions_file.add("{number},sold\n")
     }
 
     if company is not :alone {
@@ -202,10 +206,12 @@ fn expect_agreement(pieces: [Registered], strays: [Cloth], most: Size) {
 
   day = Date.of(2026, 1, 1) else panic("that's a date")
   glossary = garments.read(garment_words).contents
+  catalog = Catalog.new(register.read(register_file, 1, glossary).contents, Renumberings.empty())
   ledger = accounts.draw_up(
-    Catalog.new(register.read(register_file, 1, glossary).contents, Renumberings.empty()),
+    catalog,
     survey.read(survey_file, glossary).contents,
     loans.all_open_on(loans.read(loans_file, 1, day).contents, day),
+    deaccessions.read(deaccessions_file, 1, catalog).contents,
   )
 
   leads = for_strays(ledger, outfits.gather(ledger.accounts, Renumberings.empty()), most)
