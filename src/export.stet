@@ -53,7 +53,12 @@ spec fn verdict(outfit: Outfit?) -> Text {
 }
 
 spec fn note_on(account: Account) -> Text {
-  if account.has_conflict() { "records disagree" } else { "" }
+  if account.has_conflict() { return "records disagree" }
+  if account.status() is :deaccessioned and account.deaccession is some(reason) {
+    reason
+  } else {
+    ""
+  }
 }
 
 spec fn status_of(subject: Subject) -> Text {
@@ -170,7 +175,7 @@ fn account_line(account: Account, membership: Membership) -> Line {
     outfit: membership.outfit,
     outfit_status: membership.status,
     loan: account.loans.map(open => open.text()).join("; also "),
-    note: if account.has_conflict() { "records disagree" } else { "" },
+    note: if account.has_conflict() { "records disagree" } else { account.deaccession else "" },
     entry: account.piece.entry,
   }
 }

@@ -3,12 +3,13 @@ import cli
 import io
 import time { Date }
 import ./catalog { Catalog }
+import ./deaccessions { Deaccession }
 import ./export
 import ./garments { Glossary }
 import ./loans { OpenLoan }
 import ./page
 import ./reconciliation { Reconciliation }
-import ./register
+import ./register { Piece }
 import ./renumberings { Renumberings }
 import ./report
 import ./sheets { Mistakes, Sheet }
@@ -21,6 +22,7 @@ data Options {
   renumberings: cli.File?,  // the table of old and new numbers
   loans: cli.File?,  // the loan book
   on: Date?,  // the day of the survey, as in 2026-11-30, which decides what was on loan
+  deaccessions: cli.File?,  // the table of pieces that were given away or destroyed
   garments: cli.File?,  // the table of words for garments
   csv: Bool,  // print a spreadsheet of every piece in place of the report
   suggestions: Size = 3,  // how many candidates to list for each unidentified piece
@@ -47,7 +49,7 @@ fn main() -> u8 {
         and if options.csv {
           io.printed() == export.write(reconciled).bytes
         } else {
-          io.printed() == report.write(reconciled).bytes
+          io.printed() == report.write(reconciled, options.deaccessions is not none).bytes
         }
     }
   }
@@ -64,6 +66,14 @@ fn main() -> u8 {
       })
   }
 
+  // A run never exits with 0 if a piece that's listed as deaccessioned is found or on loan.
+  claim every reconcile(_) returned made {
+    result != 0
+      or (made is some(reconciled) and every account in reconciled.ledger.accounts {
+        account.deaccession is none or (account.finds.is_empty() and account.loans.is_empty())
+      })
+  }
+
   // Records that could be read are always reconciled.
   claim not reconcile returned some(_) or result <= 1 or (result == 3 and io.with_stdout failed)
 
@@ -71,7 +81,12 @@ fn main() -> u8 {
   options = cli.read<Options>("reconcile", reject_repeats: true) catch e { return cli.report(e) }
 
   reconciled = reconcile(options) else return bad_input
-  output = if options.csv { export.write(reconciled) } else { report.write(reconciled) }
+  output = if options.csv {
+    export.write(reconciled)
+  } else {
+    report.write(reconciled, has_deaccessions: options.deaccessions is not none)
+  }
+
   io.with_stdout(add => add(output)) catch e {
     return io.report(output_lost, "reconcile: the output is incomplete: {e}")
   }
@@ -88,7 +103,13 @@ fn reconcile(options: Options) -> Reconciliation? {
       and register.read never failed
       and survey.read never failed
       and renumberings.read never failed
-      and loans.read never failed)
+      and loans.read never failed
+      and deaccessions.read never failed)
+
+  // Without the table, no piece is deaccessioned.
+  claim if result is some(reconciled) and options.deaccessions is none {
+    every account in reconciled.ledger.accounts { account.deaccession is none }
+  }
 
   // A loan whose return is dated after today never accounts for a piece.
   claim if result is some(reconciled) {
@@ -105,16 +126,15 @@ fn reconcile(options: Options) -> Reconciliation? {
   known = glossary else Glossary.empty()
   pieces = load(options.register, text => register.read(text, options.longest_range, known))
   finds = load(options.survey, text => survey.read(text, known))
-  changes = load_renumberings(options)
+  catalog = catalog_of(pieces, load_renumberings(options))
   open_loans = load_open_loans(options)
+  listed = load_deaccessions(options, catalog)
   if glossary is none { return none }
-  Reconciliation.new(
-    Catalog.new(try pieces, try changes),
-    try finds,
-    try open_loans,
-    [],
-    options.suggestions,
-  )
+  Reconciliation.new(try catalog, try finds, try open_loans, try listed, options.suggestions)
+}
+
+fn catalog_of(take pieces: List<Piece>?, take changes: Renumberings?) -> Catalog? {
+  Catalog.new(try pieces, try changes)
 }
 
 fn load_glossary(options: Options) -> Glossary? {
@@ -141,6 +161,11 @@ fn load_open_loans(options: Options) -> List<OpenLoan>? {
   today = time.date(Clock.now())
   book = try load(file, text => loans.read(text, options.longest_range, today))
   loans.all_open_on(book, day)
+}
+
+fn load_deaccessions(options: Options, catalog: Catalog?) -> List<Deaccession>? {
+  file = options.deaccessions else return List<Deaccession>()
+  load(file, text => deaccessions.read(text, options.longest_range, catalog))
 }
 
 // Returns none if the file can't be used, after saying why.

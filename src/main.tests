@@ -417,6 +417,7 @@ test "a second loan book or table doesn't take the place of the first" with scen
       "number,borrower,out,returned\n1,M,2026-01-05,\n",
       "number,borrower,out,returned\n",
     ),
+    ("--deaccessions", "number,reason\n1,sold\n", "number,reason\n"),
     ("--garments", "word,garment\nfaja,faja\n", "word,garment\n"),
     ("--renumberings", "old,new\n1,T-1\n", "old,new\nT-1,1998.1\n"),
   ])
@@ -1156,5 +1157,178 @@ test "a tag on a different garment is all that it takes to exit with 1" with sce
     )
     expect result.exit_code
       == if (registered, surveyed) is (:tunic, :sash) | (:sash, :tunic) { 1 } else { 0 }
+  })
+}
+
+fn run_with_deaccessions(
+  register: Str,
+  survey: Str,
+  listed: Str,
+  options: Str = "",
+) -> CommandResult {
+  write_file("deaccessions.csv", listed)
+  run_on(register, survey, "--deaccessions deaccessions.csv {options}")
+}
+
+test "a deaccessioned piece needs no attention" with scenarios {
+  with_tool(() => {
+    result = run_with_deaccessions(
+      "number,object\n7,huipil\n8,rebozo\n",
+      "tag,location\n7,Drawer 1\n",
+      "number,reason\n8,moth damage\n",
+    )
+    expect result.exit_code == 0 and result.stderr == ""
+    expect result.stdout == """
+      Registered pieces: 2 (1 found, 0 on loan, 0 in doubt, 0 missing, 1 deaccessioned)
+      Surveyed pieces: 1 (1 matched, 0 untagged, 0 with unmatched tags)
+      Outfits: 0 (0 complete, 0 incomplete)
+
+      DEACCESSIONED (1)
+        8: deaccessioned (moth damage)
+          register row 3: rebozo
+
+      """
+  })
+}
+
+test "the first row to name a piece, by any of its numbers, gives its reason" with scenarios {
+  with_tool(() => {
+    write_file("changes.csv", "old,new\n7-10,T-7-10\n")
+    result = run_with_deaccessions(
+      "number,object,community\n7-10,servilleta,Yalálag\n",
+      "tag,location\n",
+      "number;reason\nt09;devuelta a la comunidad\n8-10;moth damage\n",
+      "--renumberings changes.csv",
+    )
+    expect result.exit_code == 1 and result.stderr == ""
+    expect result.stdout == """
+      Registered pieces: 4 (0 found, 0 on loan, 0 in doubt, 1 missing, 3 deaccessioned)
+      Surveyed pieces: 0 (0 matched, 0 untagged, 0 with unmatched tags)
+      Outfits: 0 (0 complete, 0 incomplete)
+
+      MISSING (1)
+        T-7 (registered as 7): missing
+          register row 2: servilleta | community "Yalálag"
+
+      DEACCESSIONED (3)
+        T-8 (registered as 8): deaccessioned (moth damage)
+          register row 2: servilleta | community "Yalálag"
+        T-9 (registered as 9): deaccessioned (devuelta a la comunidad)
+          register row 2: servilleta | community "Yalálag"
+        T-10 (registered as 10): deaccessioned (moth damage)
+          register row 2: servilleta | community "Yalálag"
+
+      """
+  })
+}
+
+test "a deaccessioned piece is no candidate, and isn't counted as one" with scenarios {
+  with_tool(() => {
+    result = run_with_deaccessions(
+      "number,object,fiber,length_cm,width_cm\n7,rebozo,lana,200,70\n8,rebozo,lana,,\n",
+      "tag,location,fiber,length_cm,width_cm\n,Box 9,lana,200,70\n",
+      "number,reason\n7,exchanged\n",
+      "--suggestions 1",
+    )
+    expect result.exit_code == 1 and result.stderr == ""
+    expect result.stdout == """
+      Registered pieces: 2 (0 found, 0 on loan, 0 in doubt, 1 missing, 1 deaccessioned)
+      Surveyed pieces: 1 (0 matched, 1 untagged, 0 with unmatched tags)
+      Outfits: 0 (0 complete, 0 incomplete)
+
+      MISSING (1)
+        8: missing
+          register row 3: rebozo | lana
+
+      UNTAGGED PIECES (1)
+        Box 9: no tag
+          survey row 2: lana | 200 x 70 cm
+          suggestion only: 8? fiber agrees, technique not recorded, size not recorded
+            register row 3: rebozo | lana
+
+      DEACCESSIONED (1)
+        7: deaccessioned (exchanged)
+          register row 2: rebozo | lana | 200 x 70 cm
+
+      """
+  })
+}
+
+test "a listed piece that's found or on loan keeps its status, but needs attention" with scenarios {
+  with_tool(() => {
+    write_file("loans.csv", "number,borrower,out,returned\n8,Museo Comunitario,2026-01-05,\n")
+    result = run_with_deaccessions(
+      "number,object\n7,huipil\n8,rebozo\n",
+      "tag,location\n7,Drawer 1\n",
+      "number,reason\n7-8,moth damage\n",
+      "--loans loans.csv --on 2026-11-30",
+    )
+    expect result.exit_code == 1 and result.stderr == ""
+    expect result.stdout == """
+      Registered pieces: 2 (1 found, 1 on loan, 0 in doubt, 0 missing, 0 deaccessioned)
+      Surveyed pieces: 1 (1 matched, 0 untagged, 0 with unmatched tags)
+      Outfits: 0 (0 complete, 0 incomplete)
+
+      RECORDS THAT DISAGREE (2)
+        7: found in Drawer 1; also deaccessioned (moth damage)
+          register row 2: huipil
+          survey row 2
+        8: on loan to Museo Comunitario since 2026-01-05; also deaccessioned (moth damage)
+          register row 3: rebozo
+
+      ON LOAN (1)
+        8: on loan to Museo Comunitario since 2026-01-05; also deaccessioned (moth damage)
+          register row 3: rebozo
+
+      """
+  })
+}
+
+test "the spreadsheet's note is the reason, unless the records disagree" with scenarios {
+  with_tool(() => {
+    result = run_with_deaccessions(
+      "number,object,term\n7,huipil,\n8,rebozo,bidaani’\n",
+      "tag,location\n7,Drawer 1\n",
+      "number,reason\n7,exchanged\n8,\"destroyed, 1987\"\n",
+      "--csv",
+    )
+    expect result.exit_code == 1 and result.stderr == ""
+    expect result.stdout
+      == run_on("number\n", "tag,location\n", "--csv").stdout
+        + "found,7,7,,,,records disagree,,2,huipil,,,,,,,2,7,Drawer 1,,,,,,,\r\n"
+        + "deaccessioned,8,8,,,,\"destroyed, 1987\",,3,rebozo,,bidaani’,,,,,,,,,,,,,,\r\n"
+  })
+}
+
+test "a mistake in the deaccessions stops the reconciliation" with scenarios {
+  (entries, rows, complaint) = each([
+    (
+      "7-8",
+      "7,exchanged\n8-9,moth damage",
+      `3: number "8-9" covers 9, which isn't in the register`,
+    ),
+    ("7\n7", "7,exchanged", `2: number "7" leads to a number that several entries share`),
+    ("7", "7,", "2: reason is blank"),
+  ])
+  with_tool(() => {
+    expect run_with_deaccessions("number\n{entries}\n", "tag,location\n", "number,reason\n{rows}\n")
+      == CommandResult { exit_code: 2, stderr: "reconcile: deaccessions.csv, row {complaint}\n" }
+  })
+}
+
+test "another file's mistake hides none in the deaccessions, and invents none" with scenarios {
+  listed = "number,reason\n9,sold\n7,\n"
+  with_tool(() => {
+    expect run_with_deaccessions("number\n7\n", "tag,location\n7,\n", listed).stderr == """
+      reconcile: survey.csv, row 2: location is blank
+      reconcile: deaccessions.csv, row 2: number "9" isn't in the register
+      reconcile: deaccessions.csv, row 3: reason is blank
+
+      """
+    expect run_with_deaccessions("number\n9-7\n", "tag,location\n", listed).stderr == """
+      reconcile: register.csv, row 2: number "9-7" runs backward
+      reconcile: deaccessions.csv, row 3: reason is blank
+
+      """
   })
 }

@@ -1,5 +1,5 @@
 // The report that people read. It lists what needs attention, and only counts the rest.
-import ./accounts { Account, Ledger, Status, Stray, StrayLoan }
+import ./accounts { Account, Ledger, Status, Stray, StrayLoan, is_sought }
 import ./descriptions { Description, Measure }
 import ./garments { are_different }
 import ./likeness { Likeness }
@@ -43,12 +43,14 @@ spec fn lists_outfit(text: [u8], outfit: Outfit, leads: [Lead]) -> Bool {
   }
 }
 
-pub fn write(reconciliation: Reconciliation) -> Text {
-  // Only a piece that was found once, on no different garment, and isn't also on loan, may go
-  // unlisted.
+// `has_deaccessions` says that a table of them was given, even an empty one.
+pub fn write(reconciliation: Reconciliation, has_deaccessions: Bool) -> Text {
+  // Only a piece that was found once, on no different garment, and isn't also on loan or
+  // deaccessioned, may go unlisted.
   claim every account in reconciliation.ledger.accounts {
     (account.finds.size == 1
         and account.loans.is_empty()
+        and account.deaccession is none
         and not are_different(account.piece.garments, account.finds[0].garments))
       or lists_account(result, 1, account)
   }
@@ -62,7 +64,7 @@ pub fn write(reconciliation: Reconciliation) -> Text {
 
   Reconciliation { ledger, outfits, leads } = reconciliation
   var page = Page.new()
-  add_summary(edit page, ledger)
+  add_summary(edit page, ledger, has_deaccessions)
   add_outfits(edit page, outfits, leads)
   add_accounts(edit page, "MISSING", ledger.with_status(:missing))
   add_accounts(edit page, "IN DOUBT: ENTRIES THAT SHARE A NUMBER", ledger.with_status(:in_doubt))
@@ -75,12 +77,13 @@ pub fn write(reconciliation: Reconciliation) -> Text {
   add_leads(edit page, "UNMATCHED TAGS", leads.filter(lead => not lead.stray.find.is_untagged()))
   add_stray_loans(edit page, ledger.stray_loans)
   add_accounts(edit page, "ON LOAN", ledger.with_status(:on_loan))
+  add_accounts(edit page, "DEACCESSIONED", ledger.with_status(:deaccessioned))
   page.text
 }
 
-fn add_summary(edit page: Page, ledger: Ledger) {
+fn add_summary(edit page: Page, ledger: Ledger, has_deaccessions: Bool) {
   counts = Status.all
-    .filter(status => status != :deaccessioned)
+    .filter(status => has_deaccessions or status != :deaccessioned)
     .map(status => "{ledger.accounts.count(each => each.status() == status)} {status.text}")
   page.line(0, "Registered pieces: {ledger.accounts.size} ({counts.join(", ")})")
 
@@ -261,8 +264,13 @@ fn account_line(account: Account) -> Text {
   }
 
   claim every open in account.loans { result.contains("on loan to {open.loan.borrower}") }
-  claim if account.finds.is_empty() and account.loans.is_empty() {
-    result.ends_with(account.status().text)
+  claim if is_sought(account) { result.ends_with(account.status().text) }
+  claim if account.deaccession is some(reason) {
+    if account.finds.is_empty() and account.loans.is_empty() {
+      result.ends_with(": deaccessioned ({reason})")
+    } else {
+      result.ends_with("; also deaccessioned ({reason})")
+    }
   }
 
   "{name(account)}: {whereabouts(account)}"
@@ -286,8 +294,9 @@ fn whereabouts(account: Account) -> Text {
 
   claim every open in account.loans { result.contains("on loan to {open.loan.borrower}") }
 
-  places =
+  var places =
     account.finds.map(find => found_in(account, find)) + account.loans.map(open => open.text())
+  if account.deaccession is some(reason) { places.push("deaccessioned ({reason})") }
   if places.is_empty() { account.status().text } else { places.join("; also ") }
 }
 
