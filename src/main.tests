@@ -1,4 +1,5 @@
 // These tests run the real main on a simulated machine.
+import arrays
 import csv
 import time
 import server/scenarios { CommandResult, run_command, start_command, write_file }
@@ -448,10 +449,11 @@ test "in any file, each column that holds something is read or else pointed out"
 ) with scenarios {
   files: List<(Text, List<Text>)> = [
     ("garments.csv", ["word,garment", "falda,enagua", "faja,faja"]),
-    ("register.csv", ["number", "1", "2"]),
+    ("register.csv", ["number", "1", "2-4"]),
     ("survey.csv", ["tag,location", "1,A", "2,A"]),
     ("changes.csv", ["old,new", "1,T-1", "2,T-2"]),
     ("loans.csv", ["number,borrower,out,returned", "1,M,2027-01-05,", "2,M,2027-01-05,"]),
+    ("deaccessions.csv", ["number,reason", "3,sold", "4,sold"]),
   ]
   with_tool(() => {
     var notes = ""
@@ -480,7 +482,7 @@ test "in any file, each column that holds something is read or else pointed out"
     }
 
     options = "--renumberings changes.csv --loans loans.csv --on 2026-11-30 --garments garments.csv"
-    result = run_command("register.csv survey.csv {options}")
+    result = run_command("register.csv survey.csv {options} --deaccessions deaccessions.csv")
     expect result.exit_code == 0 and result.stderr == notes
   })
 }
@@ -1330,5 +1332,125 @@ test "another file's mistake hides none in the deaccessions, and invents none" w
       reconcile: deaccessions.csv, row 3: reason is blank
 
       """
+  })
+}
+
+test "a deaccessioned part leaves its outfit incomplete, but needs no attention" with scenarios {
+  (register, survey, listed) =
+    ("number\n45a-b\n", "tag,location\n45a,A\n", "number,reason\n45b,sold\n")
+  with_tool(() => {
+    result = run_with_deaccessions(register, survey, listed)
+    expect result.exit_code == 0 and result.stderr == ""
+    expect result.stdout == """
+      Registered pieces: 2 (1 found, 0 on loan, 0 in doubt, 0 missing, 1 deaccessioned)
+      Surveyed pieces: 1 (1 matched, 0 untagged, 0 with unmatched tags)
+      Outfits: 1 (0 complete, 1 incomplete)
+
+      INCOMPLETE OUTFITS (1)
+        45: 1 of 2 parts accounted for
+          45a: found in A
+            register row 2
+            survey row 2
+          45b: deaccessioned (sold)
+            register row 2
+
+      DEACCESSIONED (1)
+        45b: deaccessioned (sold)
+          register row 2
+
+      """
+    expect run_with_deaccessions(register, survey, listed, "--csv").stdout
+      .lines()[2]
+      .starts_with("deaccessioned,45b,45b,45,incomplete,,sold,")
+  })
+}
+
+test "a listed part that was found is marked in its outfit too, and is listed once" with scenarios {
+  with_tool(() => {
+    write_file("loans.csv", "number,borrower,out,returned\n45a,M,2026-01-05,\n")
+    report = run_with_deaccessions(
+      "number\n45a-c\n",
+      "tag,location\n45a,A\n45a,B\n,A\n",
+      "number,reason\n45a-b,\"sold\nin 1987\"\n45a,burned\n",
+      "--loans loans.csv --on 2026-11-30",
+    ).stdout
+    line = "45a: found in A; also found in B; also on loan to M since 2026-01-05; "
+      + "also deaccessioned (sold<U+000A>in 1987)\n"
+    expect report.contains("  45: 1 of 3 parts accounted for\n    {line}")
+    expect report.contains("RECORDS THAT DISAGREE (1)\n  {line}")
+
+    // 45b would be beside its outfit too.
+    expect report.lines().filter(each => each.contains("beside")) == [
+      "    suggestion only: 45c? fiber not recorded, technique not recorded, size not recorded, beside 45a",
+    ]
+  })
+}
+
+type Lending = not_lent | returned | open
+data History { is_listed: Bool, is_tagged: Bool, lending: Lending }
+const history_numbers: List<Text> = ["1a", "1b", "2"]
+
+// Every piece is wool, as is the untagged one if there is one.
+fn run_histories(histories: [History; 3], has_stray: Bool, options: Str) -> CommandResult {
+  var survey = "tag,location,fiber\n", loans = "", listed = "number,reason\n"
+  for at, history in histories {
+    number = history_numbers[at]
+    if history.is_listed { listed.add("{number},sold\n") }
+    if history.is_tagged { survey.add("{number},A,lana\n") }
+    match history.lending {
+      :not_lent => {}
+      :returned => loans.add("{number},M,2026-01-05,,2026-02-05\n")
+      :open => loans.add("{number},M,2026-01-05,,\n")
+    }
+  }
+
+  if has_stray { survey.add(",A,lana\n") }
+  write_file("deaccessions.csv", listed)
+  run_with_loans("number,fiber\n1a-b,lana\n2,lana\n", survey, loans, options)
+}
+
+test "a listed piece is never suggested" (histories: [History; 3]) with scenarios {
+  with_tool(() => {
+    report = run_histories(histories, true, "--deaccessions deaccessions.csv").stdout
+    for at, history in histories {
+      expect report.contains("suggestion only: {history_numbers[at]}?")
+        == not (history.is_listed or history.is_tagged or history.lending is :open)
+    }
+  })
+}
+
+test "a run exits with 0 exactly when each piece is found, lent or listed, and only one of those"
+    with scenarios {
+  history = History {
+    is_listed: each(false, true),
+    is_tagged: each(false, true),
+    lending: each(Lending.all),
+  }
+
+  found = History { is_listed: false, is_tagged: true, lending: :not_lent }
+  histories = each([[found, history, found], [found, found, history]])
+  with_tool(() => {
+    result = run_histories(histories, false, "--deaccessions deaccessions.csv {each("", "--csv")}")
+    records = [history.is_listed, history.is_tagged, history.lending is :open].count(is_so => is_so)
+    expect result.exit_code == if records == 1 { 0 } else { 1 }
+  })
+}
+
+test "an empty table of deaccessions only adds its count to the report" (
+  histories: [History; 3],
+  has_stray: Bool,
+) with scenarios {
+  unlisted = arrays.map(histories, history => History { ..history, is_listed: false })
+  option = "--deaccessions deaccessions.csv"
+  with_tool(() => {
+    without = run_histories(histories, has_stray, "")
+    expect not without.stdout.contains("deaccessioned")
+    expect run_histories(unlisted, has_stray, option) == CommandResult {
+      ..without,
+      stdout: without.stdout.replace(" missing)\n", " missing, 0 deaccessioned)\n"),
+    }
+
+    expect run_histories(unlisted, has_stray, "{option} --csv")
+      == run_histories(histories, has_stray, "--csv")
   })
 }
