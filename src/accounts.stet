@@ -1,6 +1,6 @@
 // Says what became of each registered piece.
 import ./catalog { Catalog, Lookup, Unmatched, has_rival }
-import ./deaccessions { Deaccession }
+import ./deaccessions { Deaccession, all_name_pieces }
 import ./garments { are_different }
 import ./loans { OpenLoan, is_late }
 import ./numbers { Label }
@@ -119,6 +119,8 @@ pub fn draw_up(
   loans: [OpenLoan],
   deaccessions: [Deaccession] = [],
 ) -> Ledger {
+  proved require all_name_pieces(catalog, deaccessions)
+
   // Each registered piece has an account, with just the finds and loans that name it, and the
   // reason from the first deaccession that does.
   claim result.accounts.size == catalog.pieces.size
@@ -213,6 +215,7 @@ pub proof fn only_numbers_and_tags_count(
   require catalog.currents == other_catalog.currents, finds.size == other_finds.size
   require every at, piece in catalog.pieces { piece.label == other_catalog.pieces[at].label }
   require every at, find in finds { find.tag == other_finds[at].tag }
+  require all_name_pieces(catalog, deaccessions)
 
   claim every at, account in draw_up(catalog, finds, loans, deaccessions).accounts {
     account.status()

@@ -3,7 +3,7 @@ import cli
 import io
 import time { Date }
 import ./catalog { Catalog }
-import ./deaccessions { Deaccession }
+import ./deaccessions { Deaccession, all_name_pieces }
 import ./export
 import ./garments { Glossary }
 import ./loans { OpenLoan }
@@ -164,6 +164,8 @@ fn load_open_loans(options: Options) -> List<OpenLoan>? {
 }
 
 fn load_deaccessions(options: Options, catalog: Catalog?) -> List<Deaccession>? {
+  claim if result is some(listed) and catalog is some(known) { all_name_pieces(known, listed) }
+
   file = options.deaccessions else return List<Deaccession>()
   load(file, text => deaccessions.read(text, options.longest_range, catalog))
 }

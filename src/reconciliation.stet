@@ -1,7 +1,7 @@
 // Everything that's worked out from the museum's records, before any of it is worded.
 import ./accounts { Ledger }
 import ./catalog { Catalog }
-import ./deaccessions { Deaccession }
+import ./deaccessions { Deaccession, all_name_pieces }
 import ./loans { OpenLoan, is_late }
 import ./neighbors
 import ./outfits { Outfit }
@@ -17,6 +17,8 @@ pub fn Reconciliation.new(
   deaccessions: [Deaccession],
   most_suggestions: Size,
 ) -> Reconciliation {
+  proved require all_name_pieces(catalog, deaccessions)
+
   // If an outfit is called complete, each piece that was registered under its number, or that a
   // renumbering joins to it, has a tagged find or an open loan that names that very piece.
   claim every outfit in result.outfits {
