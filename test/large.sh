@@ -57,3 +57,17 @@ grep -qx 'RECORDS THAT DISAGREE (50)' out
 grep -A1 'survey row .*pozahuanco' out > firsts  # each untagged piece, and its first candidate
 [ "$(grep -c 'size agrees, beside 1998\.[0-9]*a$' firsts)" -eq 2000 ]
 [ "$(grep -c '^      suggestion only: survey row ' out)" -eq 6000 ]
+
+# Half of the missing parts were deaccessioned, as were 10,000 parts that were found.
+awk 'BEGIN {
+  print "number,reason"
+  for (n = 50; n <= 50000; n += 50) printf "T-%db,moth damage\n", n
+  for (n = 1; n <= 10000; n++) printf "%da,exchanged\n", n
+}' > deaccessions.csv
+
+reconcile --deaccessions deaccessions.csv
+head -1 out | grep -qF '(97904 found, 96 on loan, 0 in doubt, 1000 missing, 1000 deaccessioned)'
+grep -qx 'RECORDS THAT DISAGREE (10000)' out
+grep -qx 'DEACCESSIONED (1000)' out
+[ "$(grep -c 'suggestion only: 1998\.[0-9]*[27]5b ' out)" -eq 6000 ]
+[ "$(grep -c 'suggestion only: 1998\.[0-9]*[05]0b ' out)" -eq 0 ]
