@@ -1,18 +1,19 @@
 # reconcile
 
-Compares a textile museum's register with a storeroom survey. It expands ranges and outfits, follows renumberings, accounts for loans, lists incomplete outfits with the places of their surviving parts, and suggests candidates for pieces that have lost their tags. It only reads its files.
+Compares a textile museum's register with a storeroom survey. It expands ranges and outfits, follows renumberings, accounts for loans and deaccessions, lists incomplete outfits with the places of their surviving parts, and suggests candidates for pieces that have lost their tags. It only reads its files.
 
 Build it with `stet build`, and try it on the invented records in sample/:
 
     tmp/main sample/register.csv sample/survey.csv \
       --renumberings sample/renumberings.csv --loans sample/loans.csv --on 2026-11-30
 
-That prints [sample/report.txt](sample/report.txt), which lists what needs attention and what's on loan.
+That prints [sample/report.txt](sample/report.txt), which lists what needs attention and what's on loan. With `--deaccessions`, a report also lists what was deaccessioned.
 
 | Option | |
 |-|-|
 | `--renumberings FILE` | The table of old and new numbers. |
 | `--loans FILE --on DATE` | The loan book, and the day of the survey. |
+| `--deaccessions FILE` | The table of pieces that were given away or destroyed. |
 | `--garments FILE` | The table of words for garments. Without it, no piece has a garment. |
 | `--csv` | Print a spreadsheet of every piece, found ones too, with the register's and the survey's words side by side. |
 | `--suggestions N` | List up to N candidates for each unidentified piece. The default is 3. |
@@ -20,7 +21,7 @@ That prints [sample/report.txt](sample/report.txt), which lists what needs atten
 
 An option can be given only once, so put both renumberings in one table, and all the loans in one book.
 
-It exits with 0 if everything is accounted for, 1 if something needs attention, 2 if the input has mistakes, which it lists by row, and 3 if the output couldn't be written.
+It exits with 0 if everything is accounted for or deaccessioned, 1 if something needs attention, 2 if the input has mistakes, which it lists by row, and 3 if the output couldn't be written.
 
 ## The files
 Each is CSV in UTF-8, with commas or semicolons, and column names in its first row.
@@ -31,6 +32,7 @@ Each is CSV in UTF-8, with commas or semicolons, and column names in its first r
 | Survey, with a row for each piece seen | `tag` (blank if it has none), `location` | the same |
 | Renumberings | `old`, `new` | |
 | Loans | `number`, `borrower`, `out`, `returned` (blank until it's back) | `due` |
+| Deaccessions | `number`, `reason` | |
 | Garments | `word`, `garment` | |
 
 `term` is the maker's own word for the piece. Dates are written as 2026-11-30. The cells of `--csv` go out as recorded, with nothing to guard them. So in a spreadsheet, format or import the columns as text, or it may turn 1998.10 into 1998.1, or run a cell that begins with = or - as a formula.
@@ -38,6 +40,8 @@ Each is CSV in UTF-8, with commas or semicolons, and column names in its first r
 A fiber, technique, length or width counts as not recorded if the whole cell, apart from case and outer spaces, is `s/d`, `n/d`, `n/a`, `sin datos`, `desconocido`, `desconocida` or `unknown`, or has no letters or digits, like `?` or `-`. Such a fiber or technique is still printed as written, and such a size is printed as a blank one is. Any other bad size, such as `ca. 90` or `0`, is refused.
 
 A loan book is refused if any `returned` is later than today, by the computer's clock in UTC. `out`, `due` and `--on` may lie in the future, and the clock decides nothing else.
+
+A row of the deaccessions may cover several pieces, as a loan may. If several rows name a piece, the first gives its reason. The table is refused if a reason is blank, or if a number isn't in the register or is shared by several entries. An outfit's parts need their letters, so write `45a-c` and not `45`.
 
 A row of the garments table, such as `pozahuanco,enredo`, gives a word and the garment that it names. Either cell may have several words, and each garment is also a word for itself. The table is refused if a cell has no letters or digits, or if a word would have two garments.
 
@@ -52,9 +56,11 @@ Case and leading zeros don't matter, so `t45B` is `T-045b`. Groups of digits are
 Each part has one letter, at the end of its number. A number in which a letter comes straight after a digit, and a digit comes later, is refused: `45b.1`, `45b1`, `45a/45b`, and `1998T45` too. On a tag it refuses nothing, and is listed as an unmatched tag. A letter that follows a point or a slash isn't caught this way. So `45.b.1` is a piece of its own, as `1998.T.45` is, and outfit 45 can be called complete without it.
 
 ## How it decides
-- **Renumberings** are followed to the end of their chain, and a tag or a loan may use any number that the piece has had. A row may change a range, if both sides are as long. Parts keep their letters when their outfit is renumbered, unless a row of their own gives them another number. A row that keeps a number, such as 45b to 45b, is ignored, so that part still follows its outfit.
+- **Renumberings** are followed to the end of their chain, and a tag, a loan or a deaccession may use any number that the piece has had. A row may change a range, if both sides are as long. Parts keep their letters when their outfit is renumbered, unless a row of their own gives them another number. A row that keeps a number, such as 45b to 45b, is ignored, so that part still follows its outfit.
 - **A number is taken never to have been reused.** A museum whose schemes did reuse numbers must give each scheme a prefix. Otherwise, with 5 changed to 12, and an earlier 12 that isn't registered changed to 30, a tag that says 30 finds 5.
-- **Each registered piece** is *found* if a tag names it, or else *on loan* if it had gone out by the day of the survey and hadn't come back by that day. It's *in doubt* if another entry leads to the same current number, whatever the tags say. Otherwise it's *missing*.
+- **Each registered piece** is *found* if a tag names it, or else *on loan* if it had gone out by the day of the survey and hadn't come back by that day. It's *in doubt* if another entry leads to the same current number, whatever the tags say. Otherwise it's *deaccessioned* if that table lists it, and *missing* if not.
+- **A deaccessioned piece** needs no attention, and is no candidate. It's listed in the report's last section, as `8: deaccessioned (moth damage)`, and its `note` in the spreadsheet is the reason. With `--deaccessions`, the report's first line ends with their count, even if that's 0. **An outfit that has a deaccessioned part is still incomplete,** and is listed as such, but that alone doesn't stop the command from exiting with 0.
+- **A piece that's in the deaccessions but is found or on loan** keeps that status, and needs attention. It's listed under RECORDS THAT DISAGREE, and has that note in the spreadsheet. Wherever the report gives its status, the line ends with `; also deaccessioned (moth damage)`.
 - **An outfit** is all the pieces that share a number apart from their letters, before or after any renumbering. A tag that says only `45`, or `45a-c`, doesn't find any of its lettered parts. Nor does a loan of `45` cover them: it's listed as unmatched, and counts once it's written as `45a-c`.
 - **A candidate** is a piece that's missing or in doubt, and that agrees in more of fiber, technique and size than it differs in, subject to the rules below. Sizes agree within a tenth, either way round. The closest come first. Only a person can confirm one, by tagging the piece and correcting the survey.
 - **A candidate is beside its outfit** if another part of that outfit was found in the unidentified piece's location, apart from case, accents and outer spaces. That counts as one more agreement, and weighs more than any other. The suggestion ends with `, beside 45a`, the current number of the first such part in the register.
@@ -70,13 +76,14 @@ The proofs hold for all records once they've been read, in any run that finishes
 |-|-|-|
 | Renumberings | A table is refused exactly when it gives a number two successors or has a circle. Otherwise every row that changes a number is followed, and a piece's current number is the end of its chain. | Pairing up the numbers in a row's two ranges. |
 | Tags and loans | A tag or a loan counts for a piece exactly when one's number became the other's, or is the same, and no other entry has the same current number. A piece whose `tag` cell is empty is never counted as a registered one, and no surveyed piece is counted for two. A loan is open exactly when the piece had gone out and not come back. One whose return is dated after today never accounts for a piece. Every registered piece gets a status, and every surveyed piece and open loan is either matched or set aside. | Reading the number on a tag, and the reason that's given for setting one aside. That a return after today gets the book refused, and that one up to today doesn't. |
+| Deaccessions | In a table that's accepted, every number names a registered piece, as a tag would. A piece is deaccessioned exactly when a row names it and it's neither found nor on loan, and the first such row gives the reason. It's never suggested. A run never exits with 0 if a listed piece is found or on loan. Without the table, no piece is deaccessioned. | Refusing a blank reason, that a good table is accepted, and that without the table the output is worded as it was. |
 | Outfits | An outfit holds all the pieces that share its number or that renumberings join to it, and no others. Each piece that has or has had a letter is in exactly one. An outfit is complete exactly when each of its parts is found or on loan. | The outfit's name. |
 | Candidates | Only a piece that's missing or in doubt, that isn't a different garment, and that agrees in more ways than it differs, is suggested. It's beside its outfit exactly when a part of that outfit was found in the same place, and the first such part is named. The list is as long as it may be, is in order, and passes over no closer piece. Sizes agree exactly when both sides are within a tenth, either way round. A fiber or technique that counts as not recorded is compared just as a blank one is, and such a size is left out. | Which cells count as not recorded, which locations are the same place, comparing fibers and techniques, when sizes partly agree, the score that says which is closer, and the order of ties. |
 | Garments | Two pieces are different garments exactly when each has one and they share none. Given the garments that an entry names, its pieces get them as described above. With room for every candidate, garments take out just those that are different garments, and leave the rest in their order. Whatever the garments and locations are, each tag counts for the same piece, and each piece has the same status, which is all that completes an outfit. | Reading the table and refusing a bad one, and which garments a cell names. |
 | The spreadsheet | Read back as CSV, it has a row for every registered piece, surveyed piece and unmatched loan. Each source's community and term are unchanged, in that source's columns. Locations, `status` and `outfit_status` are right, and so is a registered piece's `note`. A registered piece has its own `number` and `registered_as`, and an unidentified piece's are blank. | How a number is spelled, and the other columns. |
-| The report | It has lines for every piece that wasn't simply found or whose tag is on a different garment, every unidentified piece and its candidates, every unmatched loan, every part of an incomplete outfit, and each place to look for such a part. A piece's line gives its current number, and where it was found or who has borrowed it, and marks a find that's a different garment. A candidate's line ends with the part that it's beside, if any. A source's line gives that source's row, community and term, unchanged except that control characters are spelled out. | The counts, the headings, the order of the lines, that there are no others, that no other find is marked, and the rest of their wording. |
-| Exit codes | Apart from `--help`, it exits with 0 or 1 only after printing the whole report or spreadsheet. That's 0 exactly when each registered piece is in one place, no tag is on a different garment, every surveyed piece and open loan is matched, and no loan is overdue. Nothing is reconciled if any file was refused. | That the files and options reach the reconciliation as given, and the messages about mistakes. |
+| The report | It has lines for every piece that wasn't simply found or whose tag is on a different garment, every unidentified piece and its candidates, every unmatched loan, every part of an incomplete outfit, and each place to look for such a part. A piece's line gives its current number, and where it was found or who has borrowed it, and marks a find that's a different garment. If the piece is in the deaccessions, it's always listed, and its line ends with the reason. A candidate's line ends with the part that it's beside, if any. A source's line gives that source's row, community and term, unchanged except that control characters are spelled out. | The counts, the headings, the order of the lines, that there are no others, that no other find is marked, and the rest of their wording. |
+| Exit codes | Apart from `--help`, it exits with 0 or 1 only after printing the whole report or spreadsheet. That's 0 exactly when each registered piece is in one place and isn't in the deaccessions, or is only in the deaccessions, no tag is on a different garment, every surveyed piece and open loan is matched, and no loan is overdue. Nothing is reconciled if any file was refused. | That the files and options reach the reconciliation as given, and the messages about mistakes. |
 
-Reading the files is only tested, including the expansion of ranges and outfits, and that no row or cell is lost or changed on the way in. Those tests use generated numbers, ranges and surveys. Statuses, outfits, candidates and the garments that a cell names are also compared with slow models, and generated names and terms are run through the whole command. A script reconciles 100,000 pieces, 2,000 of them untagged, with and without garments, which takes about a second each time.
+Reading the files is only tested, including the expansion of ranges and outfits, and that no row or cell is lost or changed on the way in. Those tests use generated numbers, ranges and surveys. Statuses, deaccessions, outfits, candidates and the garments that a cell names are also compared with slow models, and generated names and terms are run through the whole command. A script reconciles 100,000 pieces, 2,000 of them untagged, with and without garments and deaccessions, which takes about a second each time.
 
 Each unidentified piece is compared with each missing one, so it's much slower when few tags match, as when `--renumberings` is forgotten. With 10,000 of each it takes about 10 seconds, and with twice as many, four times as long. That's fast enough for this collection, which has about 10,000 pieces.
