@@ -1,5 +1,4 @@
 // These tests run the real main on a simulated machine.
-import arrays
 import csv
 import time
 import server/scenarios { CommandResult, run_command, start_command, write_file }
@@ -1391,7 +1390,7 @@ data History { is_listed: Bool, is_tagged: Bool, lending: Lending }
 const history_numbers: List<Text> = ["1a", "1b", "2"]
 
 // Every piece is wool, as is the untagged one if there is one.
-fn run_histories(histories: [History; 3], has_stray: Bool, options: Str) -> CommandResult {
+fn run_histories(histories: [History], has_stray: Bool, options: Str) -> CommandResult {
   var survey = "tag,location,fiber\n", loans = "", listed = "number,reason\n"
   for at, history in histories {
     number = history_numbers[at]
@@ -1440,7 +1439,7 @@ test "an empty table of deaccessions only adds its count to the report" (
   histories: [History; 3],
   has_stray: Bool,
 ) with scenarios {
-  unlisted = arrays.map(histories, history => History { ..history, is_listed: false })
+  unlisted = histories.map(history => History { ..history, is_listed: false })
   option = "--deaccessions deaccessions.csv"
   with_tool(() => {
     without = run_histories(histories, has_stray, "")
