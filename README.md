@@ -70,20 +70,25 @@ Each part has one letter, at the end of its number. A number in which a letter c
 - **The list of incomplete outfits** says where to look. Under a part it has a line such as `suggestion only: survey row 9 in Box 9?` for each unidentified piece whose shown candidates include that part, in the survey's order.
 
 ## What's proved and what's tested
-The proofs hold for all records once they've been read, in any run that finishes.
+The proofs are about records that have already been read, in any run that finishes. Three jobs that the rules below rely on are only tested:
+
+- **Reading the files.** That includes understanding each number, expanding ranges and outfits, and losing or changing no row or cell.
+- **Passing on what was read.** It isn't proved that each file's records, and options such as `--on`, reach the reconciliation as given.
+- **Printing a number or a status.** It's proved which number and status a piece has, but not that the text printed for them is right.
 
 | | Proved | Only tested |
 |-|-|-|
-| Renumberings | A table is refused exactly when it gives a number two successors or has a circle. Otherwise every row that changes a number is followed, and a piece's current number is the end of its chain. | Pairing up the numbers in a row's two ranges. |
-| Tags and loans | A tag or a loan counts for a piece exactly when one's number became the other's, or is the same, and no other entry has the same current number. A piece whose `tag` cell is empty is never counted as a registered one, and no surveyed piece is counted for two. A loan is open exactly when the piece had gone out and not come back. One whose return is dated after today never accounts for a piece. Every registered piece gets a status, and every surveyed piece and open loan is either matched or set aside. | Reading the number on a tag, and the reason that's given for setting one aside. That a return after today gets the book refused, and that one up to today doesn't. |
-| Deaccessions | In a table that's accepted, every number names a registered piece, as a tag would. A piece is deaccessioned exactly when a row names it and it's neither found nor on loan, and the first such row gives the reason. It's never suggested. A run never exits with 0 if a listed piece is found or on loan. Without the table, no piece is deaccessioned. | Refusing a blank reason, that a good table is accepted, and that without the table the output is worded as it was. |
-| Outfits | An outfit holds all the pieces that share its number or that renumberings join to it, and no others. Each piece that has or has had a letter is in exactly one. An outfit is complete exactly when each of its parts is found or on loan. | The outfit's name. |
-| Candidates | Only a piece that's missing or in doubt, that isn't a different garment, and that agrees in more ways than it differs, is suggested. It's beside its outfit exactly when a part of that outfit was found in the same place, and the first such part is named. The list is as long as it may be, is in order, and passes over no closer piece. Sizes agree exactly when both sides are within a tenth, either way round. A fiber or technique that counts as not recorded is compared just as a blank one is, and such a size is left out. | Which cells count as not recorded, which locations are the same place, comparing fibers and techniques, when sizes partly agree, the score that says which is closer, and the order of ties. |
-| Garments | Two pieces are different garments exactly when each has one and they share none. Given the garments that an entry names, its pieces get them as described above. With room for every candidate, garments take out just those that are different garments, and leave the rest in their order. Whatever the garments and locations are, each tag counts for the same piece, and each piece has the same status, which is all that completes an outfit. | Reading the table and refusing a bad one, and which garments a cell names. |
-| The spreadsheet | Read back as CSV, it has a row for every registered piece, surveyed piece and unmatched loan. Each source's community and term are unchanged, in that source's columns. Locations, `status` and `outfit_status` are right, and so is a registered piece's `note`. A registered piece has its own `number` and `registered_as`, and an unidentified piece's are blank. | How a number is spelled, and the other columns. |
-| The report | It has lines for every piece that wasn't simply found or whose tag is on a different garment, every unidentified piece and its candidates, every unmatched loan, every part of an incomplete outfit, and each place to look for such a part. A piece's line gives its current number, and where it was found or who has borrowed it, and marks a find that's a different garment. If the piece is in the deaccessions, it's always listed, and its line ends with the reason. A candidate's line ends with the part that it's beside, if any. A source's line gives that source's row, community and term, unchanged except that control characters are spelled out. | The counts, the headings, the order of the lines, that there are no others, that no other find is marked, and the rest of their wording. |
-| Exit codes | Apart from `--help`, it exits with 0 or 1 only after printing the whole report or spreadsheet. That's 0 exactly when each registered piece is in one place and isn't in the deaccessions, or is only in the deaccessions, no tag is on a different garment, every surveyed piece and open loan is matched, and no loan is overdue. Nothing is reconciled if any file was refused. | That the files and options reach the reconciliation as given, and the messages about mistakes. |
+| Renumberings | A table that can be read is refused exactly when it changes one number to two others, or goes round in a circle. Otherwise every row that changes a number is followed, and a piece's current number is the end of its chain. | Pairing up the numbers in a row's two ranges. |
+| Tags | A tag counts for a piece exactly when it has the piece's registered number, or an earlier or later one, and no other entry has the same current number. A piece whose `tag` cell is empty is never counted as a registered one. Every surveyed piece counts for just one piece, or is set aside as unidentified. Every registered piece gets a status. | The reason that's given for setting a piece aside. |
+| Loans | A loan is open exactly when the piece had gone out by the day of the survey, and hadn't come back. Every open loan is matched as a tag is, or is set aside as unmatched. One whose return is dated after today never accounts for a piece. | That a return after today gets the book refused, and that one up to today doesn't. The reason that's given for setting a loan aside. |
+| Deaccessions | In a table that's accepted, every number names a registered piece, as a tag would. A piece is deaccessioned exactly when a row names it and it's neither found nor on loan. The first such row gives the reason. A deaccessioned piece is never suggested. A run never exits with 0 if a piece in the table is found or on loan. Without the table, no piece is deaccessioned. | That a blank reason is refused, that a good table is accepted, and that without the table the output doesn't mention deaccessions. |
+| Outfits | An outfit holds all the pieces that share its number or that renumberings join to it, and no others. Each piece that has or has had a letter is in exactly one. An outfit is complete exactly when each of its parts is found or on loan. | The outfit's name, and the order of its parts. |
+| Candidates | A piece is suggested only if it's missing or in doubt, isn't a different garment, and agrees, at least partly, in more ways than it differs. It's beside its outfit exactly when a part of that outfit was found in the same place, and such a part is named. The list has the best scores, in order, and is cut short only at its limit. Sizes agree exactly when both sides are within a tenth, either way round. A fiber, technique or size that counts as not recorded is compared as a blank one is. | Which cells count as not recorded, and which locations are the same place. Comparing fibers and techniques, and when sizes partly agree. The score itself, and the order of ties. |
+| Garments | Two pieces are different garments exactly when each has one and they share none. The garments that an entry names go to its pieces as described above. Garments only rule out the candidates that are different garments, and leave the rest in their order. No garment or location changes which piece a tag counts for, or a piece's status, so neither can complete an outfit. | Refusing a bad table, and which garments a cell names. |
+| The spreadsheet | Read back as CSV, it has a row for every registered piece, surveyed piece and unmatched loan. Each source's community and term are unchanged, in that source's columns. Each row has the right `location`, `status` and `outfit_status`. A registered piece has its own `number`, `registered_as` and `note`. An unidentified piece's `number` and `registered_as` are blank. | The other columns, including `suggestions` and `loan`. |
+| The report | It lists every registered piece, unless the piece was found once and no record disagrees. It lists every unidentified piece, its candidates, every unmatched loan, every part of an incomplete outfit, and each place to look for such a part. A piece's line gives its current number, where it was found or who has borrowed it, whether the garment differs, and any reason for its deaccession. A candidate's line names the part that it's beside, if any. Each source's row, community and term are given unchanged, except that control characters are spelled out. | **Which heading and which piece a line stands under.** The counts, the OVERDUE mark and the rest of the wording. That there are no other lines, and that no other find is marked as a different garment. |
+| Exit codes | Once the options are accepted, it exits with 0 or 1 only after printing the whole report or spreadsheet. It exits with 0 exactly when none of these is so: a piece is missing or in doubt, records disagree, a surveyed piece or an open loan is unmatched, or a loan is overdue. Nothing is reconciled if any file was refused. | That a bad option is refused, that a refusal exits with 2, and the messages about mistakes. |
 
-Reading the files is only tested, including the expansion of ranges and outfits, and that no row or cell is lost or changed on the way in. Those tests use generated numbers, ranges and surveys. Statuses, deaccessions, outfits, candidates and the garments that a cell names are also compared with slow models, and generated names and terms are run through the whole command. A script reconciles 100,000 pieces, 2,000 of them untagged, with and without garments and deaccessions, which takes about a second each time.
+The tests of reading use generated numbers, ranges and surveys. Statuses, deaccessions, outfits, candidates and the garments that a cell names are also compared with slow models, and generated names and terms are run through the whole command. A script reconciles 100,000 pieces, 2,000 of them untagged, with and without garments and deaccessions, which takes about a second each time.
 
 Each unidentified piece is compared with each missing one, so it's much slower when few tags match, as when `--renumberings` is forgotten. With 10,000 of each it takes about 10 seconds, and with twice as many, four times as long. That's fast enough for this collection, which has about 10,000 pieces.
