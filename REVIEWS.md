@@ -1,5 +1,37 @@
 # Reviews
 
+## 2027-01-07, at ce68773
+**Two small bugs.** Neither loses data or gives a piece the wrong status.
+
+### Bugs
+1. **A good file is refused because of the heading of a column that isn't read.**
+   - Input: the register `number;description (object, fiber, technique, size)` / `7;huipil`, as a CSV writer saves it with semicolons, and the survey `tag,location` / `7,A`.
+   - Right answer: 7 is found, with a note on the ignored column and exit code 0. README.md allows semicolons, and NOTES.md says that an unknown column is ignored. The same table saved with commas gives that answer.
+   - What it did: it exits with 2, and says "row 1: there's no column named number". So does the comma file `number,notes; term` / `7,x`. A survey headed `tag;location;notes (object, community, term, fiber, technique)` is refused too.
+2. **A registered outfit's number is said not to be in the register.**
+   - Input: the register `number` / `45a-b`, the renumberings `old,new` / `45,T-45` / `T-45a-b,1998.1a-b`, and the survey `tag,location` / `45,A`.
+   - Right answer: `tag "45" is an outfit's number, with no part letter`, as it says without the last renumbering. The outfit is in the register under that very number, and the reason tells staff whether to look for a letter or to register a new piece.
+   - What it did: `tag "45" isn't in the register`, in a report that lists 45a and 45b as missing. A loan or a deaccession of 45 is told the same. So is a tag `T-45`, after `45a-b,T-45a-b` and `T-45a-b,1998.1a-b`.
+
+### What was tried, on the built program
+This review looked where the one below didn't: mostly at how files are read, and at the messages.
+- 2,500 registers and surveys built from known numbers, each spelled in a random way that README.md allows. They were saved with either separator, with and without quotes and a byte-order mark, and had odd characters in communities and terms. Every tag found its piece, and every name and row number came back unchanged.
+- 10,000 runs with a few bytes damaged in one of the six files. None panicked, and none that was refused printed a report.
+- Headings that resemble known ones, line endings, UTF-16, empty files, a repeated header, and row numbers after blank rows and cells of several lines.
+- Links, folders, odd file names, a slow pipe, closed outputs, and bad or repeated options.
+- Outfits that are split, relettered, or renumbered whole once and by parts once. Loans that overlap, and fibers listed in other ways.
+- A million blank rows, one tag seen 10,000 times, an outfit of 10,000 parts, a million closed loans and `--suggestions 10000` (each under a second). 10,000 unmatched tags with long lists of techniques take 14 s.
+
+### More gaps for the owner to decide
+Each was seen, and none breaks a written rule.
+
+1. **An old loan that was never closed hides a lost piece, even when the book shows that it came back.** With `7,Museo A,1990-01-01,` and `7,Museo B,2005-01-01,2006-01-01`, and 7 not found, it's "on loan to Museo A since 1990-01-01", and the run exits with 0. Should a later loan of the same piece put the earlier one in doubt?
+2. **A fiber list in another order can lose the right candidate.** At equal sizes, `lana o seda` against `seda o lana` gets "no candidates". So do lists joined by a hyphen or a line break, and `50% lana, 50% seda` against `lana (50%), seda (50%)`.
+3. **A tag that's in doubt doesn't favor the entries that it leads to.** With `1-3`, `7` and `7` registered, all `lana`, a `lana` piece tagged 7 is offered 1, 2 and 3, and both 7s are among those not shown. With no fiber, technique or size, it gets "no candidates".
+4. **A destroyed part can't be deaccessioned once another has taken its letter.** With `45a-c` registered, 45 changed to T-45 and 45c to T-45b, `45b,moth` is refused as a shared number. The owner said that the schemes never reused a number, but was that true of letters?
+5. **Ties leave an outfit's last parts with no place to look.** With `45a-f`, and five like untagged pieces beside 45a, all five are offered 45b, 45c and 45d. Nothing under 45e or 45f says that raising `--suggestions` would help.
+6. **Some files that other programs save are refused:** those whose lines end in a CR alone, or that begin with `sep=;`.
+
 ## 2027-01-07, at 36f61a6
 **No bug found.**
 
