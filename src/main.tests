@@ -1453,3 +1453,70 @@ test "an empty table of deaccessions only adds its count to the report" (
       == run_histories(histories, has_stray, "--csv")
   })
 }
+
+test "a loan that nobody closed doesn't hide a piece that came back and was lost" with scenarios {
+  with_tool(() => {
+    loans = """
+      7,Museo A,1990-01-01,,
+      7,Museo B,2005-01-01,,2006-01-01
+      8,Museo A,1990-01-01,,2005-01-01
+      8,Museo B,2005-01-01,,
+      9,Museo A,2026-01-05,,2026-12-01
+      9,Museo B,2026-12-02,,2026-12-20
+      99,Museo B,2005-01-01,,2006-01-01
+      """
+    result = run_with_loans("number\n7-9\n", "tag,location\n", loans)
+    expect result.exit_code == 1
+    expect result.stdout == """
+      Registered pieces: 3 (0 found, 3 on loan, 0 in doubt, 0 missing)
+      Surveyed pieces: 0 (0 matched, 0 untagged, 0 with unmatched tags)
+      Outfits: 0 (0 complete, 0 incomplete)
+
+      RECORDS THAT DISAGREE (1)
+        7: on loan to Museo A since 1990-01-01; also returned 2006-01-01 (loans row 3)
+          register row 2
+
+      ON LOAN (3)
+        7: on loan to Museo A since 1990-01-01; also returned 2006-01-01 (loans row 3)
+          register row 2
+        8: on loan to Museo B since 2005-01-01
+          register row 2
+        9: on loan to Museo A since 2026-01-05
+          register row 2
+
+      """
+  })
+}
+
+test "the latest return under any number is given, after the loans and before a deaccession"
+    with scenarios {
+  with_tool(() => {
+    write_file("changes.csv", "old,new\n45,T-45\n")
+    write_file("deaccessions.csv", "number,reason\n45b,gift\n")
+    loans = """
+      45b,Museo A,1990-01-01,,1991-01-01
+      T-45a-b,Museo B,2026-01-05,,2026-11-30
+      45b,Museo A,1990-01-01,,
+      T-45b,Museo B,2026-01-05,,2026-11-30
+      """
+    options = "--renumberings changes.csv --deaccessions deaccessions.csv"
+    result = run_with_loans("number\n45a-b\n", "tag,location\n45a,Drawer 1\n", loans, options)
+    line = "T-45b (registered as 45b): on loan to Museo A since 1990-01-01; "
+      + "also returned 2026-11-30 (loans row 3); also deaccessioned (gift)"
+    expect result.exit_code == 1
+    expect result.stdout == """
+      Registered pieces: 2 (1 found, 1 on loan, 0 in doubt, 0 missing, 0 deaccessioned)
+      Surveyed pieces: 1 (1 matched, 0 untagged, 0 with unmatched tags)
+      Outfits: 1 (1 complete, 0 incomplete)
+
+      RECORDS THAT DISAGREE (1)
+        {line}
+          register row 2
+
+      ON LOAN (1)
+        {line}
+          register row 2
+
+      """
+  })
+}
