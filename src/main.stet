@@ -6,7 +6,7 @@ import ./catalog { Catalog }
 import ./deaccessions { Deaccession, all_name_pieces }
 import ./export
 import ./garments { Glossary }
-import ./loans { OpenLoan }
+import ./loans { Loan, OpenLoan }
 import ./page
 import ./reconciliation { Reconciliation }
 import ./register { Piece }
@@ -94,6 +94,18 @@ fn main() -> u8 {
   if reconciled.ledger.is_settled() { all_settled } else { needs_attention }
 }
 
+spec fn has_return_while_lent(catalog: Catalog, book: [Loan], day: Date) -> Bool {
+  any open in book {
+    any closed in book {
+      not (open.returned is some(end) and end <= day)
+        and (closed.returned is some(back) and open.out < back <= day)
+        and any at in 0..catalog.pieces.size {
+          catalog.stands_for(open.label.number, at) and catalog.stands_for(closed.label.number, at)
+        }
+    }
+  }
+}
+
 // Every file is read before giving up, so that one run shows the mistakes in all of them.
 fn reconcile(options: Options) -> Reconciliation? {
   // Nothing is reconciled from a part of the records.
@@ -118,6 +130,18 @@ fn reconcile(options: Options) -> Reconciliation? {
         if open.loan.returned is some(back) {
           any Clock.now() returned now { back <= time.date(now) }
         }
+      }
+    }
+  }
+
+  // All is never settled if, by the day of the survey, a piece came back after one of its open
+  // loans went out.
+  claim if result is some(reconciled)
+      and reconciled.ledger.is_settled()
+      and options.on is some(day) {
+    every loans.read(_, _, _) returned book {
+      every catalog_of(_, _) returned made {
+        made is some(catalog) and not has_return_while_lent(catalog, book.contents, day)
       }
     }
   }

@@ -1520,3 +1520,89 @@ test "the latest return under any number is given, after the loans and before a 
       """
   })
 }
+
+// The first three are the numbers that one piece has had. It's registered as T-7a.
+table Lent   | cell: Str | is_the_piece: Bool {
+  earlier    | "7a"      | true
+  with_other | "T-7a-b"  | true
+  later      | "1998.7a" | true
+  other      | "T-7b"    | false
+}
+
+// The survey is on the 4th.
+type DayOfMay = Int where 1 <= it <= 5
+data LoanRow { lent: Lent, out: DayOfMay, back: DayOfMay? } where out <= (back else out)
+
+fn LoanRow.is_open(self) -> Bool { @out <= 4 and (@back else 5) > 4 }
+
+// Gives the day and the row of the return that the report should give for a piece.
+fn return_since_lent(book: [LoanRow], is_about: fn(Lent) -> Bool) -> (Int, Int)? {
+  for day in reverse 1..5 {
+    if not book.any(row => is_about(row.lent) and row.is_open() and row.out < day) { continue }
+    for at, row in book {
+      if is_about(row.lent) and row.back == day { return (day, at + 2) }
+    }
+  }
+
+  none
+}
+
+fn expect_returns_noticed(book: [LoanRow], is_found: Bool) {
+  loans = book.map(row => {
+    returned = if row.back is some(day) { "2026-05-0{day}" } else { "" }
+    "{row.lent.cell},M,2026-05-0{row.out},{returned}\n"
+  })
+
+  // The other part is found unless it's lent, so that it seldom decides the exit code.
+  other_loans = book.count(row => row.lent is :with_other | :other and row.is_open())
+  other_return = return_since_lent(book, lent => lent is :with_other | :other)
+  survey = "tag,location\n{if is_found { "7a,A" } else { "" }}\n"
+    + if other_loans == 0 { "7b,A\n" } else { "" }
+
+  lendings = book
+    .filter(row => row.lent.is_the_piece and row.is_open())
+    .map(row => "on loan to M since 2026-05-0{row.out}")
+  var records = List<Text>()
+  if is_found { records.push("found in A") }
+  records += lendings
+  if return_since_lent(book, lent => lent.is_the_piece) is some((day, row)) {
+    records.push("returned 2026-05-0{day} (loans row {row})")
+  }
+
+  write_file("changes.csv", "old,new\n7,T-7\nT-7,1998.7\n")
+  write_file("loans.csv", "number,borrower,out,returned\n{loans.join("")}")
+  options = "--renumberings changes.csv --loans loans.csv --on 2026-05-04"
+  result = run_on("number\nT-7a-b\n", survey, options)
+  is_settled = records.size == 1 and other_loans <= 1 and other_return is none
+  expect result.exit_code == if is_settled { 0 } else { 1 }
+
+  status = if records.is_empty() { "missing" } else { records.join("; also ") }
+  line = "1998.7a (registered as T-7a): {status}"
+  expect result.stdout.lines().all(each => not each.contains("1998.7a") or each.trim() == line)
+  expect section(result.stdout, "RECORDS THAT DISAGREE").has("  {line}") == (records.size > 1)
+
+  spreadsheet = run_on("number\nT-7a-b\n", survey, "{options} --csv").stdout
+  var reader = csv.named_reader(spreadsheet, ',')
+  expect reader.next()
+  expect reader.get("loan") == lendings.join("; also ")
+  expect reader.get("note") == if records.size > 1 { "records disagree" } else { "" }
+}
+
+test "any loan book is judged by its returns as well as its open loans" (
+  book: List<LoanRow>,
+  is_found: Bool,
+) with scenarios {
+  with_tool(() => expect_returns_noticed(book, is_found))
+}
+
+test "a return counts from the day after an open loan went out to the day of the survey"
+    with scenarios {
+  open = LoanRow { lent: :earlier, out: 2, back: each(none, 5) }
+  lent = each(Lent.all)
+  with_tool(() => {
+    for back in 1..=5 {
+      expect_returns_noticed([open, LoanRow { lent, out: 1, back }], false)
+      expect_returns_noticed([LoanRow { lent, out: back, back }, open], false)
+    }
+  })
+}
