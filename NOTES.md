@@ -19,6 +19,7 @@
 13. A deaccessioned piece is never suggested.
 14. A run never exits with 0 if a piece in the table of deaccessions is found or on loan.
 15. Without `--deaccessions`, no piece is deaccessioned, and neither the report nor the spreadsheet mentions deaccessions.
+16. A run never exits with 0 if, by the survey's day, a piece came back after one of its open loans went out.
 
 ## Other rules
 - An unlettered entry beside lettered ones, such as 45 with 45a and 45b, is one more part, and has to be found too.
@@ -27,9 +28,9 @@
 - An entry's description applies to each piece that it covers. To give parts their own sizes, enter them in rows of their own.
 - A renumbering table that gives a number two successors, or that goes round in a circle, is refused.
 - Entries that are in doubt never count as found, so an outfit's list doesn't say where such a part's tag was seen.
-- A piece that's tagged in two places, found while on loan, lent twice at once, tagged on a different garment, or in the table of deaccessions though found or on loan, is accounted for, and is listed once under records that disagree. Each of its rows in the spreadsheet has that note.
+- A piece that's tagged in two places, found while on loan, lent twice at once, returned since an open loan went out, tagged on a different garment, or in the table of deaccessions though found or on loan, is accounted for, and is listed once under records that disagree. Each of its rows in the spreadsheet has that note.
 - An overdue loan still accounts for its piece. It's flagged, and it needs attention.
-- A loan that wasn't open on the day of the survey isn't matched or listed.
+- A loan that wasn't open on the day of the survey is never listed as unmatched. Its return is matched as a loan is, so a return of `45` contradicts no loan of `45a`.
 - A deaccessioned part isn't counted in its outfit's "1 of 2 parts accounted for". One that's listed but was found is counted, and puts the rest of its outfit beside it.
 - Every row of the deaccessions is checked, even one whose pieces were all named earlier. A refused row names only the first of its numbers that's at fault. If the register or the renumberings are refused, the deaccessions' numbers are read but aren't looked up.
 - A deaccession's reason is kept as it's written, and only a cell that's empty or all spaces is blank, so `s/d` is a reason.

@@ -61,6 +61,7 @@ Each part has one letter, at the end of its number. A number in which a letter c
 - **Each registered piece** is *found* if a tag names it, or else *on loan* if it had gone out by the day of the survey and hadn't come back by that day. It's *in doubt* if another entry leads to the same current number, whatever the tags say. Otherwise it's *deaccessioned* if that table lists it, and *missing* if not.
 - **A deaccessioned piece** needs no attention, and is no candidate. It's listed in the report's last section, as `8: deaccessioned (moth damage)`, and its `note` in the spreadsheet is the reason. With `--deaccessions`, the report's first line ends with their count, even if that's 0. **An outfit that has a deaccessioned part is still incomplete,** and is listed as such, but that alone doesn't stop the command from exiting with 0.
 - **A piece that's in the deaccessions but is found or on loan** keeps that status, and needs attention. It's listed under RECORDS THAT DISAGREE, and has that note in the spreadsheet. Wherever the report gives its status, the line ends with `; also deaccessioned (moth damage)`.
+- **A piece that came back after one of its open loans went out** keeps its status too, and needs attention, since that loan may never have been closed. That's so if another row has it returned, under any of its numbers, later than the day that the loan went out and no later than the day of the survey. It's listed under RECORDS THAT DISAGREE, and has that note in the spreadsheet. Wherever the report gives its status, `; also returned 2006-01-01 (loans row 3)` follows its loans. That's the latest such return, and the first row in a tie.
 - **An outfit** is all the pieces that share a number apart from their letters, before or after any renumbering. A tag that says only `45`, or `45a-c`, doesn't find any of its lettered parts. Nor does a loan of `45` cover them: it's listed as unmatched, and counts once it's written as `45a-c`.
 - **A candidate** is a piece that's missing or in doubt, and that agrees in more of fiber, technique and size than it differs in, subject to the rules below. Sizes agree within a tenth, either way round. The closest come first. Only a person can confirm one, by tagging the piece and correcting the survey.
 - **A candidate is beside its outfit** if another part of that outfit was found in the unidentified piece's location, apart from case, accents and outer spaces. That counts as one more agreement, and weighs more than any other. The suggestion ends with `, beside 45a`, the current number of the first such part in the register.
@@ -80,13 +81,13 @@ The proofs are about records that have already been read, in any run that finish
 |-|-|-|
 | Renumberings | A table that can be read is refused exactly when it changes one number to two others, or goes round in a circle. Otherwise every row that changes a number is followed, and a piece's current number is the end of its chain. | Pairing up the numbers in a row's two ranges. |
 | Tags | A tag counts for a piece exactly when it has the piece's registered number, or an earlier or later one, and no other entry has the same current number. A piece whose `tag` cell is empty is never counted as a registered one. Every surveyed piece counts for just one piece, or is set aside as unidentified. Every registered piece gets a status. | The reason that's given for setting a piece aside. |
-| Loans | A loan is open exactly when the piece had gone out by the day of the survey, and hadn't come back. Every open loan is matched as a tag is, or is set aside as unmatched. One whose return is dated after today never accounts for a piece. | That a return after today gets the book refused, and that one up to today doesn't. The reason that's given for setting a loan aside. |
+| Loans | A loan is open exactly when the piece had gone out by the day of the survey, and hadn't come back. Every open loan is matched as a tag is, or is set aside as unmatched. One whose return is dated after today never accounts for a piece. A run never exits with 0 if, by the day of the survey, a piece came back after one of its open loans went out. | That a return after today gets the book refused, and that one up to today doesn't. The reason that's given for setting a loan aside. |
 | Deaccessions | In a table that's accepted, every number names a registered piece, as a tag would. A piece is deaccessioned exactly when a row names it and it's neither found nor on loan. The first such row gives the reason. A deaccessioned piece is never suggested. A run never exits with 0 if a piece in the table is found or on loan. Without the table, no piece is deaccessioned. | That a blank reason is refused, that a good table is accepted, and that without the table the output doesn't mention deaccessions. |
 | Outfits | An outfit holds all the pieces that share its number or that renumberings join to it, and no others. Each piece that has or has had a letter is in exactly one. An outfit is complete exactly when each of its parts is found or on loan. | The outfit's name, and the order of its parts. |
 | Candidates | A piece is suggested only if it's missing or in doubt, isn't a different garment, and agrees, at least partly, in more ways than it differs. It's beside its outfit exactly when a part of that outfit was found in the same place, and such a part is named. The list has the best scores, in order, and is cut short only at its limit. Sizes agree exactly when both sides are within a tenth, either way round. A fiber, technique or size that counts as not recorded is compared as a blank one is. | Which cells count as not recorded, and which locations are the same place. Comparing fibers and techniques, and when sizes partly agree. The score itself, and the order of ties. |
 | Garments | Two pieces are different garments exactly when each has one and they share none. The garments that an entry names go to its pieces as described above. Garments only rule out the candidates that are different garments, and leave the rest in their order. No garment or location changes which piece a tag counts for, or a piece's status, so neither can complete an outfit. | Refusing a bad table, and which garments a cell names. |
 | The spreadsheet | Read back as CSV, it has a row for every registered piece, surveyed piece and unmatched loan. Each source's community and term are unchanged, in that source's columns. Each row has the right `location`, `status` and `outfit_status`. A registered piece has its own `number`, `registered_as` and `note`. An unidentified piece's `number` and `registered_as` are blank. | The other columns, including `suggestions` and `loan`. |
-| The report | It lists every registered piece, unless the piece was found once and no record disagrees. It lists every unidentified piece, its candidates, every unmatched loan, every part of an incomplete outfit, and each place to look for such a part. A piece's line gives its current number, where it was found or who has borrowed it, whether the garment differs, and any reason for its deaccession. A candidate's line names the part that it's beside, if any. Each source's row, community and term are given unchanged, except that control characters are spelled out. | **Which heading and which piece a line stands under.** The counts, the OVERDUE mark and the rest of the wording. That there are no other lines, and that no other find is marked as a different garment. |
+| The report | It lists every registered piece, unless the piece was found once and no record disagrees. It lists every unidentified piece, its candidates, every unmatched loan, every part of an incomplete outfit, and each place to look for such a part. A piece's line gives its current number, where it was found or who has borrowed it, whether the garment differs, and any reason for its deaccession. A candidate's line names the part that it's beside, if any. Each source's row, community and term are given unchanged, except that control characters are spelled out. | **Which heading and which piece a line stands under.** The counts, the return that's given for a piece, the OVERDUE mark and the rest of the wording. That there are no other lines, and that no other find is marked as a different garment. |
 | Exit codes | Once the options are accepted, it exits with 0 or 1 only after printing the whole report or spreadsheet. It exits with 0 exactly when none of these is so: a piece is missing or in doubt, records disagree, a surveyed piece or an open loan is unmatched, or a loan is overdue. Nothing is reconciled if any file was refused. | That a bad option is refused, that a refusal exits with 2, and the messages about mistakes. |
 
 The tests of reading use generated numbers, ranges and surveys. Statuses, deaccessions, outfits, candidates and the garments that a cell names are also compared with slow models, and generated names and terms are run through the whole command. A script reconciles 100,000 pieces, 2,000 of them untagged, with and without garments and deaccessions, which takes about a second each time.

@@ -2,7 +2,7 @@
 import ./catalog { Catalog, Lookup, Unmatched, has_rival }
 import ./deaccessions { Deaccession, all_name_pieces }
 import ./garments { are_different }
-import ./loans { OpenLoan, is_late }
+import ./loans { OpenLoan, Return, is_late }
 import ./numbers { Label }
 import ./register { Piece }
 import ./survey { Find }
@@ -22,6 +22,7 @@ pub data Account {
   is_number_shared: Bool,
   finds: List<Find> = [],
   loans: List<OpenLoan> = [],
+  returns: List<Return> = [],
   deaccession: Text? = none,  // the reason, if the piece is listed as given away or destroyed
 }
 
@@ -59,12 +60,35 @@ pub spec fn is_on_another_garment(piece: Piece, finds: [Find]) -> Bool {
   any find in finds { are_different(piece.garments, find.garments) }
 }
 
+pub spec fn came_back_while_lent(loans: [OpenLoan], own_returns: [Return]) -> Bool {
+  any open in loans {
+    any back in own_returns { open.loan.out < back.day }
+  }
+}
+
+// If the piece has come back since an open loan went out, that loan may never have been closed.
+pub fn Account.conflicting_return(self) -> Return? {
+  claim (result is not none) == came_back_while_lent(@loans, @returns)
+
+  // It's the latest return, and the first of them in a tie.
+  claim if result is some(latest) {
+    (every back in @returns { back.day <= latest.day })
+      and @returns.first_where(back => back.day == latest.day) == latest
+  }
+
+  latest = try @returns.max_by(back => back.day)
+  if @loans.any(open => open.loan.out < latest.day) { latest } else { none }
+}
+
 // A piece can only be in one place, and a tag on a different garment may have been swapped.
 pub fn Account.has_conflict(self) -> Bool {
   claim result
-    == (place_count(@finds, @loans, @deaccession) > 1 or is_on_another_garment(@piece, @finds))
+    == (place_count(@finds, @loans, @deaccession) > 1
+      or came_back_while_lent(@loans, @returns)
+      or is_on_another_garment(@piece, @finds))
 
   @finds.size + @loans.size > 1
+    or @conflicting_return() is not none
     or (@deaccession is not none and @status().is_accounted_for)
     or @finds.any(find => garments.differ(@piece.garments, find.garments))
 }
@@ -81,6 +105,7 @@ pub fn Ledger.is_settled(self) -> Bool {
   claim result
     == (@strays.is_empty() and @stray_loans.is_empty() and every account in @accounts {
       place_count(account.finds, account.loans, account.deaccession) == 1
+        and not came_back_while_lent(account.loans, account.returns)
         and not is_on_another_garment(account.piece, account.finds)
         and every open in account.loans { not is_late(open) }
     })
@@ -109,6 +134,10 @@ pub spec fn loans_of(catalog: Catalog, loans: [OpenLoan], at: Int) -> [OpenLoan]
   loans.filter(open => catalog.stands_for(open.loan.label.number, at))
 }
 
+pub spec fn returns_of(catalog: Catalog, all_returns: [Return], at: Int) -> [Return] {
+  all_returns.filter(back => catalog.stands_for(back.label.number, at))
+}
+
 pub spec fn reason_of(catalog: Catalog, deaccessions: [Deaccession], at: Int) -> Text? {
   deaccessions.first_where(each => catalog.stands_for(each.label.number, at))?.reason
 }
@@ -117,12 +146,13 @@ pub fn draw_up(
   catalog: Catalog,
   finds: [Find],
   loans: [OpenLoan],
+  all_returns: [Return] = [],
   deaccessions: [Deaccession] = [],
 ) -> Ledger {
   proved require all_name_pieces(catalog, deaccessions)
 
-  // Each registered piece has an account, with just the finds and loans that name it, and the
-  // reason from the first deaccession that does.
+  // Each registered piece has an account, with just the finds, loans and returns that name it, and
+  // the reason from the first deaccession that does.
   claim result.accounts.size == catalog.pieces.size
   claim every at, account in result.accounts {
     account.piece == catalog.pieces[at]
@@ -130,6 +160,7 @@ pub fn draw_up(
       and account.is_number_shared == has_rival(catalog.currents, at)
       and account.finds == finds_of(catalog, finds, at)
       and account.loans == loans_of(catalog, loans, at)
+      and account.returns == returns_of(catalog, all_returns, at)
       and account.deaccession == reason_of(catalog, deaccessions, at)
   }
 
@@ -189,6 +220,14 @@ pub fn draw_up(
     }
   }
 
+  for done, back in all_returns {
+    invariant every at, account in accounts {
+      account.returns == returns_of(catalog, all_returns[..done], at)
+    }
+
+    if catalog.look_up(back.label) is :piece(at) { accounts[at].returns.push(back) }
+  }
+
   for done, each in deaccessions {
     invariant every at, account in accounts {
       account.deaccession == reason_of(catalog, deaccessions[..done], at)
@@ -209,6 +248,7 @@ pub proof fn only_numbers_and_tags_count(
   other_catalog: Catalog,
   other_finds: [Find],
   loans: [OpenLoan],
+  all_returns: [Return],
   deaccessions: [Deaccession],
 ) {
   require identical(catalog.renumberings, other_catalog.renumberings)
@@ -217,9 +257,9 @@ pub proof fn only_numbers_and_tags_count(
   require every at, find in finds { find.tag == other_finds[at].tag }
   require all_name_pieces(catalog, deaccessions)
 
-  claim every at, account in draw_up(catalog, finds, loans, deaccessions).accounts {
+  claim every at, account in draw_up(catalog, finds, loans, all_returns, deaccessions).accounts {
     account.status()
-      == draw_up(other_catalog, other_finds, loans, deaccessions).accounts[at].status()
+      == draw_up(other_catalog, other_finds, loans, all_returns, deaccessions).accounts[at].status()
   }
 
   claim every at, find in finds {

@@ -1,4 +1,4 @@
-// The loan book, and which of its loans were open on the day of the survey.
+// The loan book, and which of its loans were open, or had ended, on the day of the survey.
 import time { Date }
 import unicode
 import ./numbers { Label }
@@ -11,6 +11,9 @@ pub type OpenLoan { pub readonly loan: Loan, pub readonly day: Date }
   // The piece had left by that day, and hadn't come back.
   claim @loan.out <= @day
   claim if @loan.returned is some(back) { @day < back }
+
+// One piece's coming back from a loan.
+pub data Return { row: Size, label: Label, day: Date }
 
 // A piece may be kept until the end of the day that it's due.
 pub spec fn is_late(open: OpenLoan) -> Bool { open.day > (open.loan.due else open.day) }
@@ -27,6 +30,8 @@ pub fn OpenLoan.text(self) -> Text {
   if @is_overdue() { "{lent}, OVERDUE (was due {due})" } else { "{lent}, due {due}" }
 }
 
+pub fn Return.text(self) -> Text { "returned {@day} (loans row {@row})" }
+
 pub fn Loan.open_on(self, day: Date) -> OpenLoan? {
   claim (result is none) == (day < @out or (@returned is some(back) and back <= day))
   claim if result is some(open) { open.loan == self and open.day == day }
@@ -42,6 +47,27 @@ pub fn all_open_on(book: [Loan], day: Date) -> List<OpenLoan> {
   claim every open in result { open.day == day }
 
   book.filter_map(loan => loan.open_on(day))
+}
+
+fn Loan.return_by(self, day: Date) -> Return? {
+  back = try @returned
+  if back <= day { Return { row: @row, label: @label, day: back } } else { none }
+}
+
+pub fn all_returns_by(book: [Loan], day: Date) -> List<Return> {
+  claim every loan in book {
+    if loan.returned is some(back) and back <= day {
+      result.has(Return { row: loan.row, label: loan.label, day: back })
+    }
+  }
+
+  claim every back in result {
+    back.day <= day and any loan in book {
+      loan.row == back.row and loan.label == back.label and loan.returned == back.day
+    }
+  }
+
+  book.filter_map(loan => loan.return_by(day))
 }
 
 pub fn read(text: Str, longest_range: Int, today: Date) -> Sheet<List<Loan>> {

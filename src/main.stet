@@ -6,7 +6,7 @@ import ./catalog { Catalog }
 import ./deaccessions { Deaccession, all_name_pieces }
 import ./export
 import ./garments { Glossary }
-import ./loans { Loan, OpenLoan }
+import ./loans { Loan, OpenLoan, Return }
 import ./page
 import ./reconciliation { Reconciliation }
 import ./register { Piece }
@@ -140,8 +140,8 @@ fn reconcile(options: Options) -> Reconciliation? {
       and reconciled.ledger.is_settled()
       and options.on is some(day) {
     every loans.read(_, _, _) returned book {
-      every catalog_of(_, _) returned made {
-        made is some(catalog) and not has_return_while_lent(catalog, book.contents, day)
+      every catalog_of(_, _) returned built {
+        built is some(catalog) and not has_return_while_lent(catalog, book.contents, day)
       }
     }
   }
@@ -151,10 +151,23 @@ fn reconcile(options: Options) -> Reconciliation? {
   pieces = load(options.register, text => register.read(text, options.longest_range, known))
   finds = load(options.survey, text => survey.read(text, known))
   catalog = catalog_of(pieces, load_renumberings(options))
-  open_loans = load_open_loans(options)
+  lending = load_loans(options)
   listed = load_deaccessions(options, catalog)
   if glossary is none { return none }
-  Reconciliation.new(try catalog, try finds, try open_loans, try listed, options.suggestions)
+  (open_loans, all_returns) = try lending
+  made = Reconciliation.new(
+    try catalog,
+    try finds,
+    open_loans,
+    all_returns,
+    try listed,
+    options.suggestions,
+  )
+  prove every account in made.ledger.accounts {
+    every open in account.loans { open_loans.has(open) }
+  }
+
+  made
 }
 
 fn catalog_of(take pieces: List<Piece>?, take changes: Renumberings?) -> Catalog? {
@@ -171,8 +184,8 @@ fn load_renumberings(options: Options) -> Renumberings? {
   load(file, text => renumberings.read(text, options.longest_range))
 }
 
-fn load_open_loans(options: Options) -> List<OpenLoan>? {
-  claim if result is some(lent) {
+fn load_loans(options: Options) -> (List<OpenLoan>, List<Return>)? {
+  claim if result is some((lent, _)) {
     every open in lent {
       if open.loan.returned is some(back) {
         any Clock.now() returned now { back <= time.date(now) }
@@ -180,11 +193,18 @@ fn load_open_loans(options: Options) -> List<OpenLoan>? {
     }
   }
 
-  file = options.loans else return List<OpenLoan>()
+  claim if result is some((lent, all_returns)) and options.on is some(on) {
+    every loans.read(_, _, _) returned sheet {
+      lent == loans.all_open_on(sheet.contents, on)
+        and all_returns == loans.all_returns_by(sheet.contents, on)
+    }
+  }
+
+  file = options.loans else return (List<OpenLoan>(), List<Return>())
   day = options.on else panic("Options has a day whenever it has loans")
   today = time.date(Clock.now())
   book = try load(file, text => loans.read(text, options.longest_range, today))
-  loans.all_open_on(book, day)
+  (loans.all_open_on(book, day), loans.all_returns_by(book, day))
 }
 
 fn load_deaccessions(options: Options, catalog: Catalog?) -> List<Deaccession>? {

@@ -2,7 +2,7 @@
 import ./accounts { Ledger }
 import ./catalog { Catalog }
 import ./deaccessions { Deaccession, all_name_pieces }
-import ./loans { OpenLoan, is_late }
+import ./loans { OpenLoan, Return, is_late }
 import ./neighbors
 import ./outfits { Outfit }
 import ./suggestions { Lead }
@@ -14,6 +14,7 @@ pub fn Reconciliation.new(
   catalog: Catalog,
   finds: [Find],
   loans: [OpenLoan],
+  all_returns: [Return],
   deaccessions: [Deaccession],
   most_suggestions: Size,
 ) -> Reconciliation {
@@ -36,7 +37,8 @@ pub fn Reconciliation.new(
   }
 
   // All is settled exactly when each piece is in one place or else deaccessioned, no tag is on a
-  // different garment, and no find or loan is left over or late.
+  // different garment, no piece has come back since an open loan went out, and no find or loan is
+  // left over or late.
   claim result.ledger.is_settled()
     == ((every at in 0..catalog.pieces.size {
       accounts.place_count(
@@ -44,6 +46,10 @@ pub fn Reconciliation.new(
         accounts.loans_of(catalog, loans, at),
         accounts.reason_of(catalog, deaccessions, at),
       ) == 1
+        and not accounts.came_back_while_lent(
+          accounts.loans_of(catalog, loans, at),
+          accounts.returns_of(catalog, all_returns, at),
+        )
         and not accounts.is_on_another_garment(
           catalog.pieces[at],
           accounts.finds_of(catalog, finds, at),
@@ -63,13 +69,28 @@ pub fn Reconciliation.new(
     }
   }
 
-  // Every piece has its own finds, loans and deaccession, and no outfit is left out.
+  // If all is settled, no piece has come back since one of its open loans went out.
+  claim if result.ledger.is_settled() {
+    every open in loans {
+      every back in all_returns {
+        every at in 0..catalog.pieces.size {
+          if catalog.stands_for(open.loan.label.number, at)
+              and catalog.stands_for(back.label.number, at) {
+            back.day <= open.loan.out
+          }
+        }
+      }
+    }
+  }
+
+  // Every piece has its own finds, loans, returns and deaccession, and no outfit is left out.
   claim result.ledger.accounts.size == catalog.pieces.size
   claim every at, account in result.ledger.accounts {
     account.piece == catalog.pieces[at]
       and account.current == catalog.currents[at]
       and account.finds == accounts.finds_of(catalog, finds, at)
       and account.loans == accounts.loans_of(catalog, loans, at)
+      and account.returns == accounts.returns_of(catalog, all_returns, at)
       and account.deaccession == accounts.reason_of(catalog, deaccessions, at)
   }
 
@@ -97,7 +118,7 @@ pub fn Reconciliation.new(
     }
   }
 
-  ledger = accounts.draw_up(catalog, finds, loans, deaccessions)
+  ledger = accounts.draw_up(catalog, finds, loans, all_returns, deaccessions)
   gathered = outfits.gather(ledger.accounts, catalog.renumberings)
   leads = suggestions.for_strays(ledger, gathered, most_suggestions)
   prove every lead in leads {

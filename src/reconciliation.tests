@@ -43,7 +43,8 @@ type World {
   pieces: List<Id> = [],
   changes: List<(Id, Id)> = [],
   tags: List<(Id?, Place)> = [],
-  lent: List<Id> = [],
+  lent: List<(Id, Day)> = [],
+  returned: List<(Id, Day)> = [],
   listed: List<Id> = [],
 }
 
@@ -71,7 +72,8 @@ fn World.add(edit self, record: Record) {
     :loan(id, out, back) => {
       returned = if back is some(day) { "2026-01-0{max(out, day)}" } else { "" }
       @loans_file.add("{id.text()},M,2026-01-0{out},{returned}\n")
-      if out <= survey_day and (back else 9) > survey_day { @lent.push(id) }
+      if out <= survey_day and (back else 9) > survey_day { @lent.push((id, out)) }
+      if back is some(day) and max(out, day) <= survey_day { @returned.push((id, max(out, day))) }
     }
     :deaccession(id) => @listed.push(id)
   }
@@ -119,7 +121,7 @@ fn World.names(self, id: Id, piece: Id) -> Bool {
 
 fn World.status(self, piece: Id) -> Str {
   if @tags.any(((tag, _)) => tag is some(id) and @names(id, piece)) { return "found" }
-  if @lent.any(id => @names(id, piece)) { return "on loan" }
+  if @lent.any(((id, _)) => @names(id, piece)) { return "on loan" }
   if @is_shared(piece) { return "in doubt" }
   if @listed.any(id => @names(id, piece)) { "deaccessioned" } else { "missing" }
 }
@@ -138,8 +140,12 @@ fn World.reason(self, piece: Id) -> Text? {
 
 fn World.disagrees(self, piece: Id) -> Bool {
   seen = @tags.count(((tag, _)) => tag is some(id) and @names(id, piece))
-    + @lent.count(id => @names(id, piece))
-  seen > 1 or (seen == 1 and @reason(piece) is not none)
+    + @lent.count(((id, _)) => @names(id, piece))
+  has_come_back = @lent.any(((lent, out)) => {
+    @names(lent, piece) and @returned.any(((id, back)) => @names(id, piece) and back > out)
+  })
+
+  seen > 1 or has_come_back or (seen == 1 and @reason(piece) is not none)
 }
 
 // Expects just the rows that name no one piece to be refused, and reads the table without them.
@@ -212,10 +218,12 @@ fn expect_agreement(records: [Record]) {
   day = Date.of(2026, 1, survey_day) else panic("that's a date")
   today = Date.of(2026, 1, 3) else panic("that's a date")
   catalog = Catalog.new(register.read(world.register_file, 9).contents, numbering)
+  book = loans.read(world.loans_file, 9, today).contents
   result = Reconciliation.new(
     catalog,
     survey.read(world.survey_file).contents,
-    loans.all_open_on(loans.read(world.loans_file, 9, today).contents, day),
+    loans.all_open_on(book, day),
+    loans.all_returns_by(book, day),
     world.mended_deaccessions(catalog),
     1000,
   )
@@ -228,7 +236,7 @@ fn expect_agreement(records: [Record]) {
     each => (each.parts.map(part => part.piece.label.text()), each.is_complete())
   ) == world.outfits()
   expect result.ledger.stray_loans.size
-    == world.lent.count(id => not world.pieces.any(piece => world.names(id, piece)))
+    == world.lent.count(((id, _)) => not world.pieces.any(piece => world.names(id, piece)))
   strays = world.tags.filter(
     ((tag, _)) => not world.pieces.any(piece => tag is some(id) and world.names(id, piece))
   )

@@ -296,6 +296,7 @@ fn whereabouts(account: Account) -> Text {
 
   var places =
     account.finds.map(find => found_in(account, find)) + account.loans.map(open => open.text())
+  if account.conflicting_return() is some(back) { places.push(back.text()) }
   if account.deaccession is some(reason) { places.push("deaccessioned ({reason})") }
   if places.is_empty() { account.status().text } else { places.join("; also ") }
 }

@@ -211,7 +211,7 @@ fn expect_agreement(pieces: [Registered], strays: [Cloth], most: Size) {
     catalog,
     survey.read(survey_file, glossary).contents,
     loans.all_open_on(loans.read(loans_file, 1, day).contents, day),
-    deaccessions.read(deaccessions_file, 1, catalog).contents,
+    deaccessions: deaccessions.read(deaccessions_file, 1, catalog).contents,
   )
 
   leads = for_strays(ledger, outfits.gather(ledger.accounts, Renumberings.empty()), most)
