@@ -1606,3 +1606,28 @@ test "a return counts from the day after an open loan went out to the day of the
     }
   })
 }
+
+fn expect_ditto_refused(result: CommandResult, file_and_row: Str) {
+  expect result.exit_code == 2 and result.stdout == ""
+  expect result.stderr.starts_with("reconcile: {file_and_row}: ditto marks")
+}
+
+test "ditto marks don't swallow entries, even in an ignored column or the header" with scenarios {
+  with_tool(() => {
+    found = "tag,location\n7,Drawer 1\n8,Drawer 1\n"
+    register = "number,community\n7,Yalálag\n8,\"\n9,\"\n"
+    expect_ditto_refused(run_on(register, found), "register.csv, row 3")
+    expect_ditto_refused(run_on("number,\"\n9,\"\n7-8,\n", found), "register.csv, row 1")
+
+    survey = "tag;notes;location\r\n7;moth;Drawer 1\r\n8;\";Drawer 1\r\n"
+      + "9;torn;Drawer 2\r\n10;\";Drawer 2\r\n"
+    expect_ditto_refused(run_on("number\n7-10\n", survey), "survey.csv, row 3")
+  })
+}
+
+test "ditto marks that end one row and begin the next don't make one piece of two" with scenarios {
+  with_tool(() => {
+    survey = "location,community,tag,fiber\nA,Mitla,7,lana\n\",\",8,\"\n\",\",9,\"\n"
+    expect_ditto_refused(run_on("number\n7-9\n", survey), "survey.csv, row 3")
+  })
+}
