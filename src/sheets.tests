@@ -51,3 +51,72 @@ test "a saved table reads back, whatever its other headings and its blank rows" 
   columns = Columns { required: ["number"], optional: ["term"] }
   expect read(text, columns, row => (Int(row.number()), "{row.cell("term")}")).contents == expected
 }
+
+// What a person may type in a cell, with no CSV writer to quote it.
+table Typed   | text: Str {
+  word        | "x"
+  ditto       | "\""
+  blank       | ""
+  space_ditto | " \""
+  ditto_space | "\"\u{a0}"
+  quoted      | "\"x, y; z\""
+}
+
+// Types a number in one column, and the other cells as given. Every row has to be read, unless the
+// table has ditto marks and is refused.
+fn expect_no_row_lost(rows: [List<Typed>], number_at: Int, separator: Str, line_end: Str) {
+  width = (rows.first() else return).size
+  headings = List.filled_by(width, at => if at == number_at { "number" } else { "notas" })
+  var lines: List<Text> = [headings.join(separator)]
+  for number, row in rows {
+    cells: List<Text> =
+      List.filled_by(width, at => if at == number_at { "{number}" } else { row[at].text })
+    lines.push(cells.join(separator))
+  }
+
+  sheet = read(
+    lines.join(line_end),
+    Columns { required: ["number"] },
+    row => "{row.cell("number")}",
+  ) catch _ {
+    expect rows.any(row => row.any(cell => cell is :ditto | :space_ditto | :ditto_space))
+    return
+  }
+
+  expect sheet.contents == List.filled_by(rows.size, number => "{number}")
+}
+
+test "two ditto marks in a column lose no row, whatever is around them and between them" {
+  (separator, line_end) = (each(",", ";", "\t", "|"), each("\n", "\r\n", "\n\n"))
+  (column, number_at) = each((0, 1), (1, 0), (1, 2), (2, 1))
+  for other in Typed.all {
+    for between in Typed.all {
+      for first in [Typed.ditto, :ditto_space] {
+        for last in [Typed.ditto, :space_ditto] {
+          rows = [first, between, last].map(mark => List.filled_by(3, at => if at == column {
+            mark
+          } else {
+            other
+          }))
+
+          expect_no_row_lost(rows, number_at, separator, line_end)
+        }
+      }
+    }
+  }
+}
+
+test "no pattern of ditto marks in two rows makes one of them vanish" {
+  width = each(2..7)
+  for pattern in 0..(1 << (2 * width)) {
+    cells = List.filled_by(2 * width, at => if ((pattern >> at) & 1) == 1 {
+      Typed.ditto
+    } else {
+      Typed.word
+    })
+
+    for number_at in 0..width {
+      expect_no_row_lost([cells[..width], cells[width..]], number_at, ",", "\n")
+    }
+  }
+}
