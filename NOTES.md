@@ -1,6 +1,8 @@
 # Notes
 
 ## Open questions
+- Is it right to refuse a little more for ditto marks than the ticket's rule does? The rows `",",8,"` and `",",9,"` are read as one row of four cells, none of which holds both a line break and a comma, so a piece would vanish. Rule 17 forbids that, so such a row is refused too, as README.md says.
+- Should a ditto mark that shares its cell with words, as in `" (rojo)`, be caught too? It can swallow rows, but what it makes looks like any other cell of several lines, and the ticket says that those are read as before. So for now rule 17 is about marks that are alone in their cells.
 - Should an outfit that lacks only deaccessioned parts still be listed as incomplete? The ticket on deaccessions doesn't mention outfits, and SPEC.md calls one complete only when every registered part is found or on loan. So for now it's incomplete, and is listed, but it needs no attention: a run can list it and exit with 0.
 
 ## Rules that must always hold
@@ -20,6 +22,7 @@
 14. A run never exits with 0 if a piece in the table of deaccessions is found or on loan.
 15. Without `--deaccessions`, no piece is deaccessioned, and neither the report nor the spreadsheet mentions deaccessions.
 16. A run never exits with 0 if, by the survey's day, a piece came back after one of its open loans went out.
+17. Ditto marks never make a piece vanish from a file that's accepted.
 
 ## Other rules
 - An unlettered entry beside lettered ones, such as 45 with 45a and 45b, is one more part, and has to be found too.
@@ -43,4 +46,5 @@
 - Garments go to an entry's letters as those are written, so `45c,a` with "faja y huipil" makes 45c the faja.
 - A garments table may repeat a row, or spell a garment in several ways that have the same words. Of two rows that give a word different garments, the later one is reported.
 - An unknown column is ignored, with a note on standard error, as is a column that has no name but isn't empty. Neither changes the exit code, so with `due` headed `vence`, no loan is overdue. Only a known column is refused for appearing twice. Blank rows are skipped, even above the header.
+- Rows that ditto marks have joined count as one in a message's row number, as they do in a spreadsheet. In a register of one column, two ditto marks in place of numbers are skipped as a blank row is, since they name no other number.
 - The report spells out a control character, such as a line break in a cell, as `<U+000A>`. The spreadsheet keeps it as it is.

@@ -35,6 +35,10 @@ Each is CSV in UTF-8, with commas or semicolons, and column names in its first r
 | Deaccessions | `number`, `reason` | |
 | Garments | `word`, `garment` | |
 
+In a file with commas, **`45a,c` needs quotes,** as `"45a,c"`. Without them the `c` may be taken for the next column, and then that part isn't registered.
+
+**Don't type ditto marks (`"`) into a file.** CSV takes two of them for the quotes around one cell, which swallows the rows between them. So a file is refused, with the cell's row, if any cell holds both a line break and the file's separator and, apart from spaces, begins with either and ends with either. That goes for headings and ignored columns too. Marks that end one row and begin the next leave a cell with only a line break. That's refused too if, with the marks taken as cells, each of those lines is a whole row, as `",",8,"` and `",",9,"` are in a file of four columns. Other cells of several lines are read as they are, so a mark that shares its cell with words, as in `" (rojo)`, isn't caught.
+
 `term` is the maker's own word for the piece. Dates are written as 2026-11-30. The cells of `--csv` go out as recorded, with nothing to guard them. So in a spreadsheet, format or import the columns as text, or it may turn 1998.10 into 1998.1, or run a cell that begins with = or - as a formula.
 
 A fiber, technique, length or width counts as not recorded if the whole cell, apart from case and outer spaces, is `s/d`, `n/d`, `n/a`, `sin datos`, `desconocido`, `desconocida` or `unknown`, or has no letters or digits, like `?` or `-`. Such a fiber or technique is still printed as written, and such a size is printed as a blank one is. Any other bad size, such as `ca. 90` or `0`, is refused.
@@ -90,6 +94,6 @@ The proofs are about records that have already been read, in any run that finish
 | The report | It lists every registered piece, unless the piece was found once and no record disagrees. It lists every unidentified piece, its candidates, every unmatched loan, every part of an incomplete outfit, and each place to look for such a part. A piece's line gives its current number, where it was found or who has borrowed it, whether the garment differs, and any reason for its deaccession. A candidate's line names the part that it's beside, if any. Each source's row, community and term are given unchanged, except that control characters are spelled out. | **Which heading and which piece a line stands under.** The counts, the return that's given for a piece, the OVERDUE mark and the rest of the wording. That there are no other lines, and that no other find is marked as a different garment. |
 | Exit codes | Once the options are accepted, it exits with 0 or 1 only after printing the whole report or spreadsheet. It exits with 0 exactly when none of these is so: a piece is missing or in doubt, records disagree, a surveyed piece or an open loan is unmatched, or a loan is overdue. Nothing is reconciled if any file was refused. | That a bad option is refused, that a refusal exits with 2, and the messages about mistakes. |
 
-The tests of reading use generated numbers, ranges and surveys. Statuses, deaccessions, outfits, candidates and the garments that a cell names are also compared with slow models, and generated names and terms are run through the whole command. A script reconciles 100,000 pieces, 2,000 of them untagged, with and without garments and deaccessions, which takes about a second each time.
+The tests of reading use generated numbers, ranges and surveys, and every pattern of ditto marks in two rows of up to six columns. Statuses, deaccessions, outfits, candidates and the garments that a cell names are also compared with slow models, and generated names and terms are run through the whole command. A script reconciles 100,000 pieces, 2,000 of them untagged, with and without garments and deaccessions, which takes about a second each time.
 
 Each unidentified piece is compared with each missing one, so it's much slower when few tags match, as when `--renumberings` is forgotten. With 10,000 of each it takes about 10 seconds, and with twice as many, four times as long. That's fast enough for this collection, which has about 10,000 pieces.

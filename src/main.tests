@@ -2,6 +2,7 @@
 import csv
 import time
 import server/scenarios { CommandResult, run_command, start_command, write_file }
+import ./ditto_model { looks_like_dittos }
 
 fn with_tool(scene: fn()) { scenarios.run(main, autostart: false, scene) }
 
@@ -288,8 +289,13 @@ fn expect_preserved(registered: Str, surveyed: Str) {
   words = "{cell(surveyed)},{cell(registered)}"
   survey = "tag,location,community,term\n1a,A,{words}\n,B,{words}\n"
 
-  output = run_on(register, survey, "--csv").stdout
-  var reader = csv.named_reader(output, ','), rows = List<List<Text>>()
+  result = run_on(register, survey, "--csv")
+  if looks_like_dittos(registered, ",") or looks_like_dittos(surveyed, ",") {
+    expect_ditto_refused(result, "register.csv, row 2")
+    return
+  }
+
+  var reader = csv.named_reader(result.stdout, ','), rows = List<List<Text>>()
   while reader.next() {
     columns = ["register_community", "register_term", "survey_community", "survey_term"]
     rows.push(columns.map(name => "{reader.get(name) else "no such column"}"))

@@ -2,6 +2,7 @@
 // mended in one sitting.
 import csv
 import unicode
+import ./dittos
 import ./numbers { Label, Span }
 
 pub data Columns { required: List<Text>, optional: List<Text> = [] }
@@ -62,16 +63,22 @@ pub fn read<T: Owned>(
     }
   }
 
-  var reader = csv.reader(text, separator(text, columns))
-  names = read_header(edit reader, columns)
+  separator = separator_of(text, columns)
+  var reader = csv.reader(text, separator)
+  names = read_header(edit reader, separator, columns)
   var rows = List<T>(), mistakes = List<Mistake>(), is_filled = List.filled(names.size, false)
   loop {
-    has_row = next_filled_row(edit reader) catch e {
+    has_row = next_filled_row(edit reader, separator) catch e {
       mistakes.push(Mistake { row: reader.row_number, message: "{e.kind.message()}" })
       break
     }
 
     if not has_row { break }
+    if dittos.have_joined_rows(reader.row, separator) {
+      mistakes.push(Mistake { row: reader.row_number, message: dittos.complaint })
+      continue
+    }
+
     if reader.row.size != names.size {
       message = "a row has a different number of cells than the header"
       mistakes.push(Mistake { row: reader.row_number, message })
@@ -110,8 +117,15 @@ fn Columns.ignored(self, names: [Text], is_filled: [Bool]) -> List<IgnoredColumn
   ignored
 }
 
-fn read_header(edit reader: csv.Reader, columns: Columns) -> List<Text> {
-  names = read_names(edit reader) catch e { fail bad_header(reader, "{e.kind.message()}") }
+fn read_header(edit reader: csv.Reader, separator: csv.Separator, columns: Columns) -> List<Text> {
+  names = read_names(edit reader, separator) catch e {
+    fail bad_header(reader, "{e.kind.message()}")
+  }
+
+  if reader.row.any(cell => dittos.spans_rows(cell, separator)) {
+    fail bad_header(reader, dittos.complaint)
+  }
+
   if names.any(name => columns.has(name) and names.count(other => other == name) > 1) {
     fail bad_header(reader, "two columns have the same name")
   }
@@ -124,14 +138,17 @@ fn read_header(edit reader: csv.Reader, columns: Columns) -> List<Text> {
   names
 }
 
-fn read_names(edit reader: csv.Reader) -> List<Text> {
-  if not next_filled_row(edit reader) { return [] }
+fn read_names(edit reader: csv.Reader, separator: csv.Separator) -> List<Text> {
+  if not next_filled_row(edit reader, separator) { return [] }
   reader.row.map(name => unicode.trim(name).lower_ascii())
 }
 
-fn next_filled_row(edit reader: csv.Reader) -> Bool {
+fn next_filled_row(edit reader: csv.Reader, separator: csv.Separator) -> Bool {
   while reader.next() {
     if not reader.row.all(cell => is_blank(cell)) { return true }
+
+    // In a file with tabs, what lies between two ditto marks may look blank.
+    if dittos.have_joined_rows(reader.row, separator) { return true }
   }
 
   false
@@ -142,12 +159,12 @@ const separators: List<csv.Separator> = [';', ',', '\t', '|']
 
 // Only the names that we know are consulted, so that punctuation in another heading, or in a cell,
 // can't change how the file is split.
-fn separator(text: Str, columns: Columns) -> csv.Separator {
+fn separator_of(text: Str, columns: Columns) -> csv.Separator {
   // A file with none of those names will be refused, and the guess only decides how that's worded.
   var best = csv.guess_separator(text), most_known = 0
   for candidate in separators {
     var reader = csv.reader(text, candidate)
-    names = read_names(edit reader) catch _ { continue }
+    names = read_names(edit reader, candidate) catch _ { continue }
     known = names.count(name => columns.has(name))
     if known > most_known {
       best = candidate

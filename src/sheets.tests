@@ -1,3 +1,5 @@
+import ./ditto_model { looks_like_dittos }
+
 // Headings are made of the marks that could be taken for a file's own punctuation.
 table Fragment | text: Str {
   word         | "notas"
@@ -33,7 +35,8 @@ test "a saved table reads back, whatever its other headings and its blank rows" 
   cells: List<Text> =
     List.filled_by(headings.size, at => if at == before.size { term } else { "x" })
 
-  var writer = csv.Writer.for_programs(each(',', ';'))
+  separator: csv.Separator = each(',', ';')
+  var writer = csv.Writer.for_programs(separator)
   var row_count = 0
   var expected = List<(Int, Text)>()
   for at, row in [headings, cells, cells] {
@@ -49,7 +52,44 @@ test "a saved table reads back, whatever its other headings and its blank rows" 
 
   text = "{each("", "\u{feff}")}{writer.take_text()}"
   columns = Columns { required: ["number"], optional: ["term"] }
-  expect read(text, columns, row => (Int(row.number()), "{row.cell("term")}")).contents == expected
+  var ditto_rows = List<Int>()
+  if headings.any(heading => looks_like_dittos(heading, "{Char(separator)}")) {
+    ditto_rows.push(if blank_rows[0] is none { 1 } else { 2 })
+  }
+
+  sheet = read(text, columns, row => (Int(row.number()), "{row.cell("term")}")) catch e {
+    expect e.list == ditto_rows.map(row => Mistake { row, message: dittos.complaint })
+    return
+  }
+
+  expect ditto_rows.is_empty() and sheet.contents == expected
+}
+
+fn ditto_rows_of(text: Str) -> List<Int> {
+  _ = read(text, Columns { required: ["number"] }, row => row.number()) catch e {
+    expect e.list.all(mistake => mistake.message == dittos.complaint)
+    return e.list.map(mistake => Int(mistake.row))
+  }
+
+  []
+}
+
+test "a cell is refused if it has a line break and the separator, and one of them at each end" {
+  expect ditto_rows_of(
+    "number,notas\n7,\"{each("\n9,", ",\r\n", " ,a\nb,\u{a0}", "\t\na,b\r ")}\"\n"
+  ) == [2]
+  expect ditto_rows_of("number\tnotas\n7\tx\n\t\"\n\t\"\n") == [3]
+}
+
+test "any other cell of several lines is read" {
+  cell = each("\n", ",", ",a,", "\na\n", "\n9;", "\na,b", "a\nb,", "a,\nb")
+  expect ditto_rows_of("number,notas\n7,\"{cell}\"\n") == []
+  expect ditto_rows_of("number,a,b\n7,\"\n\",\"{cell}\"\n") == []
+  expect ditto_rows_of("number,a,b,c\n7,\"x, y\",\"\n\",\"x, y, z\"\n") == []
+}
+
+test "each pair of ditto marks is reported, even if it leaves the wrong number of cells" {
+  expect ditto_rows_of("number,a,b\n1,\",x\n2,x,\"\n3,x,x\n4,\",x\n5,\",x\n") == [2, 4]
 }
 
 // What a person may type in a cell, with no CSV writer to quote it.

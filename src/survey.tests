@@ -1,3 +1,4 @@
+import ./ditto_model { looks_like_dittos }
 import ./numbers { Number }
 import ./sheets { Mistakes }
 
@@ -47,7 +48,18 @@ test "every row is read once, in order, with its own number and words" (
     }
   }
 
-  finds = read("{layout.start}{rows.join(layout.line_end)}{each("", layout.line_end)}").contents
+  ditto_rows = expected
+    .filter(((_, seen)) => {
+      [seen.tag, seen.community, seen.term].any(cell => looks_like_dittos(cell, layout.separator))
+    })
+    .map(((row, _)) => row)
+  text = "{layout.start}{rows.join(layout.line_end)}{each("", layout.line_end)}"
+  finds = read(text).contents catch Mistakes(e) {
+    expect e.list.map(mistake => Int(mistake.row)) == ditto_rows
+    return
+  }
+
+  expect ditto_rows.is_empty()
   expect finds.map(find => {
     seen = Seen {
       tag: find.tag,
