@@ -1637,3 +1637,43 @@ test "ditto marks that end one row and begin the next don't make one piece of tw
     expect_ditto_refused(run_on("number\n7-9\n", survey), "survey.csv, row 3")
   })
 }
+
+test "a registered outfit's old number is said to lack a letter, and matches nothing"
+    with scenarios {
+  with_tool(() => {
+    write_file(
+      "changes.csv",
+      "old,new\n{each("45,T-45", "45a-b,T-45a-b")}\nT-45a-b,1998.1a-b\n46a,T-46a\n",
+    )
+    register = "number\n45a-b\n"
+    survey = "tag,location\n45,Drawer 1\nT-45,Drawer 2\n46,Drawer 3\n"
+    option = "--renumberings changes.csv"
+    result = run_with_loans(register, survey, "45,Museo A,2020-01-01,,\n", option)
+    expect result.exit_code == 1
+    expect result.stdout.starts_with(
+      "Registered pieces: 2 (0 found, 0 on loan, 0 in doubt, 2 missing)\n"
+    )
+    expect result.stdout.ends_with("""
+      UNMATCHED TAGS (3)
+        Drawer 1: tag "45" is an outfit's number, with no part letter
+          survey row 2
+          no candidates
+        Drawer 2: tag "T-45" is an outfit's number, with no part letter
+          survey row 3
+          no candidates
+        Drawer 3: tag "46" isn't in the register
+          survey row 4
+          no candidates
+
+      UNMATCHED LOANS (1)
+        45 is an outfit's number, with no part letter
+          loans row 2: on loan to Museo A since 2020-01-01
+
+      """)
+    expect run_with_deaccessions(register, survey, "number,reason\n45,gift\n", option)
+      == CommandResult {
+        exit_code: 2,
+        stderr: "reconcile: deaccessions.csv, row 2: number \"45\" is an outfit's number, with no part letter\n",
+      }
+  })
+}
