@@ -1,5 +1,5 @@
 // Decides which registered piece a number stands for.
-import ./numbers { Label, Number }
+import ./numbers { Label, Letter, Number }
 import ./register { Piece }
 import ./renumberings { Renumberings }
 
@@ -33,6 +33,16 @@ pub spec fn Catalog.stands_for(self, number: Number, at: Int) -> Bool {
   0 <= at < @pieces.size
     and @renumberings.name_one_object(number, @pieces[at].label.number)
     and not has_rival(@currents, at)
+}
+
+// A registered piece has had this number with a letter added, at whatever time.
+spec fn Catalog.lacks_only_a_letter(self, number: Number) -> Bool {
+  number.part is none
+    and any letter: Letter { @was_registered(Number { base: number.base, part: letter }) }
+}
+
+spec fn Catalog.was_registered(self, number: Number) -> Bool {
+  any piece in @pieces { @renumberings.name_one_object(number, piece.label.number) }
 }
 
 pub spec fn has_rival(currents: [Label], at: Int) -> Bool {
@@ -100,6 +110,9 @@ pub fn Catalog.look_up(self, label: Label) -> Lookup {
       at == chosen or not @renumberings.name_one_object(label.number, piece.label.number)
     }
   }
+
+  // A number that lacks only its part's letter is never called unregistered.
+  claim if @lacks_only_a_letter(label.number) { result is not :unmatched(:unregistered) }
 
   current = @renumberings.current(label).number
   prove every at, piece in @pieces {

@@ -1,5 +1,6 @@
 // Compares the reconciliation with a slow model of README.md's rules, in a world of few numbers.
 import time { Date }
+import ./catalog { Unmatched }
 import ./deaccessions
 import ./loans
 import ./register
@@ -128,6 +129,29 @@ fn World.status(self, piece: Id) -> Str {
 
 fn World.is_registered(self, id: Id) -> Bool { @pieces.any(piece => @names(id, piece)) }
 
+// Says why a number names no piece.
+fn World.why_unmatched(self, id: Id) -> Unmatched {
+  holders = @pieces.count(piece => @now(piece) == @now(id))
+  if holders > 1 { return :in_doubt }
+  for piece in @pieces {
+    for part in [Part.a, :b] {
+      lettered = Id { base: id.base, part }
+      if id.part is :whole and (@history(lettered).has(piece) or @history(piece).has(lettered)) {
+        return :needs_letter
+      }
+
+      // Or it has become the bare number of an outfit, as that was registered or as it is today.
+      if holders == 0
+          and @now(id).part is :whole
+          and [piece, @now(piece)].has(Id { base: @now(id).base, part }) {
+        return :needs_letter
+      }
+    }
+  }
+
+  :unregistered
+}
+
 // Each row's reason is its own number, so that the rows that name one piece can be told apart.
 fn deaccessions_file(ids: [Id]) -> Text {
   "number,reason\n{ids.map(id => "{id.text()},as {id.text()}\n").join("")}"
@@ -235,8 +259,10 @@ fn expect_agreement(records: [Record]) {
   expect result.outfits.map(
     each => (each.parts.map(part => part.piece.label.text()), each.is_complete())
   ) == world.outfits()
-  expect result.ledger.stray_loans.size
-    == world.lent.count(((id, _)) => not world.pieces.any(piece => world.names(id, piece)))
+  expect result.ledger.stray_loans.map(stray => stray.why)
+    == world.lent
+      .filter(((id, _)) => not world.is_registered(id))
+      .map(((id, _)) => world.why_unmatched(id))
   strays = world.tags.filter(
     ((tag, _)) => not world.pieces.any(piece => tag is some(id) and world.names(id, piece))
   )
@@ -246,6 +272,7 @@ fn expect_agreement(records: [Record]) {
   // those that are beside their outfits come first.
   lost = world.pieces.filter(piece => world.status(piece) is "missing" | "in doubt")
   for at, lead in result.leads {
+    if strays[at].0 is some(id) { expect lead.stray.why == world.why_unmatched(id) }
     expected = lost.map(id => (id.text(), world.beside(id, strays[at].1)?.text()))
     expect lead.candidates.map(each => (each.account.piece.label.text(), each.beside?.text()))
       == expected.sorted_by(each => each.1 is none)
@@ -285,6 +312,23 @@ test "every pair of renumberings among three bases agrees with the model" {
           :no_tag(:drawer_again),
         ])
       }
+    }
+  }
+}
+
+test "a bare number is explained as the model explains it when its part is in doubt" {
+  var ids = List<Id>()
+  for base in 1..=3 {
+    ids.extend([Id { base, part: :whole }, Id { base, part: :b }])
+  }
+
+  first = Record.change(each(ids), each(ids))
+  entry = Record.entry(Id { base: 1, part: :b })
+  for from in ids {
+    for to in ids {
+      expect_agreement(
+        [entry, entry, first, :change(from, to)] + ids.map(id => Record.tag(id, :box))
+      )
     }
   }
 }
