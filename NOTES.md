@@ -23,10 +23,12 @@
 15. Without `--deaccessions`, no piece is deaccessioned, and neither the report nor the spreadsheet mentions deaccessions.
 16. A run never exits with 0 if, by the survey's day, a piece came back after one of its open loans went out.
 17. Ditto marks never make a piece vanish from a file that's accepted.
+18. A number that lacks only its part's letter is never called unregistered.
 
 ## Other rules
 - An unlettered entry beside lettered ones, such as 45 with 45a and 45b, is one more part, and has to be found too.
 - If a renumbering moves a part from one outfit to another, the two are judged as one outfit, whether or not that part is registered. They go under one of their numbers, so a complete outfit is listed if the other isn't complete.
+- A bare number is also said to lack its letter if it leads to no entry, but has become the number of an outfit, as that was registered or as it is today.
 - A piece that has a letter, or once had one, is an outfit even if it has no other parts.
 - An entry's description applies to each piece that it covers. To give parts their own sizes, enter them in rows of their own.
 - A renumbering table that gives a number two successors, or that goes round in a circle, is refused.

@@ -66,7 +66,7 @@ Each part has one letter, at the end of its number. A number in which a letter c
 - **A deaccessioned piece** needs no attention, and is no candidate. It's listed in the report's last section, as `8: deaccessioned (moth damage)`, and its `note` in the spreadsheet is the reason. With `--deaccessions`, the report's first line ends with their count, even if that's 0. **An outfit that has a deaccessioned part is still incomplete,** and is listed as such, but that alone doesn't stop the command from exiting with 0.
 - **A piece that's in the deaccessions but is found or on loan** keeps that status, and needs attention. It's listed under RECORDS THAT DISAGREE, and has that note in the spreadsheet. Wherever the report gives its status, the line ends with `; also deaccessioned (moth damage)`.
 - **A piece that came back after one of its open loans went out** keeps its status too, and needs attention, since that loan may never have been closed. That's so if another row has it returned, under any of its numbers, later than the day that the loan went out and no later than the day of the survey. It's listed under RECORDS THAT DISAGREE, and has that note in the spreadsheet. Wherever the report gives its status, `; also returned 2006-01-01 (loans row 3)` follows its loans. That's the latest such return, and the first row in a tie.
-- **An outfit** is all the pieces that share a number apart from their letters, before or after any renumbering. A tag that says only `45`, or `45a-c`, doesn't find any of its lettered parts. Nor does a loan of `45` cover them: it's listed as unmatched, and counts once it's written as `45a-c`.
+- **An outfit** is all the pieces that share a number apart from their letters, before or after any renumbering. A tag that says only `45`, or `45a-c`, doesn't find any of its lettered parts. Nor does a loan of `45` cover them: it's listed as unmatched, and counts once it's written as `45a-c`. If a registered piece has ever had a number with a letter added, a tag, loan or deaccession is told that it `is an outfit's number, with no part letter`, in place of `isn't in the register`.
 - **A candidate** is a piece that's missing or in doubt, and that agrees in more of fiber, technique and size than it differs in, subject to the rules below. Sizes agree within a tenth, either way round. The closest come first. Only a person can confirm one, by tagging the piece and correcting the survey.
 - **A candidate is beside its outfit** if another part of that outfit was found in the unidentified piece's location, apart from case, accents and outer spaces. That counts as one more agreement, and weighs more than any other. The suggestion ends with `, beside 45a`, the current number of the first such part in the register.
 - **An `object` cell names the garments** whose words are in it. Whole words are matched, without case or accents, from left to right, taking the longest that fits, and anything but a letter or digit separates words. So with `falda,enagua` and `falda de enredo,enredo`, "Falda de enredo" names only an enredo. Words outside the table name nothing, and communities and terms are never compared.
@@ -84,7 +84,7 @@ The proofs are about records that have already been read, in any run that finish
 | | Proved | Only tested |
 |-|-|-|
 | Renumberings | A table that can be read is refused exactly when it changes one number to two others, or goes round in a circle. Otherwise every row that changes a number is followed, and a piece's current number is the end of its chain. | Pairing up the numbers in a row's two ranges. |
-| Tags | A tag counts for a piece exactly when it has the piece's registered number, or an earlier or later one, and no other entry has the same current number. A piece whose `tag` cell is empty is never counted as a registered one. Every surveyed piece counts for just one piece, or is set aside as unidentified. Every registered piece gets a status. | The reason that's given for setting a piece aside. |
+| Tags | A tag counts for a piece exactly when it has the piece's registered number, or an earlier or later one, and no other entry has the same current number. A piece whose `tag` cell is empty is never counted as a registered one. Every surveyed piece counts for just one piece, or is set aside as unidentified. Every registered piece gets a status. Looking up a number never calls it unregistered if a registered piece has had it with a letter added. | The other reasons for setting a piece aside, and that the reason that was found is the one that's printed. |
 | Loans | A loan is open exactly when the piece had gone out by the day of the survey, and hadn't come back. Every open loan is matched as a tag is, or is set aside as unmatched. One whose return is dated after today never accounts for a piece. A run never exits with 0 if, by the day of the survey, a piece came back after one of its open loans went out. | That a return after today gets the book refused, and that one up to today doesn't. The reason that's given for setting a loan aside. |
 | Deaccessions | In a table that's accepted, every number names a registered piece, as a tag would. A piece is deaccessioned exactly when a row names it and it's neither found nor on loan. The first such row gives the reason. A deaccessioned piece is never suggested. A run never exits with 0 if a piece in the table is found or on loan. Without the table, no piece is deaccessioned. | That a blank reason is refused, that a good table is accepted, and that without the table the output doesn't mention deaccessions. |
 | Outfits | An outfit holds all the pieces that share its number or that renumberings join to it, and no others. Each piece that has or has had a letter is in exactly one. An outfit is complete exactly when each of its parts is found or on loan. | The outfit's name, and the order of its parts. |

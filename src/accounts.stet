@@ -225,7 +225,7 @@ pub fn draw_up(
       account.returns == returns_of(catalog, all_returns[..done], at)
     }
 
-    if catalog.look_up(back.label) is :piece(at) { accounts[at].returns.push(back) }
+    if catalog.piece_named(back.label) is some(at) { accounts[at].returns.push(back) }
   }
 
   for done, each in deaccessions {

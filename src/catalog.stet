@@ -16,7 +16,7 @@ pub type Catalog {
   pub readonly pieces: List<Piece>,
   pub readonly currents: List<Label>,  // each piece's number today
   pub readonly renumberings: Renumberings,
-  holders: Map<Number, Holders>,
+  holders: Holders,
   lettered_bases: Set<Text>,
 }
   claim @currents.size == @pieces.size
@@ -25,7 +25,8 @@ pub type Catalog {
   }
   claim are_holders(@holders, @currents)
 
-type Holders = one(Size) | several
+// The positions of the pieces that have each current number.
+type Holders = Map<Number, List<Size>>
 
 // A number stands for a piece exactly when one of the two became the other, and no other piece has
 // ended up under the same number.
@@ -51,18 +52,16 @@ pub spec fn has_rival(currents: [Label], at: Int) -> Bool {
   }
 }
 
-// The map has every current number and no other, and names a piece only if it has no rival.
-spec fn are_holders(holders: Map<Number, Holders>, currents: [Label]) -> Bool {
-  (every number, _ in holders {
-    any at in 0..currents.size { currents[at].number == number }
+// The map has every current number and no other, with just the pieces that have it.
+spec fn are_holders(holders: Holders, currents: [Label]) -> Bool {
+  (every number, positions in holders {
+    not positions.is_empty()
+      and every at in positions { at < currents.size and currents[at].number == number }
   })
     and every at in 0..currents.size {
-      holders.get(currents[at].number) is some(holder)
-        and if has_rival(currents, at) {
-          holder is :several
-        } else {
-          holder is :one(only) and only == at
-        }
+      holders.get(currents[at].number) is some(positions)
+        and positions.has(at)
+        and (positions.size > 1) == has_rival(currents, at)
     }
 }
 
@@ -84,14 +83,14 @@ pub fn Catalog.new(take pieces: List<Piece>, take renumberings: Renumberings) ->
   }
 }
 
-fn holders_of(currents: [Label]) -> Map<Number, Holders> {
+fn holders_of(currents: [Label]) -> Holders {
   claim are_holders(result, currents)
 
-  var holders = Map<Number, Holders>()
+  var holders = Holders()
   for at, current in currents {
     invariant are_holders(holders, currents[..at])
 
-    holders[current.number] = if holders.has(current.number) { :several } else { :one(at) }
+    holders.get_or_insert(current.number, []).push(at)
   }
 
   holders
@@ -114,32 +113,68 @@ pub fn Catalog.look_up(self, label: Label) -> Lookup {
   // A number that lacks only its part's letter is never called unregistered.
   claim if @lacks_only_a_letter(label.number) { result is not :unmatched(:unregistered) }
 
-  current = @renumberings.current(label).number
-  prove every at, piece in @pieces {
+  if @piece_named(label) is some(at) { return :piece(at) }
+  current = @current_of(label)
+  match @holders.get(current)?.size {
+    some(count) if count > 1 => :unmatched(:in_doubt)
+    none if current.part is none and @lettered_bases.has(current.base) => :unmatched(:needs_letter)
+    _ if @has_had_a_part(label) => :unmatched(:needs_letter)
+    else => :unmatched(:unregistered)
+  }
+}
+
+// This is for when the reason isn't wanted, which takes longer to find.
+pub fn Catalog.piece_named(self, label: Label) -> Size? {
+  claim if result is some(at) { at < @pieces.size }
+  claim every at in 0..@pieces.size {
+    (result is some(chosen) and chosen == at) == @stands_for(label.number, at)
+  }
+
+  some([at]) = @holders.get(@current_of(label)) else return none
+  if @renumberings.are_linked(label.number, @pieces[at].label.number) { at } else { none }
+}
+
+fn Catalog.has_had_a_part(self, label: Label) -> Bool {
+  claim result == @lacks_only_a_letter(label.number)
+
+  if label.number.part is not none { return false }
+  for letter in u8('a')..u8('z') + 1 {
+    if @has_had(label.with_part(letter)) { return true }
+  }
+
+  false
+}
+
+// Pieces that are in doubt count too.
+fn Catalog.has_had(self, label: Label) -> Bool {
+  claim result == @was_registered(label.number)
+
+  positions = @holders.get(@current_of(label)) else return false
+  positions.any(at => @renumberings.are_linked(label.number, @pieces[at].label.number))
+}
+
+fn Catalog.current_of(self, label: Label) -> Number {
+  // Any piece that has had this label is to be found under that number.
+  claim every at, piece in @pieces {
     if @renumberings.name_one_object(label.number, piece.label.number) {
-      @currents[at].number == current
+      @currents[at].number == result
     }
   } by {
     renumberings.linked_numbers_end_together(
       @renumberings,
       label.number,
       piece.label.number,
-      current,
+      result,
       @currents[at].number,
     )
   }
 
-  match @holders.get(current) {
-    some(:one(at)) if @renumberings.are_linked(label.number, @pieces[at].label.number) => :piece(at)
-    some(:several) => :unmatched(:in_doubt)
-    none if current.part is none and @lettered_bases.has(current.base) => :unmatched(:needs_letter)
-    else => :unmatched(:unregistered)
-  }
+  @renumberings.current(label).number
 }
 
 pub fn Catalog.is_shared(self, at: Size) -> Bool {
   require at < @pieces.size
   claim result == has_rival(@currents, at)
 
-  @holders.get(@currents[at].number) is some(:several)
+  @holders[@currents[at].number].size > 1
 }
