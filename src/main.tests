@@ -1677,3 +1677,41 @@ test "a registered outfit's old number is said to lack a letter, and matches not
       }
   })
 }
+
+test "a good file isn't refused for the names in an ignored column's heading" with scenarios {
+  (register, survey) = ("number\n7\n", "tag,location\n7,A\n")
+  with_tool(() => {
+    for (result, file, heading) in [
+      (
+        run_on("number;description (object, fiber, technique, size)\n7;huipil\n", survey),
+        "register.csv",
+        "description (object, fiber, technique, size)",
+      ),
+      (run_on("number,notes; term\n7,x\n", survey), "register.csv", "notes; term"),
+      (
+        run_on(register, "tag;location;notes (object, community, term, fiber, technique)\n7;A;x\n"),
+        "survey.csv",
+        "notes (object, community, term, fiber, technique)",
+      ),
+    ] {
+      expect result.exit_code == 0
+      expect result.stderr == "reconcile: {file}: ignoring the column \"{heading}\"\n"
+    }
+  })
+}
+
+test "an ignored column may hold several lines, or a quote that was saved as CSV" with scenarios {
+  with_tool(() => {
+    result = run_on(
+      "number;description (object, fiber, technique, size)\n7;\"huipil;\nalgodón\"\n8;\"\nrebozo\n\"\n",
+      "tag,location,notes; object; term; fiber\n7,Drawer 1,x\n8,Drawer 1,\"\"\"\"\n",
+    )
+    expect result.exit_code == 0 and result.stderr.count("ignoring") == 2
+    expect result.stdout == """
+      Registered pieces: 2 (2 found, 0 on loan, 0 in doubt, 0 missing)
+      Surveyed pieces: 2 (2 matched, 0 untagged, 0 with unmatched tags)
+      Outfits: 0 (0 complete, 0 incomplete)
+
+      """
+  })
+}
