@@ -65,6 +65,41 @@ test "a saved table reads back, whatever its other headings and its blank rows" 
   expect ditto_rows.is_empty() and sheet.contents == expected
 }
 
+// A heading may mention any known name but `location`, so only one separator gives that column.
+type Mention = tag | object | term | fiber
+
+test "a file is read with the one separator that gives it all its required columns" (
+  mentions: List<Mention>,
+) {
+  (separator, mark) = (each(",", ";", "\t", "|"), each(",", ";", "\t", "|"))
+  if mark == separator { return }
+  heading = "notas{mentions.map(mention => "{mark} {mention.name}").join("")}"
+  var headings: List<Text> = ["tag", "location"], cells: List<Text> = ["7", "A"]
+  place = each(0..3)
+  headings.insert(place, heading)
+  cells.insert(place, "x")
+
+  sheet = read(
+    "{headings.join(separator)}\n{cells.join(separator)}\n",
+    Columns { required: ["tag", "location"], optional: ["object", "term", "fiber"] },
+    row => "{row.cell("tag")} in {row.cell("location")}",
+  )
+  expect sheet.contents == ["7 in A"] and sheet.ignored_columns == [:named(heading)]
+}
+
+test "of several such separators, the one that gives the most known names wins, and then the first" {
+  (text, number) = each([
+    ("number;x,number,term\n1;x,2,x\n", "2"),
+    ("number;x,number\n1;x,2\n", "1"),
+    ("number,x;number\n1,x;2\n", "2"),
+    ("number\tx,number\n1\tx,2\n", "2"),
+    ("number|x\tnumber\n1|x\t2\n", "2"),
+    ("number;x|term|fiber|x,number\n1;x,2\n", "1"),
+  ])
+  columns = Columns { required: ["number"], optional: ["term", "fiber"] }
+  expect read(text, columns, row => "{row.cell("number")}").contents == [number]
+}
+
 fn ditto_rows_of(text: Str) -> List<Int> {
   _ = read(text, Columns { required: ["number"] }, row => row.number()) catch e {
     expect e.list.all(mistake => mistake.message == dittos.complaint)
