@@ -24,7 +24,7 @@ An option can be given only once, so put both renumberings in one table, and all
 It exits with 0 if everything is accounted for or deaccessioned, 1 if something needs attention, 2 if the input has mistakes, which it lists by row, and 3 if the output couldn't be written.
 
 ## The files
-Each is CSV in UTF-8, with commas or semicolons, and column names in its first row.
+Each is CSV in UTF-8, with commas or semicolons, and column names in its first row. Tabs and `|` work too. A file's separator is the one that gives it all its required columns. If several do, it's the one of those that gives the most columns that are named below, and a tie goes to the first of semicolon, comma, tab and `|`.
 
 | File | Required columns | Optional columns |
 |-|-|-|

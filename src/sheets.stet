@@ -158,17 +158,18 @@ fn next_filled_row(edit reader: csv.Reader, separator: csv.Separator) -> Bool {
 const separators: List<csv.Separator> = [';', ',', '\t', '|']
 
 // Only the names that we know are consulted, so that punctuation in another heading, or in a cell,
-// can't change how the file is split.
+// can't change how the file is split. Another heading may list any number of those names, so having
+// all the required ones comes first.
 fn separator_of(text: Str, columns: Columns) -> csv.Separator {
   // A file with none of those names will be refused, and the guess only decides how that's worded.
-  var best = csv.guess_separator(text), most_known = 0
+  var best = csv.guess_separator(text), best_fit = (false, 0)
   for candidate in separators {
     var reader = csv.reader(text, candidate)
     names = read_names(edit reader, candidate) catch _ { continue }
-    known = names.count(name => columns.has(name))
-    if known > most_known {
+    fit = (columns.required.all(name => names.has(name)), names.count(name => columns.has(name)))
+    if fit > best_fit {
       best = candidate
-      most_known = known
+      best_fit = fit
     }
   }
 
