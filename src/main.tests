@@ -1715,3 +1715,69 @@ test "an ignored column may hold several lines, or a quote that was saved as CSV
       """
   })
 }
+
+test "a location that wasn't recorded is beside nothing, but its piece is found" with scenarios {
+  with_tool(() => {
+    result = run_on("number\n45a-c\n", "tag,location\n45a,?\n45b,Sin datos\n,?\n,sin datos\n")
+    expect result.exit_code == 1
+    expect result.stdout == """
+      Registered pieces: 3 (2 found, 0 on loan, 0 in doubt, 1 missing)
+      Surveyed pieces: 4 (2 matched, 2 untagged, 0 with unmatched tags)
+      Outfits: 1 (0 complete, 1 incomplete)
+
+      INCOMPLETE OUTFITS (1)
+        45: 2 of 3 parts accounted for
+          45a: found in ?
+            register row 2
+            survey row 2
+          45b: found in Sin datos
+            register row 2
+            survey row 3
+          45c: missing
+            register row 2
+
+      MISSING (1)
+        45c: missing
+          register row 2
+
+      UNTAGGED PIECES (2)
+        ?: no tag
+          survey row 4
+          no candidates
+        sin datos: no tag
+          survey row 5
+          no candidates
+
+      """
+  })
+}
+
+test "s/d in a list of fibers or techniques is no likeness, and is printed as written"
+    with scenarios {
+  with_tool(() => {
+    result = run_on(
+      "number,fiber,technique\n7,\"lana, s/d\",brocado\n",
+      "tag,location,fiber,technique\n,Box 9,\"seda, s/d\",\n,Box 9,lana,N/D; desconocida\n",
+    )
+    expect result.exit_code == 1
+    expect result.stdout == """
+      Registered pieces: 1 (0 found, 0 on loan, 0 in doubt, 1 missing)
+      Surveyed pieces: 2 (0 matched, 2 untagged, 0 with unmatched tags)
+      Outfits: 0 (0 complete, 0 incomplete)
+
+      MISSING (1)
+        7: missing
+          register row 2: lana, s/d | brocado
+
+      UNTAGGED PIECES (2)
+        Box 9: no tag
+          survey row 2: seda, s/d
+          no candidates
+        Box 9: no tag
+          survey row 3: lana | N/D; desconocida
+          suggestion only: 7? fiber agrees, technique not recorded, size not recorded
+            register row 2: lana, s/d | brocado
+
+      """
+  })
+}
