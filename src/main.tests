@@ -673,26 +673,42 @@ const ways_to_say_not_recorded: List<Text> = [
 
 type Way = Size where it < ways_to_say_not_recorded.size
 type Casing = lower | upper | capitalized
-type Cell = recorded(is_usual: Bool) | unrecorded(way: Way, casing: Casing, is_padded: Bool)
+data Unrecorded { way: Way, casing: Casing, is_padded: Bool }
 
-// The cells are a fiber, a technique, a length and a width.
+fn Unrecorded.text(self) -> Text {
+  words = ways_to_say_not_recorded[@way]
+  initial = words.first_bytes(1)
+  cased: Text = match @casing {
+    :lower => words
+    :upper => words.upper_ascii()
+    :capitalized => initial.upper_ascii() + words.trim_prefix(initial)
+  }
+
+  if @is_padded { " {cased}\u{a0}" } else { cased }
+}
+
+type Value = recorded(is_usual: Bool) | unrecorded(Unrecorded)
+data ExtraItem { item: Unrecorded, is_first: Bool, has_semicolon: Bool }
+data Cell { value: Value, extras: List<ExtraItem> }
+
+// The cells are a fiber, a technique, a length and a width. Only the first two may be lists.
 fn description(cells: [Cell; 4], is_left_blank: Bool) -> Text {
   values = [("lana", "seda"), ("sarga", "gasa"), ("100", "95"), ("80", "40")]
   List
-    .filled_by(4, at => match cells[at] {
-      :recorded(is_usual) => cell(if is_usual { values[at].0 } else { values[at].1 })
-      :unrecorded(_, _, _) if is_left_blank => ""
-      :unrecorded(way, casing, is_padded) => {
-        words = ways_to_say_not_recorded[way]
-        initial = words.first_bytes(1)
-        cased: Text = match casing {
-          :lower => words
-          :upper => words.upper_ascii()
-          :capitalized => initial.upper_ascii() + words.trim_prefix(initial)
-        }
-
-        cell(if is_padded { " {cased}\u{a0}" } else { cased })
+    .filled_by(4, at => {
+      var text: Text = match cells[at].value {
+        :recorded(is_usual) => if is_usual { values[at].0 } else { values[at].1 }
+        :unrecorded(words) => if is_left_blank { "" } else { words.text() }
       }
+
+      if is_left_blank or at >= 2 { return cell(text) }
+      for extra in cells[at].extras {
+        mark = if extra.has_semicolon { ";" } else { "," }
+        item = extra.item.text()
+        text = if extra.is_first { "{item}{mark}{text}" } else { "{text}{mark}{item}" }
+      }
+
+      cell(text)
     })
     .join(",")
 }
@@ -715,6 +731,25 @@ test "any way of saying not recorded gives the candidates that a blank would" (
   with_tool(() => {
     expect candidates_for(pieces, strays, is_left_blank: false)
       == candidates_for(pieces, strays, is_left_blank: true)
+  })
+}
+
+test "any way of saying not recorded gives the candidates that a place of its own would"
+    with scenarios {
+  way = each(0..ways_to_say_not_recorded.size)
+  with_tool(() => {
+    for (casing, is_padded) in [(Casing.lower, false), (Casing.upper, true)] {
+      location = Unrecorded { way, casing, is_padded }.text()
+      register = "number,fiber\n7,lana\n45a-b,lana\n"
+      result =
+        run_on(register, "tag,location,fiber\n45a,{cell(location)},\n,{cell(location)},lana\n")
+      if ways_to_say_not_recorded[way].is_empty() {
+        expect result.exit_code == 2 and result.stderr.count("location is blank") == 2
+      } else {
+        apart = run_on(register, "tag,location,fiber\n45a,Box 1,\n,Box 2,lana\n").stdout
+        expect result.stdout == apart.replace("Box 1", location).replace("Box 2", location)
+      }
+    }
   })
 }
 

@@ -48,6 +48,7 @@ table Words    | cell: Str         | items: Str {
   no_data      | "S/D"             | ""
   unknown      | " desconocida"    | ""
   wool         | "lana"            | "wool"
+  wool_again   | "lana; s/d"       | "wool"
   cotton       | "Algodón"         | "cotton"
   cotton_again | "ALGODON?"        | "cotton"
   brown_cotton | "algodón coyuchi" | "brown-cotton"
