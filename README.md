@@ -43,6 +43,8 @@ In a file with commas, **`45a,c` needs quotes,** as `"45a,c"`. Without them the 
 
 A fiber, technique, length or width counts as not recorded if the whole cell, apart from case and outer spaces, is `s/d`, `n/d`, `n/a`, `sin datos`, `desconocido`, `desconocida` or `unknown`, or has no letters or digits, like `?` or `-`. Such a fiber or technique is still printed as written, and such a size is printed as a blank one is. Any other bad size, such as `ca. 90` or `0`, is refused.
 
+In a fiber or technique, such an item counts for nothing if commas or semicolons set it off, so `lana, s/d` compares as `lana` does, though `lana y s/d` doesn't. A location that's written in one of those ways is beside nothing. Its piece is still found, and a blank location is refused. All of these are printed as written.
+
 A loan book is refused if any `returned` is later than today, by the computer's clock in UTC. `out`, `due` and `--on` may lie in the future, and the clock decides nothing else.
 
 A row of the deaccessions may cover several pieces, as a loan may. If several rows name a piece, the first gives its reason. The table is refused if a reason is blank, or if a number isn't in the register or is shared by several entries. An outfit's parts need their letters, so write `45a-c` and not `45`.
@@ -88,7 +90,7 @@ The proofs are about records that have already been read, in any run that finish
 | Loans | A loan is open exactly when the piece had gone out by the day of the survey, and hadn't come back. Every open loan is matched as a tag is, or is set aside as unmatched. One whose return is dated after today never accounts for a piece. A run never exits with 0 if, by the day of the survey, a piece came back after one of its open loans went out. | That a return after today gets the book refused, and that one up to today doesn't. The reason that's given for setting a loan aside. |
 | Deaccessions | In a table that's accepted, every number names a registered piece, as a tag would. A piece is deaccessioned exactly when a row names it and it's neither found nor on loan. The first such row gives the reason. A deaccessioned piece is never suggested. A run never exits with 0 if a piece in the table is found or on loan. Without the table, no piece is deaccessioned. | That a blank reason is refused, that a good table is accepted, and that without the table the output doesn't mention deaccessions. |
 | Outfits | An outfit holds all the pieces that share its number or that renumberings join to it, and no others. Each piece that has or has had a letter is in exactly one. An outfit is complete exactly when each of its parts is found or on loan. | The outfit's name, and the order of its parts. |
-| Candidates | A piece is suggested only if it's missing or in doubt, isn't a different garment, and agrees, at least partly, in more ways than it differs. It's beside its outfit exactly when a part of that outfit was found in the same place, and such a part is named. The list has the best scores, in order, and is cut short only at its limit. Sizes agree exactly when both sides are within a tenth, either way round. A fiber, technique or size that counts as not recorded is compared as a blank one is. | Which cells count as not recorded, and which locations are the same place. Comparing fibers and techniques, and when sizes partly agree. The score itself, and the order of ties. |
+| Candidates | A piece is suggested only if it's missing or in doubt, isn't a different garment, and agrees, at least partly, in more ways than it differs. It's beside its outfit exactly when a part of that outfit was found in the same place, and such a part is named. A location that counts as not recorded is beside nothing. The list has the best scores, in order, and is cut short only at its limit. Sizes agree exactly when both sides are within a tenth, either way round. A fiber, technique or size that counts as not recorded is compared as a blank one is. | Which cells count as not recorded, and which locations are the same place. Comparing fibers and techniques, leaving out their items that aren't recorded, and when sizes partly agree. The score itself, and the order of ties. |
 | Garments | Two pieces are different garments exactly when each has one and they share none. The garments that an entry names go to its pieces as described above. Garments only rule out the candidates that are different garments, and leave the rest in their order. No garment or location changes which piece a tag counts for, or a piece's status, so neither can complete an outfit. | Refusing a bad table, and which garments a cell names. |
 | The spreadsheet | Read back as CSV, it has a row for every registered piece, surveyed piece and unmatched loan. Each source's community and term are unchanged, in that source's columns. Each row has the right `location`, `status` and `outfit_status`. A registered piece has its own `number`, `registered_as` and `note`. An unidentified piece's `number` and `registered_as` are blank. | The other columns, including `suggestions` and `loan`. |
 | The report | It lists every registered piece, unless the piece was found once and no record disagrees. It lists every unidentified piece, its candidates, every unmatched loan, every part of an incomplete outfit, and each place to look for such a part. A piece's line gives its current number, where it was found or who has borrowed it, whether the garment differs, and any reason for its deaccession. A candidate's line names the part that it's beside, if any. Each source's row, community and term are given unchanged, except that control characters are spelled out. | **Which heading and which piece a line stands under.** The counts, the return that's given for a piece, the OVERDUE mark and the rest of the wording. That there are no other lines, and that no other find is marked as a different garment. |

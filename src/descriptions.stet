@@ -25,7 +25,7 @@ const words_for_not_recorded: List<Text> = [
   "s/d", "n/d", "n/a", "sin datos", "desconocido", "desconocida", "unknown",
 ]
 
-// This is for fibers, techniques and sizes. Any other cell means what it says.
+// This is for fibers, techniques, sizes and locations. Any other cell means what it says.
 pub fn is_recorded(cell: Str) -> Bool {
   claim if cell.is_empty() { not result }
 

@@ -109,6 +109,7 @@ pub proof fn closer_ranks_first(one: Likeness, other: Likeness) {
   claim one.rank() < other.rank()
 }
 
+const item_marks = ascii_set(",;")  // A slash can't set off "s/d", which has one of its own.
 const list_marks = ascii_set(",;/+&")
 const conjunctions: List<Text> = ["y", "e", "con", "and", "with"]
 
@@ -116,8 +117,9 @@ const conjunctions: List<Text> = ["y", "e", "con", "and", "with"]
 // `contains` match whole words only.
 fn phrases(cell: Str) -> List<Text> {
   if not descriptions.is_recorded(cell) { return [] }
+  recorded = cell.split_in(item_marks).filter(item => descriptions.is_recorded(item)).join(",")
   var found = List<Text>()
-  for item in text_search.fold(cell).split_in(list_marks) {
+  for item in text_search.fold(recorded).split_in(list_marks) {
     words = unicode.split_where(item, c => not unicode.is_letter(c) and not c.is_digit())
     for phrase in words
         .filter(word => not word.is_empty())

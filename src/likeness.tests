@@ -32,9 +32,10 @@ test "blanks don't agree with each other" {
   expect sizes("|", each("|", "80|60")) == :unknown and sizes("80|", "|80") == :unknown
 }
 
-test "only a whole cell can say that nothing was recorded" {
+test "only a whole cell, or an item between commas or semicolons, can say that nothing was recorded" {
   expect fibers(each("fibra desconocida", "seda (s/d)", "s d", "sd", "ñ", "7"), "lana") == :differs
-  expect fibers("lana, s/d", "lana") == :partly
+  expect fibers(each("lana, s/d", "N/A;lana", "?, lana ; Sin datos"), "lana") == :agrees
+  expect fibers(each("lana y s/d", "lana/unknown", "lana, s/d?"), "lana") == :partly
 }
 
 test "sizes agree within a tenth, either way round" {

@@ -7,16 +7,17 @@ import ./outfits { Outfit, outfit_of }
 // For each place, the current number of the outfit's first part that was found there.
 pub type Neighbors = Map<Text, Label>
 
-spec fn was_found_in(part: Account, place: Text) -> Bool {
-  any find in part.finds { find.place() == place }
+// Nothing is in the same place as a piece whose location wasn't recorded.
+spec fn was_found_in(part: Account, place: Text?) -> Bool {
+  place is not none and any find in part.finds { find.place() == place }
 }
 
-pub spec fn first_in(parts: [Account], place: Text) -> Label? {
+pub spec fn first_in(parts: [Account], place: Text?) -> Label? {
   parts.first_where(part => was_found_in(part, place))?.current
 }
 
 // The first part of this piece's outfit that was found in that place, if the outfit is incomplete.
-pub spec fn neighbor(outfits: [Outfit], number: Number, place: Text) -> Label? {
+pub spec fn neighbor(outfits: [Outfit], number: Number, place: Text?) -> Label? {
   first_in((try incomplete_outfit_of(outfits, number)).parts, place)
 }
 
@@ -40,7 +41,7 @@ pub proof fn neighbors_share_an_outfit(
   outfits: [Outfit],
   outfit: Outfit,
   lost: Account,
-  place: Text,
+  place: Text?,
 ) {
   require outfits.has(outfit), outfit.parts.has(lost), lost.finds.is_empty(), lost.loans.is_empty()
   require every other in outfits {
@@ -101,7 +102,7 @@ fn among(parts: [Account]) -> Neighbors {
         }
       }
 
-      _ = neighbors.get_or_insert(find.place(), part.current)
+      if find.place() is some(known) { _ = neighbors.get_or_insert(known, part.current) }
     }
   }
 

@@ -14,10 +14,10 @@ pub data Candidate { account: Account, likeness: Likeness, beside: Label? }
 pub data Lead { stray: Stray, candidates: List<Candidate>, left_out: Int }
 
 // The two sides of a comparison, each with what can be worked out beforehand.
-data Unidentified { traits: Traits, place: Text, garments: List<Garment> }
+data Unidentified { traits: Traits, place: Text?, garments: List<Garment> }
 data Unaccounted { account: Account, traits: Traits, neighbors: Frozen<Neighbors>? }
 
-fn Unaccounted.neighbor_in(self, place: Text) -> read Label? { (try @neighbors).get(place) }
+fn Unaccounted.neighbor_in(self, place: Text?) -> read Label? { (try @neighbors).get(try place) }
 
 fn Unidentified.likeness(self, other: Unaccounted) -> Likeness {
   is_beside_outfit = other.neighbor_in(@place) is not none

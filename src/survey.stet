@@ -22,7 +22,12 @@ pub fn Find.is_untagged(self) -> Bool {
 }
 
 // The location in the form that's compared, so that "Cajón 4" and " CAJON 4" are one place.
-pub fn Find.place(self) -> Text { spelling.folded(unicode.trim(@location)) }
+pub fn Find.place(self) -> Text? {
+  claim (result is none) == not descriptions.is_recorded(@location)
+
+  if not descriptions.is_recorded(@location) { return none }
+  spelling.folded(unicode.trim(@location))
+}
 
 // Returns none unless the tag has exactly one number on it. A tag that says 45a-c is tied to one
 // piece of cloth, and doesn't say which of the three that is.

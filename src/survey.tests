@@ -73,6 +73,7 @@ test "every row is read once, in order, with its own number and words" (
 
 fn place(location: Str) -> Text {
   read("tag,location\n,{quoted(location)}\n").contents[0].place()
+    else panic("the test's locations are recorded")
 }
 
 test "a place is the same apart from case, accents and outer spaces, and nothing else" {
