@@ -3,7 +3,6 @@
 ## Open questions
 - Is it right to refuse a little more for ditto marks than the ticket's rule does? The rows `",",8,"` and `",",9,"` are read as one row of four cells, none of which holds both a line break and a comma, so a piece would vanish. Rule 17 forbids that, so such a row is refused too, as README.md says.
 - Should a ditto mark that shares its cell with words, as in `" (rojo)`, be caught too? It can swallow rows, but what it makes looks like any other cell of several lines, and the ticket says that those are read as before. So for now rule 17 is about marks that are alone in their cells.
-- Should an outfit that lacks only deaccessioned parts still be listed as incomplete? The ticket on deaccessions doesn't mention outfits, and SPEC.md calls one complete only when every registered part is found or on loan. So for now it's incomplete, and is listed, but it needs no attention: a run can list it and exit with 0.
 
 ## Rules that must always hold
 1. An outfit is complete only when every registered part is found or on loan.
@@ -24,6 +23,7 @@
 16. A run never exits with 0 if, by the survey's day, a piece came back after one of its open loans went out.
 17. Ditto marks never make a piece vanish from a file that's accepted.
 18. A number that lacks only its part's letter is never called unregistered.
+19. An outfit that lacks only deaccessioned parts is incomplete and is listed, and that alone doesn't prevent exit code 0.
 
 ## Other rules
 - An unlettered entry beside lettered ones, such as 45 with 45a and 45b, is one more part, and has to be found too.
