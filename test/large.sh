@@ -71,3 +71,16 @@ grep -qx 'RECORDS THAT DISAGREE (10000)' out
 grep -qx 'DEACCESSIONED (1000)' out
 [ "$(grep -c 'suggestion only: 1998\.[0-9]*[27]5b ' out)" -eq 6000 ]
 [ "$(grep -c 'suggestion only: 1998\.[0-9]*[05]0b ' out)" -eq 0 ]
+
+# Every piece has been lent and returned, as have 50,000 that aren't registered. Only the first 50
+# outfits came back after the open loans went out.
+awk 'BEGIN {
+  for (n = 1; n <= 50000; n++) printf "%da-b,Museo,2020-01-05,2026-01-0%d\n", n, (n <= 50 ? 6 : 5)
+  print "R-1-50000,Museo,2020-01-05,2026-01-06"
+}' >> loans.csv
+
+reconcile
+head -3 out | diff expected -
+grep -qx 'RECORDS THAT DISAGREE (48)' out
+[ "$(grep -c '; also returned 2026-01-06 (loans row ' out)" -eq 96 ]
+[ "$(grep -c 'UNMATCHED LOANS' out)" -eq 0 ]
