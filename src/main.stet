@@ -193,6 +193,7 @@ fn load_loans(options: Options) -> (List<OpenLoan>, List<Return>)? {
     }
   }
 
+  // Both lists come from the whole book, as it stood on the day of the survey.
   claim if result is some((lent, all_returns)) and options.on is some(on) {
     every loans.read(_, _, _) returned sheet {
       lent == loans.all_open_on(sheet.contents, on)
@@ -209,6 +210,7 @@ fn load_loans(options: Options) -> (List<OpenLoan>, List<Return>)? {
 
 fn load_deaccessions(options: Options, catalog: Catalog?) -> List<Deaccession>? {
   claim if result is some(listed) and catalog is some(known) { all_name_pieces(known, listed) }
+  claim if options.deaccessions is none { result is some(listed) and listed.is_empty() }
 
   file = options.deaccessions else return List<Deaccession>()
   load(file, text => deaccessions.read(text, options.longest_range, catalog))

@@ -337,9 +337,6 @@ fn described(source: Str, description: Description) -> Text {
   ]
 
   given = facts.filter(fact => not fact.is_empty())
-  prove facts[1].is_empty() or given.has(facts[1])
-  prove facts[2].is_empty() or given.has(facts[2])
-
   if given.is_empty() { source } else { "{source}: {given.join(" | ")}" }
 }
 

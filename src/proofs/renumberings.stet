@@ -115,7 +115,7 @@ proof fn has_one_end(numbering: Renumberings, from: Number, one: Number, other: 
     steps_add_up(numbering, from, some_steps.count, more.count)
     steps_add_up(numbering, from, more.count, some_steps.count)
     current_number_stays(numbering, one, more.count)
-    current_number_stays(numbering, other, some_steps.count)
+    current_number_stays(numbering, other, some_steps.count)  // This mirrors the line above.
   }
 }
 
