@@ -13,7 +13,7 @@
 6. Nothing drops out: every registered piece and every surveyed piece is in the reconciliation, and so is every open loan.
 7. A reconciliation exits with 0 only if nothing needs attention, and none is made if a file was refused.
 8. A loan whose return is dated after today never accounts for a piece.
-9. Writing "not recorded" in one of README.md's ways gives the same candidates, in the same order, as leaving the cell blank, or the item out of its list. A location that's written so is beside nothing.
+9. Writing "not recorded" in one of README.md's ways gives the same candidates, in the same order, as leaving the cell blank. An item that's written so, and set off by commas or semicolons, counts for nothing. A location that's written so is beside nothing.
 10. Garments only rule candidates out: the rest are the same, in the same order, as without the table.
 11. A run that finds a tag on a different garment never exits with 0.
 12. Neither a garment nor a location ever gives a piece a number, changes its status or completes an outfit.

@@ -37,7 +37,7 @@ Each is CSV in UTF-8, with commas or semicolons, and column names in its first r
 
 In a file with commas, **`45a,c` needs quotes,** as `"45a,c"`. Without them the `c` may be taken for the next column, and then that part isn't registered.
 
-**Don't type ditto marks (`"`) into a file.** CSV takes two of them for the quotes around one cell, which swallows the rows between them. So a file is refused, with the cell's row, if any cell holds both a line break and the file's separator and, apart from spaces, begins with either and ends with either. That goes for headings and ignored columns too. Marks that end one row and begin the next leave a cell with only a line break. That's refused too if, with the marks taken as cells, each of those lines is a whole row, as `",",8,"` and `",",9,"` are in a file of four columns. Other cells of several lines are read as they are, so a mark that shares its cell with words, as in `" (rojo)`, isn't caught.
+**Don't type ditto marks (`"`) into a file.** CSV takes two of them for the quotes around one cell, which swallows the rows between them. So a file is refused, with the cell's row, if any cell holds both a line break and the file's separator and, apart from spaces, begins with either and ends with either. That goes for headings and ignored columns too. Marks that end one row and begin the next leave a cell with only a line break. That's refused too if, with the marks taken as cells, each of those lines is a whole row, as `",",8,"` and `",",9,"` are in a file of four columns. Other cells of several lines are read as they are, so a mark that shares its cell with words, as in `" (rojo)`, can still swallow rows.
 
 `term` is the maker's own word for the piece. Dates are written as 2026-11-30. The cells of `--csv` go out as recorded, with nothing to guard them. So in a spreadsheet, format or import the columns as text, or it may turn 1998.10 into 1998.1, or run a cell that begins with = or - as a formula.
 
@@ -68,7 +68,7 @@ Each part has one letter, at the end of its number. A number in which a letter c
 - **A deaccessioned piece** needs no attention, and is no candidate. It's listed in the report's last section, as `8: deaccessioned (moth damage)`, and its `note` in the spreadsheet is the reason. With `--deaccessions`, the report's first line ends with their count, even if that's 0. **An outfit that has a deaccessioned part is still incomplete,** and is listed as such, but that alone doesn't stop the command from exiting with 0.
 - **A piece that's in the deaccessions but is found or on loan** keeps that status, and needs attention. It's listed under RECORDS THAT DISAGREE, and has that note in the spreadsheet. Wherever the report gives its status, the line ends with `; also deaccessioned (moth damage)`.
 - **A piece that came back after one of its open loans went out** keeps its status too, and needs attention, since that loan may never have been closed. That's so if another row has it returned, under any of its numbers, later than the day that the loan went out and no later than the day of the survey. It's listed under RECORDS THAT DISAGREE, and has that note in the spreadsheet. Wherever the report gives its status, `; also returned 2006-01-01 (loans row 3)` follows its loans. That's the latest such return, and the first row in a tie.
-- **An outfit** is all the pieces that share a number apart from their letters, before or after any renumbering. A tag that says only `45`, or `45a-c`, doesn't find any of its lettered parts. Nor does a loan of `45` cover them: it's listed as unmatched, and counts once it's written as `45a-c`. If a registered piece has ever had a number with a letter added, a tag, loan or deaccession is told that it `is an outfit's number, with no part letter`, in place of `isn't in the register`.
+- **An outfit** is all the pieces that share a number apart from their letters, before or after any renumbering. A tag that says only `45`, or `45a-c`, doesn't find any of its lettered parts. Nor does a loan of `45` cover them: it's listed as unmatched, and counts once it's written as `45a-c`. If a registered piece has had `45` with a letter added, before or after any renumbering, a tag, loan or deaccession of `45` is never told that it isn't in the register, but that it `is an outfit's number, with no part letter`.
 - **A candidate** is a piece that's missing or in doubt, and that agrees in more of fiber, technique and size than it differs in, subject to the rules below. Sizes agree within a tenth, either way round. The closest come first. Only a person can confirm one, by tagging the piece and correcting the survey.
 - **A candidate is beside its outfit** if another part of that outfit was found in the unidentified piece's location, apart from case, accents and outer spaces. That counts as one more agreement, and weighs more than any other. The suggestion ends with `, beside 45a`, the current number of the first such part in the register.
 - **An `object` cell names the garments** whose words are in it. Whole words are matched, without case or accents, from left to right, taking the longest that fits, and anything but a letter or digit separates words. So with `falda,enagua` and `falda de enredo,enredo`, "Falda de enredo" names only an enredo. Words outside the table name nothing, and communities and terms are never compared.
@@ -96,6 +96,6 @@ The proofs are about records that have already been read, in any run that finish
 | The report | It lists every registered piece, unless the piece was found once and no record disagrees. It lists every unidentified piece, its candidates, every unmatched loan, every part of an incomplete outfit, and each place to look for such a part. A piece's line gives its current number, where it was found or who has borrowed it, whether the garment differs, and any reason for its deaccession. A candidate's line names the part that it's beside, if any. Each source's row, community and term are given unchanged, except that control characters are spelled out. | **Which heading and which piece a line stands under.** The counts, the return that's given for a piece, the OVERDUE mark and the rest of the wording. That there are no other lines, and that no other find is marked as a different garment. |
 | Exit codes | Once the options are accepted, it exits with 0 or 1 only after printing the whole report or spreadsheet. It exits with 0 exactly when none of these is so: a piece is missing or in doubt, records disagree, a surveyed piece or an open loan is unmatched, or a loan is overdue. Nothing is reconciled if any file was refused. | That a bad option is refused, that a refusal exits with 2, and the messages about mistakes. |
 
-The tests of reading use generated numbers, ranges and surveys, and every pattern of ditto marks in two rows of up to six columns. Statuses, deaccessions, outfits, candidates and the garments that a cell names are also compared with slow models, and generated names and terms are run through the whole command. A script reconciles 100,000 pieces, 2,000 of them untagged, with and without garments and deaccessions, which takes about a second each time.
+The tests of reading use generated numbers, ranges and surveys, and every pattern of ditto marks in two rows of up to six columns. Statuses, deaccessions, outfits, candidates and the garments that a cell names are also compared with slow models, and generated names and terms are run through the whole command. A script reconciles 100,000 pieces, 2,000 of them untagged, with and without garments, deaccessions and returns, which takes about a second each time.
 
 Each unidentified piece is compared with each missing one, so it's much slower when few tags match, as when `--renumberings` is forgotten. With 10,000 of each it takes about 10 seconds, and with twice as many, four times as long. That's fast enough for this collection, which has about 10,000 pieces.
