@@ -6,11 +6,36 @@ import ./ditto_model { looks_like_dittos }
 
 fn with_tool(scene: fn()) { scenarios.run(main, autostart: false, scene) }
 
-fn run_on(register: Str, survey: Str, options: Str = "") -> CommandResult {
+// Runs the command on these files, each given whole. `on` goes with `loans`.
+fn run_on(
+  register: Str,
+  survey: Str,
+  renumberings: Str? = none,
+  loans: Str? = none,
+  on: Str = "2026-11-30",
+  deaccessions: Str? = none,
+  garments: Str? = none,
+  options: Str = "",
+) -> CommandResult {
   write_file("register.csv", register)
   write_file("survey.csv", survey)
-  run_command("register.csv survey.csv {options}".trim())
+  var command = "register.csv survey.csv"
+  for (name, file) in [
+    ("renumberings", renumberings),
+    ("loans", loans),
+    ("deaccessions", deaccessions),
+    ("garments", garments),
+  ] {
+    text = file else continue
+    write_file("{name}.csv", text)
+    command.add(" --{name} {name}.csv")
+  }
+
+  if loans is not none { command.add(" --on {on}") }
+  run_command("{command} {options}".trim())
 }
+
+fn loan_book(rows: Str) -> Text { "number,borrower,out,due,returned\n{rows}" }
 
 test "a collection with nothing amiss exits with 0" with scenarios {
   with_tool(() => {
@@ -103,23 +128,17 @@ test "a misspelled column is pointed out" with scenarios {
 
 test "a long range is expanded when it's asked for" with scenarios {
   with_tool(() => {
-    expect run_on("number\n1-3\n", "tag,location\n", "--longest-range 2").exit_code == 2
-    expect run_on("number\n1-3\n", "tag,location\n", "--longest-range 3").exit_code == 1
+    expect run_on("number\n1-3\n", "tag,location\n", options: "--longest-range 2").exit_code == 2
+    expect run_on("number\n1-3\n", "tag,location\n", options: "--longest-range 3").exit_code == 1
     expect run_on("number\n1-10000\n", "tag,location\n").exit_code == 1
   })
 }
 
 test "a renumbered piece is shown under its current and its registered number" with scenarios {
   with_tool(() => {
-    write_file("changes.csv", "old,new\n1-2,T-08-09\n")
-    result = run_on("number\n1-2\n", "tag,location\nT8,A\n", "--renumberings changes.csv")
+    result = run_on("number\n1-2\n", "tag,location\nT8,A\n", renumberings: "old,new\n1-2,T-08-09\n")
     expect result.stdout.contains("MISSING (1)\n  T-09 (registered as 2): missing\n")
   })
-}
-
-fn run_with_loans(register: Str, survey: Str, loans: Str, options: Str = "") -> CommandResult {
-  write_file("loans.csv", "number,borrower,out,due,returned\n{loans}")
-  run_on(register, survey, "--loans loans.csv --on 2026-11-30 {options}")
 }
 
 test "a loan settles a piece until it's overdue or returned" with scenarios {
@@ -130,7 +149,8 @@ test "a loan settles a piece until it's overdue or returned" with scenarios {
       ("2026-11-29,", 1, "1: on loan to Museo since 2026-01-05, OVERDUE (was due 2026-11-29)\n"),
       (",2026-11-30", 1, "1: missing\n"),
     ] {
-      result = run_with_loans("number\n1\n", "tag,location\n", "1,Museo,2026-01-05,{dates}\n")
+      result =
+        run_on("number\n1\n", "tag,location\n", loans: loan_book("1,Museo,2026-01-05,{dates}\n"))
       expect Int(result.exit_code) == exit_code and result.stdout.contains(line)
     }
   })
@@ -151,24 +171,25 @@ test "any one thing that needs attention gives exit code 1, and is listed" with 
   with_tool(() => {
     register = "number\n1\n{entries}"
     survey = "tag,location\n1,A\n{tags}"
-    result = run_with_loans(register, survey, loans)
+    result = run_on(register, survey, loans: loan_book(loans))
     expect result.exit_code == 1 and result.stdout.lines().has(heading)
-    expect run_with_loans(register, survey, loans, "--csv").exit_code == 1
+    expect run_on(register, survey, loans: loan_book(loans), options: "--csv").exit_code == 1
   })
 }
 
 test "a loan that wasn't open on the day needs no attention, whatever it names" with scenarios {
   with_tool(() => {
-    loans = "1,M,2026-12-01,,\n9,M,2026-01-05,2026-02-01,2026-11-30\n"
-    expect run_with_loans("number\n1\n", "tag,location\n1,A\n", loans, each("", "--csv")).exit_code
-      == 0
+    loans = loan_book("1,M,2026-12-01,,\n9,M,2026-01-05,2026-02-01,2026-11-30\n")
+    result = run_on("number\n1\n", "tag,location\n1,A\n", loans: loans, options: each("", "--csv"))
+    expect result.exit_code == 0
   })
 }
 
 test "a loan that's contradicted, or that names no piece, is listed" with scenarios {
   with_tool(() => {
     loans = "1,Museo,2026-01-05,,\n2,Taller,2026-02-06,,\n"
-    expect run_with_loans("number\n1\n2a\n", "tag,location\n1,A\n2a,A\n", loans).stdout == """
+    result = run_on("number\n1\n2a\n", "tag,location\n1,A\n2a,A\n", loans: loan_book(loans))
+    expect result.stdout == """
       Registered pieces: 2 (2 found, 0 on loan, 0 in doubt, 0 missing)
       Surveyed pieces: 2 (2 matched, 0 untagged, 0 with unmatched tags)
       Outfits: 1 (1 complete, 0 incomplete)
@@ -197,7 +218,8 @@ test "an incomplete outfit is listed with the places of its surviving parts" wit
   with_tool(() => {
     register = "number\n4a-c\n5a-b\n"
     survey = "tag,location\n4a,Drawer 7\n5a,Drawer 8\n"
-    result = run_with_loans(register, survey, "4c,Museo,2026-01-05,,\n5b,Museo,2026-01-05,,\n")
+    result =
+      run_on(register, survey, loans: loan_book("4c,Museo,2026-01-05,,\n5b,Museo,2026-01-05,,\n"))
     expect result.stdout.contains("""
       Outfits: 2 (1 complete, 1 incomplete)
 
@@ -221,7 +243,7 @@ test "a perfect likeness is still only a suggestion, and completes no outfit" wi
     result = run_on(
       "number,fiber,technique,length_cm,width_cm\n4a-b,lana,sarga,90,60\n5,lana,,,\n",
       "tag,location,fiber,technique,length_cm,width_cm\n4a,A,,,,\n,B,lana,sarga,90,60\n",
-      "--suggestions 1",
+      options: "--suggestions 1",
     )
     expect result.stdout.contains("(0 complete, 1 incomplete)")
     expect result.stdout.contains("  4b: missing\n")
@@ -239,11 +261,11 @@ test "a perfect likeness is still only a suggestion, and completes no outfit" wi
 
 test "the spreadsheet has a row for every piece, with the two sources side by side" with scenarios {
   with_tool(() => {
-    result = run_with_loans(
+    result = run_on(
       "number,community,fiber\n4a-c,Yalalag,lana\n",
       "tag,location,community,fiber,width_cm\n4A,A,Yalálag,,\n4a,B,,,\n,C,,lana,9.50\n7,D,,,\n",
-      "4c,Museo,2026-01-05,,\n8,Museo,2026-01-05,,\n",
-      "--csv",
+      loans: loan_book("4c,Museo,2026-01-05,,\n8,Museo,2026-01-05,,\n"),
+      options: "--csv",
     )
     expect result.exit_code == 1
     expect result.stdout.lines()[1..] == [
@@ -261,11 +283,11 @@ test "the spreadsheet has a row for every piece, with the two sources side by si
 test "each value is under its own column of the spreadsheet" with scenarios {
   with_tool(() => {
     columns = "object,community,term,fiber,technique,length_cm,width_cm"
-    write_file("changes.csv", "old,new\n4,T-9\n")
     result = run_on(
       "number,{columns}\n\n4a,huipil,Yalalag,xha,lana,sarga,110,90.5\n",
       "tag,location,{columns}\nt9A,Box 1,blusa,Yalálag,lhall,seda,gasa,108,89\n",
-      "--csv --renumberings changes.csv",
+      renumberings: "old,new\n4,T-9\n",
+      options: "--csv",
     )
     expect result.exit_code == 0 and result.stdout.starts_with("\u{feff}")
     [names, cells] = csv.rows(result.stdout, ',') else panic("one piece has one row")
@@ -289,7 +311,7 @@ fn expect_preserved(registered: Str, surveyed: Str) {
   words = "{cell(surveyed)},{cell(registered)}"
   survey = "tag,location,community,term\n1a,A,{words}\n,B,{words}\n"
 
-  result = run_on(register, survey, "--csv")
+  result = run_on(register, survey, options: "--csv")
   if looks_like_dittos(registered, ",") or looks_like_dittos(surveyed, ",") {
     expect_ditto_refused(result, "register.csv, row 2")
     return
@@ -367,9 +389,9 @@ test "a line break in a name is spelled out, and the words beside it are left al
 test "a mistake in the loans or the renumberings alone stops the reconciliation" with scenarios {
   too_long = "\"1-10001\" covers 10001 numbers; if that's right, raise --longest-range"
   (changes, loans, complaint) = each([
-    ("1,2\n2,1\n", "", "changes.csv, row 2: following 1 goes round in a circle through 1"),
-    ("1,2-3\n", "", `changes.csv, row 2: new "2-3" covers 2 numbers, but old covers 1`),
-    ("1-10001,T-1-10001\n", "", "changes.csv, row 2: old {too_long}"),
+    ("1,2\n2,1\n", "", "renumberings.csv, row 2: following 1 goes round in a circle through 1"),
+    ("1,2-3\n", "", `renumberings.csv, row 2: new "2-3" covers 2 numbers, but old covers 1`),
+    ("1-10001,T-1-10001\n", "", "renumberings.csv, row 2: old {too_long}"),
     ("", "1, ,2026-01-05,,\n", "loans.csv, row 2: borrower is blank"),
     ("", "1-10001,M,2026-01-05,,\n", "loans.csv, row 2: number {too_long}"),
     (
@@ -379,9 +401,12 @@ test "a mistake in the loans or the renumberings alone stops the reconciliation"
     ),
   ])
   with_tool(() => {
-    write_file("changes.csv", "old,new\n{changes}")
-    expect run_with_loans("number\n1\n", "tag,location\n1,A\n", loans, "--renumberings changes.csv")
-      == CommandResult { exit_code: 2, stderr: "reconcile: {complaint}\n" }
+    expect run_on(
+      "number\n1\n",
+      "tag,location\n1,A\n",
+      renumberings: "old,new\n{changes}",
+      loans: loan_book(loans),
+    ) == CommandResult { exit_code: 2, stderr: "reconcile: {complaint}\n" }
   })
 }
 
@@ -404,11 +429,11 @@ test "a part that's in doubt isn't counted as accounted for" with scenarios {
 
 test "a piece that's lent twice shows both loans" with scenarios {
   with_tool(() => {
-    result = run_with_loans(
+    result = run_on(
       "number\n1\n",
       "tag,location\n",
-      "1,M,2026-01-05,,\n1,N,2026-01-06,,\n",
-      each("", "--csv"),
+      loans: loan_book("1,M,2026-01-05,,\n1,N,2026-01-06,,\n"),
+      options: each("", "--csv"),
     )
     expect result.stdout.contains(
       "on loan to M since 2026-01-05; also on loan to N since 2026-01-06"
@@ -431,7 +456,7 @@ test "a second loan book or table doesn't take the place of the first" with scen
     write_file("first.csv", first)
     write_file("second.csv", second)
     options = "{option} first.csv {option} second.csv --on 2026-11-30"
-    result = run_on("number\n1\n", "tag,location\n1,A\n", options)
+    result = run_on("number\n1\n", "tag,location\n1,A\n", options: options)
     expect result.exit_code == 2 and result.stdout == ""
     expect result.stderr.contains("{option} was given twice")
   })
@@ -456,12 +481,12 @@ test "in any file, each column that holds something is read or else pointed out"
     ("garments.csv", ["word,garment", "falda,enagua", "faja,faja"]),
     ("register.csv", ["number", "1", "2-4"]),
     ("survey.csv", ["tag,location", "1,A", "2,A"]),
-    ("changes.csv", ["old,new", "1,T-1", "2,T-2"]),
+    ("renumberings.csv", ["old,new", "1,T-1", "2,T-2"]),
     ("loans.csv", ["number,borrower,out,returned", "1,M,2027-01-05,", "2,M,2027-01-05,"]),
     ("deaccessions.csv", ["number,reason", "3,sold", "4,sold"]),
   ]
   with_tool(() => {
-    var notes = ""
+    var texts = Map<Text, Text>(), notes = ""
     for (name, lines) in files {
       var rows = lines.map(line => line.split(',').map(cell => "{cell}"))
       for at, extra in before + after {
@@ -483,11 +508,17 @@ test "in any file, each column that holds something is read or else pointed out"
         }
       }
 
-      write_file(name, rows.map(cells => cells.join(",")).join("\n"))
+      texts[name] = rows.map(cells => cells.join(",")).join("\n")
     }
 
-    options = "--renumberings changes.csv --loans loans.csv --on 2026-11-30 --garments garments.csv"
-    result = run_command("register.csv survey.csv {options} --deaccessions deaccessions.csv")
+    result = run_on(
+      texts["register.csv"],
+      texts["survey.csv"],
+      renumberings: texts["renumberings.csv"],
+      loans: texts["loans.csv"],
+      deaccessions: texts["deaccessions.csv"],
+      garments: texts["garments.csv"],
+    )
     expect result.exit_code == 0 and result.stderr == notes
   })
 }
@@ -509,15 +540,18 @@ const needs_own_letter = "has a digit after a part's letter; give each part a le
 
 test "a digit after a part's letter is refused in the renumberings and the loans" with scenarios {
   (changes, loans, complaint) = each([
-    ("45b,46b1\n", "", `changes.csv, row 2: new "46b1"`),
-    ("44b.1,45b\n", "", `changes.csv, row 2: old "44b.1"`),
+    ("45b,46b1\n", "", `renumberings.csv, row 2: new "46b1"`),
+    ("44b.1,45b\n", "", `renumberings.csv, row 2: old "44b.1"`),
     ("", "45a/45b,M,2026-01-05,,\n", `loans.csv, row 2: number "45a/45b"`),
   ])
   with_tool(() => {
-    write_file("changes.csv", "old,new\n{changes}")
     survey = "tag,location\n45a,Drawer 1\n45b,Drawer 1\n"
-    expect run_with_loans("number\n45a-b\n", survey, loans, "--renumberings changes.csv")
-      == CommandResult { exit_code: 2, stderr: "reconcile: {complaint} {needs_own_letter}\n" }
+    expect run_on(
+      "number\n45a-b\n",
+      survey,
+      renumberings: "old,new\n{changes}",
+      loans: loan_book(loans),
+    ) == CommandResult { exit_code: 2, stderr: "reconcile: {complaint} {needs_own_letter}\n" }
   })
 }
 
@@ -541,14 +575,11 @@ test "a tag with a digit after its part's letter is unmatched, and refuses nothi
 
 test "a return that's mistyped into the future doesn't hide a lost piece" with scenarios {
   with_tool(() => {
-    write_file(
-      "loans.csv",
-      "number,borrower,out,returned\n7,Museo Comunitario,2019-03-01,2091-08-28\n",
-    )
     expect run_on(
       "number,object\n7,huipil\n",
       "tag,location\n",
-      "--loans loans.csv --on 2024-11-30",
+      loans: "number,borrower,out,returned\n7,Museo Comunitario,2019-03-01,2091-08-28\n",
+      on: "2024-11-30",
     )
       == CommandResult {
         exit_code: 2,
@@ -560,16 +591,16 @@ test "a return that's mistyped into the future doesn't hide a lost piece" with s
 test "a piece may have come back since the survey, or be due or go out in the future"
     with scenarios {
   with_tool(() => {
-    write_file(
-      "loans.csv",
-      """
+    result = run_on(
+      "number,object\n7,huipil\n",
+      "tag,location\n",
+      loans: """
         number,borrower,out,due,returned
         7,Museo Comunitario,2024-03-01,2091-03-01,2024-12-15
         7,Casa de la Cultura,2090-01-10,,
         """,
+      on: "2024-11-30",
     )
-    result =
-      run_on("number,object\n7,huipil\n", "tag,location\n", "--loans loans.csv --on 2024-11-30")
     expect result.exit_code == 0 and result.stderr == ""
     expect result.stdout == """
       Registered pieces: 1 (0 found, 1 on loan, 0 in doubt, 0 missing)
@@ -604,9 +635,9 @@ test "the clock refuses a return after today, and decides nothing else" (
       ""
     })
 
-    write_file("loans.csv", "number,borrower,out,due,returned\n7,M,{dates.join(",")}\n")
-    options = "--loans loans.csv --on {date_after(midnight, surveyed)}"
-    result = run_on("number\n7\n", "tag,location\n", options)
+    loans = loan_book("7,M,{dates.join(",")}\n")
+    on = "{date_after(midnight, surveyed)}"
+    result = run_on("number\n7\n", "tag,location\n", loans: loans, on: on)
 
     is_settled = out <= surveyed and surveyed <= due and surveyed < (back else 9)
     expect result.exit_code == if (back else 0) > 0 { 2 } else if is_settled { 0 } else { 1 }
@@ -656,7 +687,7 @@ test "a size that wasn't recorded refuses nothing, and is printed as a blank one
         tag,location,object,fiber,technique,length_cm,width_cm
         ,Box 9,huipil,algodón,brocado,100,sin datos
         """,
-      "--csv",
+      options: "--csv",
     )
     expect result.exit_code == 1 and result.stderr == ""
     expect result.stdout.lines()[1..] == [
@@ -719,7 +750,7 @@ fn candidates_for(pieces: [[Cell; 4]], strays: [[Cell; 4]], is_left_blank: Bool)
   for at, cells in pieces { register.add("{at},{description(cells, is_left_blank)}\n") }
   for cells in strays { survey.add(",A,{description(cells, is_left_blank)}\n") }
 
-  result = run_on(register, survey, "--suggestions 1000")
+  result = run_on(register, survey, options: "--suggestions 1000")
   expect result.stderr == ""
   result.stdout.lines().filter(line => not line.contains(" row ")).map(line => "{line}")
 }
@@ -765,7 +796,7 @@ test "an incomplete outfit says where to look for each part that's a shown candi
     result = run_on(
       "number,fiber\n4a-b,lana\n4c,seda\n",
       "tag,location,fiber\n99,Box 2,lana\n,Box 3,seda\n,\"Box\n1\",lana\n",
-      "--suggestions 1",
+      options: "--suggestions 1",
     )
     expect section(result.stdout, "INCOMPLETE OUTFITS") == [
       "  4: 0 of 3 parts accounted for",
@@ -785,11 +816,11 @@ test "an incomplete outfit says where to look for each part that's a shown candi
 
 test "parts that share a number don't share the places to look for them" with scenarios {
   with_tool(() => {
-    write_file("changes.csv", "old,new\n4a,4c\n4b,4c\n")
     result = run_on(
       "number,fiber\n4a-b,lana\n4a,seda\n",
       "tag,location,fiber\n,Box 2,lana\n,Box 3,seda\n",
-      "--suggestions 1 --renumberings changes.csv",
+      renumberings: "old,new\n4a,4c\n4b,4c\n",
+      options: "--suggestions 1",
     )
     expect section(result.stdout, "INCOMPLETE OUTFITS") == [
       "  4: 0 of 3 parts accounted for",
@@ -856,7 +887,6 @@ test "a part that lies beside its outfit comes before a piece that happens to fi
 test "lying beside its outfit is one agreement, and names the first part by its current number"
     with scenarios {
   with_tool(() => {
-    write_file("changes.csv", "old,new\n45,T-9\n")
     result = run_on(
       "number,object,fiber\n45a-c,traje,algodón\n",
       """
@@ -868,7 +898,7 @@ test "lying beside its outfit is one agreement, and names the first part by its 
         ,Drawer 1,lana
         ,Drawer 2,
         """,
-      "--renumberings changes.csv",
+      renumberings: "old,new\n45,T-9\n",
     )
     expect result.exit_code == 1 and result.stderr == ""
     expect result.stdout == """
@@ -924,15 +954,10 @@ const garment_words = """
   ceñidor,faja
   """
 
-fn run_with_garments(register: Str, survey: Str, options: Str = "") -> CommandResult {
-  write_file("garments.csv", garment_words)
-  run_on(register, survey, "--garments garments.csv {options}")
-}
-
 test "a different garment is no candidate, even beside its outfit, and isn't counted"
     with scenarios {
   with_tool(() => {
-    result = run_with_garments(
+    result = run_on(
       """
         number,object,fiber
         45a-c,"traje: huipil, Falda de enredo y CEÑIDOR",algodón
@@ -945,7 +970,8 @@ test "a different garment is no candidate, even beside its outfit, and isn't cou
         ,Drawer 1,faja,algodón
         ,Box 9,enagua,algodón
         """,
-      "--suggestions 1",
+      garments: garment_words,
+      options: "--suggestions 1",
     )
     expect result.exit_code == 1 and result.stderr == ""
     expect result.stdout == """
@@ -992,23 +1018,24 @@ test "a different garment is no candidate, even beside its outfit, and isn't cou
 
 test "a mistake in the garments stops the reconciliation, and hides no other" with scenarios {
   with_tool(() => {
-    write_file("garments.csv", "word,garment\npozahuanco,enredo\nenredo,enagua\n")
+    garments = "word,garment\npozahuanco,enredo\nenredo,enagua\n"
     complaint =
       "reconcile: garments.csv, row 3: word \"enredo\" already names \"enredo\" in row 2\n"
-    expect run_on("number\n7\n", "tag,location\n7,Drawer 1\n", "--garments garments.csv")
+    expect run_on("number\n7\n", "tag,location\n7,Drawer 1\n", garments: garments)
       == CommandResult { exit_code: 2, stderr: complaint }
-    expect run_on("number\n7\n", "tag,location\n7,\n", "--garments garments.csv").stderr
+    expect run_on("number\n7\n", "tag,location\n7,\n", garments: garments).stderr
       == "{complaint}reconcile: survey.csv, row 2: location is blank\n"
-    expect run_on("number\n7\n", "tag,location\n7,Drawer 1\n", "--garments absent.csv")
+    expect run_on("number\n7\n", "tag,location\n7,Drawer 1\n", options: "--garments absent.csv")
       == CommandResult { exit_code: 2, stderr: "reconcile: absent.csv: no such file or folder\n" }
   })
 }
 
 test "swapped tags still find their pieces, but need attention" with scenarios {
   with_tool(() => {
-    result = run_with_garments(
+    result = run_on(
       "number,object\n45a-b,huipil y enredo\n",
       "tag,location,object\n45a,Drawer 1,pozahuanco\n45b,Drawer 2,huipil\n",
+      garments: garment_words,
     )
     expect result.exit_code == 1 and result.stderr == ""
     expect result.stdout == """
@@ -1031,9 +1058,10 @@ test "swapped tags still find their pieces, but need attention" with scenarios {
 test "only the find that's a different garment is marked, and its piece is listed once"
     with scenarios {
   with_tool(() => {
-    result = run_with_garments(
+    result = run_on(
       "number,object\n45a-b,huipil y enredo\n",
       "tag,location,object\n45a,Drawer 1,faja\n45a,Drawer 2,huipil\n",
+      garments: garment_words,
     )
     expect result.exit_code == 1 and result.stderr == ""
     expect result.stdout == """
@@ -1066,7 +1094,7 @@ test "only the find that's a different garment is marked, and its piece is liste
 
 test "pieces that share a garment, or of which one has none, need no attention" with scenarios {
   with_tool(() => {
-    result = run_with_garments(
+    result = run_on(
       """
         number,object,term
         1-2,huipil y faja,
@@ -1085,6 +1113,7 @@ test "pieces that share a garment, or of which one has none, need no attention" 
         46b,Drawer 3,faja
         46c,Drawer 3,faja
         """,
+      garments: garment_words,
     )
     expect result.exit_code == 0 and result.stderr == ""
     expect result.stdout == """
@@ -1099,11 +1128,12 @@ test "pieces that share a garment, or of which one has none, need no attention" 
 test "the spreadsheet notes a different garment, and a renumbered part keeps its own"
     with scenarios {
   with_tool(() => {
-    write_file("changes.csv", "old,new\n45a,46b\n45b,46a\n")
-    result = run_with_garments(
+    result = run_on(
       "number,object,fiber\n7,huipil,\n45a-b,huipil y enredo,lana\n",
       "tag,location,object,fiber\n7,Drawer 1,faja,\n,Box 9,pozahuanco,lana\n",
-      "--renumberings changes.csv --csv",
+      renumberings: "old,new\n45a,46b\n45b,46a\n",
+      garments: garment_words,
+      options: "--csv",
     )
     expect result.exit_code == 1 and result.stderr == ""
     expect result.stdout.lines()[1..] == [
@@ -1117,9 +1147,10 @@ test "the spreadsheet notes a different garment, and a renumbered part keeps its
 
 test "a part whose tag is on a different garment still has its outfit beside it" with scenarios {
   with_tool(() => {
-    result = run_with_garments(
+    result = run_on(
       "number,object\n45a-b,huipil y enredo\n",
       "tag,location,object\n45a,Drawer 1,faja\n,Drawer 1,enredo\n",
+      garments: garment_words,
     )
     expect result.stdout.contains(
       "45b? fiber not recorded, technique not recorded, size not recorded, beside 45a\n"
@@ -1147,7 +1178,7 @@ data Seen { tag: Tag, drawer: Drawer, textile: Textile }
 type Survey = List<Seen> where it.size <= 8
 
 // Reconciles the outfits 1a-b and 2a-b and the piece 3, and gives each row's cells by column.
-fn spreadsheet_of(entries: [Textile; 3], seen: [Seen], options: Str) -> List<Map<Text, Text>> {
+fn spreadsheet_of(entries: [Textile; 3], seen: [Seen], garments: Str?) -> List<Map<Text, Text>> {
   var register = "number,object,fiber\n", survey = "tag,location,object,fiber\n"
   for at, entry in entries {
     register.add("{["1a-b", "2a-b", "3"][at]},{entry.object.cell},{entry.fiber.cell}\n")
@@ -1158,8 +1189,8 @@ fn spreadsheet_of(entries: [Textile; 3], seen: [Seen], options: Str) -> List<Map
     survey.add("{tag},{each.drawer},{each.textile.object.cell},{each.textile.fiber.cell}\n")
   }
 
-  write_file("garments.csv", garment_words)
-  rows = csv.rows(run_on(register, survey, "--csv --suggestions 9 {options}").stdout, ',')
+  result = run_on(register, survey, garments: garments, options: "--csv --suggestions 9")
+  rows = csv.rows(result.stdout, ',')
   rows[1..].map(row => Map.of_pairs(List.filled_by(row.size, at => (rows[0][at], row[at]))))
 }
 
@@ -1168,8 +1199,8 @@ test "garments only rule candidates out, and leave the rest in their order" (
   seen: Survey,
 ) with scenarios {
   with_tool(() => {
-    without = spreadsheet_of(entries, seen, "")
-    for at, row in spreadsheet_of(entries, seen, "--garments garments.csv") {
+    without = spreadsheet_of(entries, seen, garments: none)
+    for at, row in spreadsheet_of(entries, seen, garment_words) {
       kept = row["suggestions"].words().list()
       expect kept == without[at]["suggestions"].words().filter(each => kept.has(each))
     }
@@ -1182,8 +1213,8 @@ test "no garment or location gives a number, changes a status or completes an ou
 ) with scenarios {
   columns = ["status", "number", "registered_as", "outfit", "outfit_status", "survey_row"]
   with_tool(() => {
-    together = spreadsheet_of(entries, seen.map(each => Seen { ..each, drawer: 1 }), "")
-    apart = spreadsheet_of(entries, seen, "--garments garments.csv")
+    together = spreadsheet_of(entries, seen.map(each => Seen { ..each, drawer: 1 }), garments: none)
+    apart = spreadsheet_of(entries, seen, garment_words)
     expect apart.map(row => columns.map(name => row[name]))
       == together.map(row => columns.map(name => row[name]))
   })
@@ -1192,32 +1223,23 @@ test "no garment or location gives a number, changes a status or completes an ou
 test "a tag on a different garment is all that it takes to exit with 1" with scenarios {
   (registered, surveyed) = (each(Object.all), each(Object.all))
   with_tool(() => {
-    result = run_with_garments(
+    result = run_on(
       "number,object\n7,{registered.cell}\n",
       "tag,location,object\n7,A,{surveyed.cell}\n",
-      each("", "--csv"),
+      garments: garment_words,
+      options: each("", "--csv"),
     )
     expect result.exit_code
       == if (registered, surveyed) is (:tunic, :sash) | (:sash, :tunic) { 1 } else { 0 }
   })
 }
 
-fn run_with_deaccessions(
-  register: Str,
-  survey: Str,
-  listed: Str,
-  options: Str = "",
-) -> CommandResult {
-  write_file("deaccessions.csv", listed)
-  run_on(register, survey, "--deaccessions deaccessions.csv {options}")
-}
-
 test "a deaccessioned piece needs no attention" with scenarios {
   with_tool(() => {
-    result = run_with_deaccessions(
+    result = run_on(
       "number,object\n7,huipil\n8,rebozo\n",
       "tag,location\n7,Drawer 1\n",
-      "number,reason\n8,moth damage\n",
+      deaccessions: "number,reason\n8,moth damage\n",
     )
     expect result.exit_code == 0 and result.stderr == ""
     expect result.stdout == """
@@ -1235,12 +1257,11 @@ test "a deaccessioned piece needs no attention" with scenarios {
 
 test "the first row to name a piece, by any of its numbers, gives its reason" with scenarios {
   with_tool(() => {
-    write_file("changes.csv", "old,new\n7-10,T-7-10\n")
-    result = run_with_deaccessions(
+    result = run_on(
       "number,object,community\n7-10,servilleta,Yalálag\n",
       "tag,location\n",
-      "number;reason\nt09;devuelta a la comunidad\n8-10;moth damage\n",
-      "--renumberings changes.csv",
+      renumberings: "old,new\n7-10,T-7-10\n",
+      deaccessions: "number;reason\nt09;devuelta a la comunidad\n8-10;moth damage\n",
     )
     expect result.exit_code == 1 and result.stderr == ""
     expect result.stdout == """
@@ -1266,11 +1287,11 @@ test "the first row to name a piece, by any of its numbers, gives its reason" wi
 
 test "a deaccessioned piece is no candidate, and isn't counted as one" with scenarios {
   with_tool(() => {
-    result = run_with_deaccessions(
+    result = run_on(
       "number,object,fiber,length_cm,width_cm\n7,rebozo,lana,200,70\n8,rebozo,lana,,\n",
       "tag,location,fiber,length_cm,width_cm\n,Box 9,lana,200,70\n",
-      "number,reason\n7,exchanged\n",
-      "--suggestions 1",
+      deaccessions: "number,reason\n7,exchanged\n",
+      options: "--suggestions 1",
     )
     expect result.exit_code == 1 and result.stderr == ""
     expect result.stdout == """
@@ -1298,12 +1319,11 @@ test "a deaccessioned piece is no candidate, and isn't counted as one" with scen
 
 test "a listed piece that's found or on loan keeps its status, but needs attention" with scenarios {
   with_tool(() => {
-    write_file("loans.csv", "number,borrower,out,returned\n8,Museo Comunitario,2026-01-05,\n")
-    result = run_with_deaccessions(
+    result = run_on(
       "number,object\n7,huipil\n8,rebozo\n",
       "tag,location\n7,Drawer 1\n",
-      "number,reason\n7-8,moth damage\n",
-      "--loans loans.csv --on 2026-11-30",
+      loans: "number,borrower,out,returned\n8,Museo Comunitario,2026-01-05,\n",
+      deaccessions: "number,reason\n7-8,moth damage\n",
     )
     expect result.exit_code == 1 and result.stderr == ""
     expect result.stdout == """
@@ -1328,15 +1348,15 @@ test "a listed piece that's found or on loan keeps its status, but needs attenti
 
 test "the spreadsheet's note is the reason, unless the records disagree" with scenarios {
   with_tool(() => {
-    result = run_with_deaccessions(
+    result = run_on(
       "number,object,term\n7,huipil,\n8,rebozo,bidaani’\n",
       "tag,location\n7,Drawer 1\n",
-      "number,reason\n7,exchanged\n8,\"destroyed, 1987\"\n",
-      "--csv",
+      deaccessions: "number,reason\n7,exchanged\n8,\"destroyed, 1987\"\n",
+      options: "--csv",
     )
     expect result.exit_code == 1 and result.stderr == ""
     expect result.stdout
-      == run_on("number\n", "tag,location\n", "--csv").stdout
+      == run_on("number\n", "tag,location\n", options: "--csv").stdout
         + "found,7,7,,,,records disagree,,2,huipil,,,,,,,2,7,Drawer 1,,,,,,,\r\n"
         + "deaccessioned,8,8,,,,\"destroyed, 1987\",,3,rebozo,,bidaani’,,,,,,,,,,,,,,\r\n"
   })
@@ -1353,7 +1373,7 @@ test "a mistake in the deaccessions stops the reconciliation" with scenarios {
     ("7", "7,", "2: reason is blank"),
   ])
   with_tool(() => {
-    expect run_with_deaccessions("number\n{entries}\n", "tag,location\n", "number,reason\n{rows}\n")
+    expect run_on("number\n{entries}\n", "tag,location\n", deaccessions: "number,reason\n{rows}\n")
       == CommandResult { exit_code: 2, stderr: "reconcile: deaccessions.csv, row {complaint}\n" }
   })
 }
@@ -1361,13 +1381,13 @@ test "a mistake in the deaccessions stops the reconciliation" with scenarios {
 test "another file's mistake hides none in the deaccessions, and invents none" with scenarios {
   listed = "number,reason\n9,sold\n7,\n"
   with_tool(() => {
-    expect run_with_deaccessions("number\n7\n", "tag,location\n7,\n", listed).stderr == """
+    expect run_on("number\n7\n", "tag,location\n7,\n", deaccessions: listed).stderr == """
       reconcile: survey.csv, row 2: location is blank
       reconcile: deaccessions.csv, row 2: number "9" isn't in the register
       reconcile: deaccessions.csv, row 3: reason is blank
 
       """
-    expect run_with_deaccessions("number\n9-7\n", "tag,location\n", listed).stderr == """
+    expect run_on("number\n9-7\n", "tag,location\n", deaccessions: listed).stderr == """
       reconcile: register.csv, row 2: number "9-7" runs backward
       reconcile: deaccessions.csv, row 3: reason is blank
 
@@ -1379,7 +1399,7 @@ test "a deaccessioned part leaves its outfit incomplete, but needs no attention"
   (register, survey, listed) =
     ("number\n45a-b\n", "tag,location\n45a,A\n", "number,reason\n45b,sold\n")
   with_tool(() => {
-    result = run_with_deaccessions(register, survey, listed)
+    result = run_on(register, survey, deaccessions: listed)
     expect result.exit_code == 0 and result.stderr == ""
     expect result.stdout == """
       Registered pieces: 2 (1 found, 0 on loan, 0 in doubt, 0 missing, 1 deaccessioned)
@@ -1399,7 +1419,7 @@ test "a deaccessioned part leaves its outfit incomplete, but needs no attention"
           register row 2
 
       """
-    expect run_with_deaccessions(register, survey, listed, "--csv").stdout
+    expect run_on(register, survey, deaccessions: listed, options: "--csv").stdout
       .lines()[2]
       .starts_with("deaccessioned,45b,45b,45,incomplete,,sold,")
   })
@@ -1407,12 +1427,11 @@ test "a deaccessioned part leaves its outfit incomplete, but needs no attention"
 
 test "a listed part that was found is marked in its outfit too, and is listed once" with scenarios {
   with_tool(() => {
-    write_file("loans.csv", "number,borrower,out,returned\n45a,M,2026-01-05,\n")
-    report = run_with_deaccessions(
+    report = run_on(
       "number\n45a-c\n",
       "tag,location\n45a,A\n45a,B\n,A\n",
-      "number,reason\n45a-b,\"sold\nin 1987\"\n45a,burned\n",
-      "--loans loans.csv --on 2026-11-30",
+      loans: "number,borrower,out,returned\n45a,M,2026-01-05,\n",
+      deaccessions: "number,reason\n45a-b,\"sold\nin 1987\"\n45a,burned\n",
     ).stdout
     line = "45a: found in A; also found in B; also on loan to M since 2026-01-05; "
       + "also deaccessioned (sold<U+000A>in 1987)\n"
@@ -1431,7 +1450,12 @@ data History { is_listed: Bool, is_tagged: Bool, lending: Lending }
 const history_numbers: List<Text> = ["1a", "1b", "2"]
 
 // Every piece is wool, as is the untagged one if there is one.
-fn run_histories(histories: [History], has_stray: Bool, options: Str) -> CommandResult {
+fn run_histories(
+  histories: [History],
+  has_stray: Bool,
+  has_table: Bool = true,
+  options: Str = "",
+) -> CommandResult {
   var survey = "tag,location,fiber\n", loans = "", listed = "number,reason\n"
   for at, history in histories {
     number = history_numbers[at]
@@ -1445,13 +1469,18 @@ fn run_histories(histories: [History], has_stray: Bool, options: Str) -> Command
   }
 
   if has_stray { survey.add(",A,lana\n") }
-  write_file("deaccessions.csv", listed)
-  run_with_loans("number,fiber\n1a-b,lana\n2,lana\n", survey, loans, options)
+  run_on(
+    "number,fiber\n1a-b,lana\n2,lana\n",
+    survey,
+    loans: loan_book(loans),
+    deaccessions: if has_table { listed } else { none },
+    options: options,
+  )
 }
 
 test "a listed piece is never suggested" (histories: [History; 3]) with scenarios {
   with_tool(() => {
-    report = run_histories(histories, true, "--deaccessions deaccessions.csv").stdout
+    report = run_histories(histories, has_stray: true).stdout
     for at, history in histories {
       expect report.contains("suggestion only: {history_numbers[at]}?")
         == not (history.is_listed or history.is_tagged or history.lending is :open)
@@ -1470,7 +1499,7 @@ test "a run exits with 0 exactly when each piece is found, lent or listed, and o
   found = History { is_listed: false, is_tagged: true, lending: :not_lent }
   histories = each([[found, history, found], [found, found, history]])
   with_tool(() => {
-    result = run_histories(histories, false, "--deaccessions deaccessions.csv {each("", "--csv")}")
+    result = run_histories(histories, has_stray: false, options: each("", "--csv"))
     records = [history.is_listed, history.is_tagged, history.lending is :open].count(is_so => is_so)
     expect result.exit_code == if records == 1 { 0 } else { 1 }
   })
@@ -1481,17 +1510,16 @@ test "an empty table of deaccessions only adds its count to the report" (
   has_stray: Bool,
 ) with scenarios {
   unlisted = histories.map(history => History { ..history, is_listed: false })
-  option = "--deaccessions deaccessions.csv"
   with_tool(() => {
-    without = run_histories(histories, has_stray, "")
+    without = run_histories(histories, has_stray, has_table: false)
     expect not without.stdout.contains("deaccessioned")
-    expect run_histories(unlisted, has_stray, option) == CommandResult {
+    expect run_histories(unlisted, has_stray) == CommandResult {
       ..without,
       stdout: without.stdout.replace(" missing)\n", " missing, 0 deaccessioned)\n"),
     }
 
-    expect run_histories(unlisted, has_stray, "{option} --csv")
-      == run_histories(histories, has_stray, "--csv")
+    expect run_histories(unlisted, has_stray, options: "--csv")
+      == run_histories(histories, has_stray, has_table: false, options: "--csv")
   })
 }
 
@@ -1506,7 +1534,7 @@ test "a loan that nobody closed doesn't hide a piece that came back and was lost
       9,Museo B,2026-12-02,,2026-12-20
       99,Museo B,2005-01-01,,2006-01-01
       """
-    result = run_with_loans("number\n7-9\n", "tag,location\n", loans)
+    result = run_on("number\n7-9\n", "tag,location\n", loans: loan_book(loans))
     expect result.exit_code == 1
     expect result.stdout == """
       Registered pieces: 3 (0 found, 3 on loan, 0 in doubt, 0 missing)
@@ -1532,16 +1560,19 @@ test "a loan that nobody closed doesn't hide a piece that came back and was lost
 test "the latest return under any number is given, after the loans and before a deaccession"
     with scenarios {
   with_tool(() => {
-    write_file("changes.csv", "old,new\n45,T-45\n")
-    write_file("deaccessions.csv", "number,reason\n45b,gift\n")
     loans = """
       45b,Museo A,1990-01-01,,1991-01-01
       T-45a-b,Museo B,2026-01-05,,2026-11-30
       45b,Museo A,1990-01-01,,
       T-45b,Museo B,2026-01-05,,2026-11-30
       """
-    options = "--renumberings changes.csv --deaccessions deaccessions.csv"
-    result = run_with_loans("number\n45a-b\n", "tag,location\n45a,Drawer 1\n", loans, options)
+    result = run_on(
+      "number\n45a-b\n",
+      "tag,location\n45a,Drawer 1\n",
+      renumberings: "old,new\n45,T-45\n",
+      loans: loan_book(loans),
+      deaccessions: "number,reason\n45b,gift\n",
+    )
     line = "T-45b (registered as 45b): on loan to Museo A since 1990-01-01; "
       + "also returned 2026-11-30 (loans row 3); also deaccessioned (gift)"
     expect result.exit_code == 1
@@ -1588,12 +1619,23 @@ fn return_since_lent(book: [LoanRow], is_about: fn(Lent) -> Bool) -> (Int, Int)?
   none
 }
 
-fn expect_returns_noticed(book: [LoanRow], is_found: Bool) {
-  loans = book.map(row => {
+fn run_book(book: [LoanRow], survey: Str, options: Str = "") -> CommandResult {
+  rows = book.map(row => {
     returned = if row.back is some(day) { "2026-05-0{day}" } else { "" }
     "{row.lent.cell},M,2026-05-0{row.out},{returned}\n"
   })
 
+  run_on(
+    "number\nT-7a-b\n",
+    survey,
+    renumberings: "old,new\n7,T-7\nT-7,1998.7\n",
+    loans: "number,borrower,out,returned\n{rows.join("")}",
+    on: "2026-05-04",
+    options: options,
+  )
+}
+
+fn expect_returns_noticed(book: [LoanRow], is_found: Bool) {
   // The other part is found unless it's lent, so that it seldom decides the exit code.
   other_loans = book.count(row => row.lent is :with_other | :other and row.is_open())
   other_return = return_since_lent(book, lent => lent is :with_other | :other)
@@ -1610,10 +1652,7 @@ fn expect_returns_noticed(book: [LoanRow], is_found: Bool) {
     records.push("returned 2026-05-0{day} (loans row {row})")
   }
 
-  write_file("changes.csv", "old,new\n7,T-7\nT-7,1998.7\n")
-  write_file("loans.csv", "number,borrower,out,returned\n{loans.join("")}")
-  options = "--renumberings changes.csv --loans loans.csv --on 2026-05-04"
-  result = run_on("number\nT-7a-b\n", survey, options)
+  result = run_book(book, survey)
   is_settled = records.size == 1 and other_loans <= 1 and other_return is none
   expect result.exit_code == if is_settled { 0 } else { 1 }
 
@@ -1622,7 +1661,7 @@ fn expect_returns_noticed(book: [LoanRow], is_found: Bool) {
   expect result.stdout.lines().all(each => not each.contains("1998.7a") or each.trim() == line)
   expect section(result.stdout, "RECORDS THAT DISAGREE").has("  {line}") == (records.size > 1)
 
-  spreadsheet = run_on("number\nT-7a-b\n", survey, "{options} --csv").stdout
+  spreadsheet = run_book(book, survey, "--csv").stdout
   var reader = csv.named_reader(spreadsheet, ',')
   expect reader.next()
   expect reader.get("loan") == lendings.join("; also ")
@@ -1676,14 +1715,11 @@ test "ditto marks that end one row and begin the next don't make one piece of tw
 test "a registered outfit's old number is said to lack a letter, and matches nothing"
     with scenarios {
   with_tool(() => {
-    write_file(
-      "changes.csv",
-      "old,new\n{each("45,T-45", "45a-b,T-45a-b")}\nT-45a-b,1998.1a-b\n46a,T-46a\n",
-    )
+    changes = "old,new\n{each("45,T-45", "45a-b,T-45a-b")}\nT-45a-b,1998.1a-b\n46a,T-46a\n"
     register = "number\n45a-b\n"
     survey = "tag,location\n45,Drawer 1\nT-45,Drawer 2\n46,Drawer 3\n"
-    option = "--renumberings changes.csv"
-    result = run_with_loans(register, survey, "45,Museo A,2020-01-01,,\n", option)
+    loans = loan_book("45,Museo A,2020-01-01,,\n")
+    result = run_on(register, survey, renumberings: changes, loans: loans)
     expect result.exit_code == 1
     expect result.stdout.starts_with(
       "Registered pieces: 2 (0 found, 0 on loan, 0 in doubt, 2 missing)\n"
@@ -1705,7 +1741,7 @@ test "a registered outfit's old number is said to lack a letter, and matches not
           loans row 2: on loan to Museo A since 2020-01-01
 
       """)
-    expect run_with_deaccessions(register, survey, "number,reason\n45,gift\n", option)
+    expect run_on(register, survey, renumberings: changes, deaccessions: "number,reason\n45,gift\n")
       == CommandResult {
         exit_code: 2,
         stderr: "reconcile: deaccessions.csv, row 2: number \"45\" is an outfit's number, with no part letter\n",
