@@ -1,13 +1,8 @@
-import ./register
-import ./renumberings
-import ./survey
+import ./helpers { ledger_of }
 
 // Gives each piece's status, and then why each stray is one.
 fn outcome(entries: Str, tags: Str, changes: Str = "") -> Text {
-  pieces = register.read("number\n{entries.replace(" ", "\n")}\n", 100).contents
-  finds = survey.read("location,tag\nD,{tags.replace(" ", "\nD,")}\n").contents
-  table_text = "old,new\n{changes.replace(" ", "\n")}\n"
-  ledger = draw_up(Catalog.new(pieces, renumberings.read(table_text, 100).contents), finds, [])
+  ledger = ledger_of(entries, tags, changes)
   statuses = ledger.accounts.map(each => "{each.piece.label.text()}:{each.status().name}")
   (statuses + ledger.strays.map(stray => "{stray.why.name}")).join(" ")
 }

@@ -1,3 +1,4 @@
+import ./helpers { mistakes }
 import ./sheets { Mistakes }
 
 const rows = """
@@ -12,14 +13,6 @@ const rows = """
 
 fn named(object: Str, text: Str = rows) -> List<Text> {
   read(text).contents.named_in(object).map(garment => garment.join(" "))
-}
-
-fn mistakes(text: Str) -> List<Text> {
-  _ = read("word,garment\n{text}") catch Mistakes(e) {
-    return e.list.map(each => "{each.row}: {each.message}")
-  }
-
-  []
 }
 
 test "a cell names its garments in order, without case or accents, and with repeats" {
@@ -46,7 +39,7 @@ test "only whole words count" {
 }
 
 test "a cell without letters or digits is refused" {
-  expect mistakes("?,faja\nfaja, \n,faja\n\u{301},faja\n7,7\n") == [
+  expect mistakes(() => read("word,garment\n?,faja\nfaja, \n,faja\n\u{301},faja\n7,7\n")) == [
     `2: word "?" has no letters or digits`,
     `3: garment " " has no letters or digits`,
     `4: word "" has no letters or digits`,
@@ -55,16 +48,16 @@ test "a cell without letters or digits is refused" {
 }
 
 test "a word that would have two garments is refused, beside the other mistakes" {
-  expect mistakes("falda,enagua\nFALDA,enredo\n-,faja\n")
+  expect mistakes(() => read("word,garment\nfalda,enagua\nFALDA,enredo\n-,faja\n"))
     == [`3: word "FALDA" already names "enagua" in row 2`, `4: word "-" has no letters or digits`]
-  expect mistakes("pozahuanco,enredo\nenredo,enagua\n")
+  expect mistakes(() => read("word,garment\npozahuanco,enredo\nenredo,enagua\n"))
     == [`3: word "enredo" already names "enredo" in row 2`]
-  expect mistakes("enredo,enagua\npozahuanco,enredo\n")
+  expect mistakes(() => read("word,garment\nenredo,enagua\npozahuanco,enredo\n"))
     == [`3: garment "enredo" already names "enagua" in row 2`]
 }
 
 test "a row may be repeated, however it's spelled" {
-  expect mistakes("ceñidor,faja\nCENIDOR, Faja.\nfaja,faja\n") == []
+  expect mistakes(() => read("word,garment\nceñidor,faja\nCENIDOR, Faja.\nfaja,faja\n")) == []
 }
 
 // The rest is a slow model of README.md's rules. It's told which word each spelling is.

@@ -3,6 +3,7 @@ import csv
 import time
 import server/scenarios { CommandResult, run_command, start_command, write_file }
 import ./ditto_model { looks_like_dittos }
+import ./helpers { quoted }
 
 fn with_tool(scene: fn()) { scenarios.run(main, autostart: false, scene) }
 
@@ -303,12 +304,10 @@ test "each value is under its own column of the spreadsheet" with scenarios {
   })
 }
 
-fn cell(text: Str) -> Text { "\"{text.replace("\"", "\"\"")}\"" }
-
 // Passes the words through a found piece, a missing one and an untagged one.
 fn expect_preserved(registered: Str, surveyed: Str) {
-  register = "number,community,term\n1a-b,{cell(registered)},{cell(surveyed)}\n"
-  words = "{cell(surveyed)},{cell(registered)}"
+  register = "number,community,term\n1a-b,{quoted(registered)},{quoted(surveyed)}\n"
+  words = "{quoted(surveyed)},{quoted(registered)}"
   survey = "tag,location,community,term\n1a,A,{words}\n,B,{words}\n"
 
   result = run_on(register, survey, options: "--csv")
@@ -732,14 +731,14 @@ fn description(cells: [Cell; 4], is_left_blank: Bool) -> Text {
         :unrecorded(words) => if is_left_blank { "" } else { words.text() }
       }
 
-      if is_left_blank or at >= 2 { return cell(text) }
+      if is_left_blank or at >= 2 { return quoted(text) }
       for extra in cells[at].extras {
         mark = if extra.has_semicolon { ";" } else { "," }
         item = extra.item.text()
         text = if extra.is_first { "{item}{mark}{text}" } else { "{text}{mark}{item}" }
       }
 
-      cell(text)
+      quoted(text)
     })
     .join(",")
 }
@@ -773,7 +772,7 @@ test "any way of saying not recorded gives the candidates that a place of its ow
       location = Unrecorded { way, casing, is_padded }.text()
       register = "number,fiber\n7,lana\n45a-b,lana\n"
       result =
-        run_on(register, "tag,location,fiber\n45a,{cell(location)},\n,{cell(location)},lana\n")
+        run_on(register, "tag,location,fiber\n45a,{quoted(location)},\n,{quoted(location)},lana\n")
       if ways_to_say_not_recorded[way].is_empty() {
         expect result.exit_code == 2 and result.stderr.count("location is blank") == 2
       } else {

@@ -1,14 +1,8 @@
-import ./catalog { Catalog }
-import ./register
+import ./helpers { ledger_of, renumberings_of }
 import ./sheets { Mistakes }
-import ./survey
 
 fn outfits_of(entries: Str, tags: Str, changes: Str = "") -> List<Text> {
-  pieces = register.read("number\n{entries.replace(" ", "\n")}\n", 100).contents
-  finds = survey.read("location,tag\nD,{tags.replace(" ", "\nD,")}\n").contents
-  numbering = renumberings.read("old,new\n{changes.replace(" ", "\n")}\n", 100).contents
-  ledger = accounts.draw_up(Catalog.new(pieces, numbering), finds, [])
-  gather(ledger.accounts, numbering).map(outfit => {
+  gather(ledger_of(entries, tags, changes).accounts, renumberings_of(changes)).map(outfit => {
     parts = outfit.parts.map(part => part.piece.label.text()).join(" ")
     "{outfit.name} is {if outfit.is_complete() { "complete" } else { "incomplete" }}: {parts}"
   })

@@ -1,10 +1,5 @@
 import ./garments
-import ./sheets { Mistakes }
-
-fn mistakes(text: Str) -> List<Text> {
-  _ = read(text, 100) catch Mistakes(e) { return e.list.map(each => "{each.row}: {each.message}") }
-  []
-}
+import ./helpers { mistakes }
 
 test "each piece of an entry has that entry's row and words" {
   pieces = read("number,community\n1-2,Mitla\n\n,\n3a-b, Yalálag \n", 100).contents
@@ -20,7 +15,8 @@ test "a sheet from a Spanish spreadsheet is read" {
 }
 
 test "every bad row is reported" {
-  expect mistakes("number,width_cm\n9-3,\n1,\n,4\n2,0\n3,\"1,200\"\n1-101,\n1-100,\n") == [
+  text = "number,width_cm\n9-3,\n1,\n,4\n2,0\n3,\"1,200\"\n1-101,\n1-100,\n"
+  expect mistakes(() => read(text, 100)) == [
     `2: number "9-3" runs backward`,
     "4: number is blank",
     `5: width_cm "0" isn't a size like 85 or 85.5`,
@@ -31,19 +27,21 @@ test "every bad row is reported" {
 
 test "a bad size isn't taken for one that wasn't recorded" {
   size = each("ca. 90", "0", "-5", "90?", "s/d 90", "s/n", "x", "９０")
-  expect mistakes("number,length_cm\n1,{size}\n")
+  expect mistakes(() => read("number,length_cm\n1,{size}\n", 100))
     == ["2: length_cm \"{size}\" isn't a size like 85 or 85.5"]
 }
 
 test "a file that isn't a register is refused" {
-  expect mistakes(each("", "tag,location\n")) == ["1: there's no column named number"]
-  expect mistakes(";\n\"tag\";\"location\"\n") == ["2: there's no column named number"]
-  expect mistakes("number,\"term\n") == ["1: a quote isn't closed"]
-  expect mistakes("number,term,term\n") == ["1: two columns have the same name"]
-  expect mistakes("number,Number\n") == ["1: two columns have the same name"]
-  expect mistakes("number,term\n1,a\n\n2,b,c\n")
+  expect mistakes(() => read(each("", "tag,location\n"), 100))
+    == ["1: there's no column named number"]
+  expect mistakes(() => read(";\n\"tag\";\"location\"\n", 100))
+    == ["2: there's no column named number"]
+  expect mistakes(() => read("number,\"term\n", 100)) == ["1: a quote isn't closed"]
+  expect mistakes(() => read("number,term,term\n", 100)) == ["1: two columns have the same name"]
+  expect mistakes(() => read("number,Number\n", 100)) == ["1: two columns have the same name"]
+  expect mistakes(() => read("number,term\n1,a\n\n2,b,c\n", 100))
     == ["4: a row has a different number of cells than the header"]
-  expect mistakes("number,term\n1,a\n2,\"b\n") == ["3: a quote isn't closed"]
+  expect mistakes(() => read("number,term\n1,a\n2,\"b\n", 100)) == ["3: a quote isn't closed"]
 }
 
 test "a good register isn't refused for its other headings or its blank rows" {
@@ -56,7 +54,7 @@ test "a good register isn't refused for its other headings or its blank rows" {
     ",\nnumber,term\n\"45a,c\",x\n",
     "number,term\n \n\"45a,c\",x\n,,\n",
   )
-  expect mistakes(text) == []
+  expect mistakes(() => read(text, 100)) == []
   expect read(text, 100).contents.map(piece => piece.label.text()) == ["45a", "45c"]
 }
 

@@ -1,14 +1,7 @@
-fn table_of(rows: Str) -> Renumberings {
-  read("old,new\n{rows.replace(" ", "\n")}\n", 100).contents
-}
+import ./helpers { mistakes, renumberings_of }
 
 fn label(text: Str) -> Label { numbers.read(text).expand()[0] }
-fn now(rows: Str, text: Str) -> Text { table_of(rows).current(label(text)).text() }
-
-fn mistakes(rows: Str) -> List<Text> {
-  _ = table_of(rows) catch Mistakes(e) { return e.list.map(each => "{each.row}: {each.message}") }
-  []
-}
+fn now(rows: Str, text: Str) -> Text { renumberings_of(rows).current(label(text)).text() }
 
 test "a number is followed through both changes, whatever the order of the rows" {
   rows = each("44-46,T-11-13 T-12,1998.4", "T-12,1998.4 44-46,T-11-13")
@@ -34,14 +27,18 @@ test "a row that keeps a part's number doesn't stop it from following its outfit
 }
 
 test "two numbers that became the same aren't linked to each other" {
-  changes = table_of("1,9 2,9")
+  changes = renumberings_of("1,9 2,9")
   expect changes.are_linked(label("9").number, label("1").number)
   expect not changes.are_linked(label("1").number, label("2").number)
 }
 
 test "a table that can't be followed is refused" {
-  expect mistakes("1-3,T-1-2") == [`2: new "T-1-2" covers 2 numbers, but old covers 3`]
-  expect mistakes("1-3,T-1-3 1-3,R-1-3") == ["3: 1 already became T-1 in row 2"]
-  expect mistakes("1,2 2,3 3,2") == ["2: following 1 goes round in a circle through 2"]
-  expect mistakes("1,2 2a,1a") == ["3: following 2a goes round in a circle through 2a"]
+  expect mistakes(() => renumberings_of("1-3,T-1-2"))
+    == [`2: new "T-1-2" covers 2 numbers, but old covers 3`]
+  expect mistakes(() => renumberings_of("1-3,T-1-3 1-3,R-1-3"))
+    == ["3: 1 already became T-1 in row 2"]
+  expect mistakes(() => renumberings_of("1,2 2,3 3,2"))
+    == ["2: following 1 goes round in a circle through 2"]
+  expect mistakes(() => renumberings_of("1,2 2a,1a"))
+    == ["3: following 2a goes round in a circle through 2a"]
 }

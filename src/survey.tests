@@ -1,4 +1,5 @@
 import ./ditto_model { looks_like_dittos }
+import ./helpers { quoted }
 import ./numbers { Number }
 import ./sheets { Mistakes }
 
@@ -26,8 +27,6 @@ table Layout    | start: Str | separator: Str | line_end: Str {
 
 type Line = blank | blank_cells | seen(Seen)
 data Seen { tag: Text, community: Text, term: Text }
-
-fn quoted(text: Str) -> Text { "\"{text.replace("\"", "\"\"")}\"" }
 
 test "every row is read once, in order, with its own number and words" (
   lines: List<Line>,
