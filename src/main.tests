@@ -1,14 +1,13 @@
 // These tests run the real main on a simulated machine.
 import csv
-import time
 import server/scenarios { CommandResult, run_command, start_command, write_file }
 import ./ditto_model { looks_like_dittos }
 import ./helpers { quoted }
 
-fn with_tool(scene: fn()) { scenarios.run(main, autostart: false, scene) }
+pub fn with_tool(scene: fn()) { scenarios.run(main, autostart: false, scene) }
 
 // Runs the command on these files, each given whole. `on` goes with `loans`.
-fn run_on(
+pub fn run_on(
   register: Str,
   survey: Str,
   renumberings: Str? = none,
@@ -36,7 +35,7 @@ fn run_on(
   run_command("{command} {options}".trim())
 }
 
-fn loan_book(rows: Str) -> Text { "number,borrower,out,due,returned\n{rows}" }
+pub fn loan_book(rows: Str) -> Text { "number,borrower,out,due,returned\n{rows}" }
 
 test "a collection with nothing amiss exits with 0" with scenarios {
   with_tool(() => {
@@ -142,21 +141,6 @@ test "a renumbered piece is shown under its current and its registered number" w
   })
 }
 
-test "a loan settles a piece until it's overdue or returned" with scenarios {
-  with_tool(() => {
-    for (dates, exit_code, line) in [
-      (",", 0, "1: on loan to Museo since 2026-01-05\n"),
-      ("2026-11-30,", 0, "1: on loan to Museo since 2026-01-05, due 2026-11-30\n"),
-      ("2026-11-29,", 1, "1: on loan to Museo since 2026-01-05, OVERDUE (was due 2026-11-29)\n"),
-      (",2026-11-30", 1, "1: missing\n"),
-    ] {
-      result =
-        run_on("number\n1\n", "tag,location\n", loans: loan_book("1,Museo,2026-01-05,{dates}\n"))
-      expect Int(result.exit_code) == exit_code and result.stdout.contains(line)
-    }
-  })
-}
-
 test "any one thing that needs attention gives exit code 1, and is listed" with scenarios {
   (entries, tags, loans, heading) = each([
     ("2\n", "", "", "MISSING (1)"),
@@ -175,43 +159,6 @@ test "any one thing that needs attention gives exit code 1, and is listed" with 
     result = run_on(register, survey, loans: loan_book(loans))
     expect result.exit_code == 1 and result.stdout.lines().has(heading)
     expect run_on(register, survey, loans: loan_book(loans), options: "--csv").exit_code == 1
-  })
-}
-
-test "a loan that wasn't open on the day needs no attention, whatever it names" with scenarios {
-  with_tool(() => {
-    loans = loan_book("1,M,2026-12-01,,\n9,M,2026-01-05,2026-02-01,2026-11-30\n")
-    result = run_on("number\n1\n", "tag,location\n1,A\n", loans: loans, options: each("", "--csv"))
-    expect result.exit_code == 0
-  })
-}
-
-test "a loan that's contradicted, or that names no piece, is listed" with scenarios {
-  with_tool(() => {
-    loans = "1,Museo,2026-01-05,,\n2,Taller,2026-02-06,,\n"
-    result = run_on("number\n1\n2a\n", "tag,location\n1,A\n2a,A\n", loans: loan_book(loans))
-    expect result.stdout == """
-      Registered pieces: 2 (2 found, 0 on loan, 0 in doubt, 0 missing)
-      Surveyed pieces: 2 (2 matched, 0 untagged, 0 with unmatched tags)
-      Outfits: 1 (1 complete, 0 incomplete)
-
-      RECORDS THAT DISAGREE (1)
-        1: found in A; also on loan to Museo since 2026-01-05
-          register row 2
-          survey row 2
-
-      UNMATCHED LOANS (1)
-        2 is an outfit's number, with no part letter
-          loans row 3: on loan to Taller since 2026-02-06
-
-      """
-  })
-}
-
-test "loans can't be judged without the day of the survey" with scenarios {
-  with_tool(() => {
-    result = run_command("register.csv survey.csv --loans loans.csv")
-    expect result.exit_code == 2 and result.stderr.contains("--loans needs --on")
   })
 }
 
@@ -426,20 +373,6 @@ test "a part that's in doubt isn't counted as accounted for" with scenarios {
   })
 }
 
-test "a piece that's lent twice shows both loans" with scenarios {
-  with_tool(() => {
-    result = run_on(
-      "number\n1\n",
-      "tag,location\n",
-      loans: loan_book("1,M,2026-01-05,,\n1,N,2026-01-06,,\n"),
-      options: each("", "--csv"),
-    )
-    expect result.stdout.contains(
-      "on loan to M since 2026-01-05; also on loan to N since 2026-01-06"
-    )
-  })
-}
-
 test "a second loan book or table doesn't take the place of the first" with scenarios {
   (option, first, second) = each([
     (
@@ -571,79 +504,6 @@ test "a tag with a digit after its part's letter is unmatched, and refuses nothi
       """
   })
 }
-
-test "a return that's mistyped into the future doesn't hide a lost piece" with scenarios {
-  with_tool(() => {
-    expect run_on(
-      "number,object\n7,huipil\n",
-      "tag,location\n",
-      loans: "number,borrower,out,returned\n7,Museo Comunitario,2019-03-01,2091-08-28\n",
-      on: "2024-11-30",
-    )
-      == CommandResult {
-        exit_code: 2,
-        stderr: "reconcile: loans.csv, row 2: returned \"2091-08-28\" is later than today\n",
-      }
-  })
-}
-
-test "a piece may have come back since the survey, or be due or go out in the future"
-    with scenarios {
-  with_tool(() => {
-    result = run_on(
-      "number,object\n7,huipil\n",
-      "tag,location\n",
-      loans: """
-        number,borrower,out,due,returned
-        7,Museo Comunitario,2024-03-01,2091-03-01,2024-12-15
-        7,Casa de la Cultura,2090-01-10,,
-        """,
-      on: "2024-11-30",
-    )
-    expect result.exit_code == 0 and result.stderr == ""
-    expect result.stdout == """
-      Registered pieces: 1 (0 found, 1 on loan, 0 in doubt, 0 missing)
-      Surveyed pieces: 0 (0 matched, 0 untagged, 0 with unmatched tags)
-      Outfits: 0 (0 complete, 0 incomplete)
-
-      ON LOAN (1)
-        7: on loan to Museo Comunitario since 2024-03-01, due 2091-03-01
-          register row 2: huipil
-
-      """
-  })
-}
-
-type DaysAhead = Int where -2 <= it <= 2
-
-test "the clock refuses a return after today, and decides nothing else" (
-  lent: DaysAhead,
-  due: DaysAhead,
-  surveyed: DaysAhead,
-  back: DaysAhead?,
-) with scenarios {
-  with_tool(() => {
-    // It's the first or the last minute of a day.
-    midnight = time.date(Clock.now() + 24h).start_of_day()
-    scenarios.move_clock(midnight + each(30s, 24h - 30s) - Clock.now())
-
-    out = min(lent, min(due, back else due))
-    dates = [some(out), due, back].map(days => if days is some(n) {
-      "{date_after(midnight, n)}"
-    } else {
-      ""
-    })
-
-    loans = loan_book("7,M,{dates.join(",")}\n")
-    on = "{date_after(midnight, surveyed)}"
-    result = run_on("number\n7\n", "tag,location\n", loans: loans, on: on)
-
-    is_settled = out <= surveyed and surveyed <= due and surveyed < (back else 9)
-    expect result.exit_code == if (back else 0) > 0 { 2 } else if is_settled { 0 } else { 1 }
-  })
-}
-
-fn date_after(start: Moment, days: Int) -> time.Date { time.date(start + 24h * days) }
 
 test "s/d isn't taken for a fiber or a technique, and is printed as written" with scenarios {
   with_tool(() => {
@@ -784,7 +644,7 @@ test "any way of saying not recorded gives the candidates that a place of its ow
 }
 
 // The lines under one of the report's headings.
-fn section(report: Str, title: Str) -> List<Text> {
+pub fn section(report: Str, title: Str) -> List<Text> {
   block = report.split_text("\n\n").first_where(each => each.starts_with(title)) else return []
   block.lines()[1..].map(line => "{line}")
 }
@@ -1522,171 +1382,7 @@ test "an empty table of deaccessions only adds its count to the report" (
   })
 }
 
-test "a loan that nobody closed doesn't hide a piece that came back and was lost" with scenarios {
-  with_tool(() => {
-    loans = """
-      7,Museo A,1990-01-01,,
-      7,Museo B,2005-01-01,,2006-01-01
-      8,Museo A,1990-01-01,,2005-01-01
-      8,Museo B,2005-01-01,,
-      9,Museo A,2026-01-05,,2026-12-01
-      9,Museo B,2026-12-02,,2026-12-20
-      99,Museo B,2005-01-01,,2006-01-01
-      """
-    result = run_on("number\n7-9\n", "tag,location\n", loans: loan_book(loans))
-    expect result.exit_code == 1
-    expect result.stdout == """
-      Registered pieces: 3 (0 found, 3 on loan, 0 in doubt, 0 missing)
-      Surveyed pieces: 0 (0 matched, 0 untagged, 0 with unmatched tags)
-      Outfits: 0 (0 complete, 0 incomplete)
-
-      RECORDS THAT DISAGREE (1)
-        7: on loan to Museo A since 1990-01-01; also returned 2006-01-01 (loans row 3)
-          register row 2
-
-      ON LOAN (3)
-        7: on loan to Museo A since 1990-01-01; also returned 2006-01-01 (loans row 3)
-          register row 2
-        8: on loan to Museo B since 2005-01-01
-          register row 2
-        9: on loan to Museo A since 2026-01-05
-          register row 2
-
-      """
-  })
-}
-
-test "the latest return under any number is given, after the loans and before a deaccession"
-    with scenarios {
-  with_tool(() => {
-    loans = """
-      45b,Museo A,1990-01-01,,1991-01-01
-      T-45a-b,Museo B,2026-01-05,,2026-11-30
-      45b,Museo A,1990-01-01,,
-      T-45b,Museo B,2026-01-05,,2026-11-30
-      """
-    result = run_on(
-      "number\n45a-b\n",
-      "tag,location\n45a,Drawer 1\n",
-      renumberings: "old,new\n45,T-45\n",
-      loans: loan_book(loans),
-      deaccessions: "number,reason\n45b,gift\n",
-    )
-    line = "T-45b (registered as 45b): on loan to Museo A since 1990-01-01; "
-      + "also returned 2026-11-30 (loans row 3); also deaccessioned (gift)"
-    expect result.exit_code == 1
-    expect result.stdout == """
-      Registered pieces: 2 (1 found, 1 on loan, 0 in doubt, 0 missing, 0 deaccessioned)
-      Surveyed pieces: 1 (1 matched, 0 untagged, 0 with unmatched tags)
-      Outfits: 1 (1 complete, 0 incomplete)
-
-      RECORDS THAT DISAGREE (1)
-        {line}
-          register row 2
-
-      ON LOAN (1)
-        {line}
-          register row 2
-
-      """
-  })
-}
-
-// The first three are the numbers that one piece has had. It's registered as T-7a.
-table Lent   | cell: Str | is_the_piece: Bool {
-  earlier    | "7a"      | true
-  with_other | "T-7a-b"  | true
-  later      | "1998.7a" | true
-  other      | "T-7b"    | false
-}
-
-// The survey is on the 4th.
-type DayOfMay = Int where 1 <= it <= 5
-data LoanRow { lent: Lent, out: DayOfMay, back: DayOfMay? } where out <= (back else out)
-
-fn LoanRow.is_open(self) -> Bool { @out <= 4 and (@back else 5) > 4 }
-
-// Gives the day and the row of the return that the report should give for a piece.
-fn return_since_lent(book: [LoanRow], is_about: fn(Lent) -> Bool) -> (Int, Int)? {
-  for day in reverse 1..5 {
-    if not book.any(row => is_about(row.lent) and row.is_open() and row.out < day) { continue }
-    for at, row in book {
-      if is_about(row.lent) and row.back == day { return (day, at + 2) }
-    }
-  }
-
-  none
-}
-
-fn run_book(book: [LoanRow], survey: Str, options: Str = "") -> CommandResult {
-  rows = book.map(row => {
-    returned = if row.back is some(day) { "2026-05-0{day}" } else { "" }
-    "{row.lent.cell},M,2026-05-0{row.out},{returned}\n"
-  })
-
-  run_on(
-    "number\nT-7a-b\n",
-    survey,
-    renumberings: "old,new\n7,T-7\nT-7,1998.7\n",
-    loans: "number,borrower,out,returned\n{rows.join("")}",
-    on: "2026-05-04",
-    options: options,
-  )
-}
-
-fn expect_returns_noticed(book: [LoanRow], is_found: Bool) {
-  // The other part is found unless it's lent, so that it seldom decides the exit code.
-  other_loans = book.count(row => row.lent is :with_other | :other and row.is_open())
-  other_return = return_since_lent(book, lent => lent is :with_other | :other)
-  survey = "tag,location\n{if is_found { "7a,A" } else { "" }}\n"
-    + if other_loans == 0 { "7b,A\n" } else { "" }
-
-  lendings = book
-    .filter(row => row.lent.is_the_piece and row.is_open())
-    .map(row => "on loan to M since 2026-05-0{row.out}")
-  var records = List<Text>()
-  if is_found { records.push("found in A") }
-  records += lendings
-  if return_since_lent(book, lent => lent.is_the_piece) is some((day, row)) {
-    records.push("returned 2026-05-0{day} (loans row {row})")
-  }
-
-  result = run_book(book, survey)
-  is_settled = records.size == 1 and other_loans <= 1 and other_return is none
-  expect result.exit_code == if is_settled { 0 } else { 1 }
-
-  status = if records.is_empty() { "missing" } else { records.join("; also ") }
-  line = "1998.7a (registered as T-7a): {status}"
-  expect result.stdout.lines().all(each => not each.contains("1998.7a") or each.trim() == line)
-  expect section(result.stdout, "RECORDS THAT DISAGREE").has("  {line}") == (records.size > 1)
-
-  spreadsheet = run_book(book, survey, "--csv").stdout
-  var reader = csv.named_reader(spreadsheet, ',')
-  expect reader.next()
-  expect reader.get("loan") == lendings.join("; also ")
-  expect reader.get("note") == if records.size > 1 { "records disagree" } else { "" }
-}
-
-test "any loan book is judged by its returns as well as its open loans" (
-  book: List<LoanRow>,
-  is_found: Bool,
-) with scenarios {
-  with_tool(() => expect_returns_noticed(book, is_found))
-}
-
-test "a return counts from the day after an open loan went out to the day of the survey"
-    with scenarios {
-  open = LoanRow { lent: :earlier, out: 2, back: each(none, 5) }
-  lent = each(Lent.all)
-  with_tool(() => {
-    for back in 1..=5 {
-      expect_returns_noticed([open, LoanRow { lent, out: 1, back }], false)
-      expect_returns_noticed([LoanRow { lent, out: back, back }, open], false)
-    }
-  })
-}
-
-fn expect_ditto_refused(result: CommandResult, file_and_row: Str) {
+pub fn expect_ditto_refused(result: CommandResult, file_and_row: Str) {
   expect result.exit_code == 2 and result.stdout == ""
   expect result.stderr.starts_with("reconcile: {file_and_row}: ditto marks")
 }
