@@ -35,6 +35,42 @@ test "three candidates are shown unless more are asked for, each with its reason
   })
 }
 
+test "a tie goes to the nearer size, and a size that's over a tenth out differs" {
+  with_tool(() => {
+    result = run_on(
+      "number,fiber,length_cm,width_cm\n6,lana,89.99,50\n7,lana y seda,95,\n8,lana,45,90\n9,lana,98,50\n",
+      "tag,location,fiber,length_cm,width_cm\n,Box 9,lana,100,50\n",
+    )
+    expect result.exit_code == 1 and result.stderr == ""
+    expect result.stdout == """
+      Registered pieces: 4 (0 found, 0 on loan, 0 in doubt, 4 missing)
+      Surveyed pieces: 1 (0 matched, 1 untagged, 0 with unmatched tags)
+      Outfits: 0 (0 complete, 0 incomplete)
+
+      MISSING (4)
+        6: missing
+          register row 2: lana | 89.99 x 50 cm
+        7: missing
+          register row 3: lana y seda | 95 x ? cm
+        8: missing
+          register row 4: lana | 45 x 90 cm
+        9: missing
+          register row 5: lana | 98 x 50 cm
+
+      UNTAGGED PIECES (1)
+        Box 9: no tag
+          survey row 2: lana | 100 x 50 cm
+          suggestion only: 9? fiber agrees, technique not recorded, size agrees
+            register row 5: lana | 98 x 50 cm
+          suggestion only: 8? fiber agrees, technique not recorded, size agrees
+            register row 4: lana | 45 x 90 cm
+          suggestion only: 7? fiber partly agrees, technique not recorded, size partly agrees
+            register row 3: lana y seda | 95 x ? cm
+
+      """
+  })
+}
+
 test "a part that lies beside its outfit comes before a piece that happens to fit" {
   with_tool(() => {
     result = run_on(

@@ -24,6 +24,29 @@ test "a loan settles a piece until it's overdue or returned" {
   })
 }
 
+test "a loan is marked as overdue from the day after it's due" {
+  with_tool(() => {
+    result = run_on(
+      "number\n7-8\n",
+      "tag,location\n",
+      loans: loan_book("7,Museo A,2026-01-05,2026-11-30,\n8,Museo B,2026-01-05,2026-11-29,\n"),
+    )
+    expect result.exit_code == 1 and result.stderr == ""
+    expect result.stdout == """
+      Registered pieces: 2 (0 found, 2 on loan, 0 in doubt, 0 missing)
+      Surveyed pieces: 0 (0 matched, 0 untagged, 0 with unmatched tags)
+      Outfits: 0 (0 complete, 0 incomplete)
+
+      ON LOAN (2)
+        7: on loan to Museo A since 2026-01-05, due 2026-11-30
+          register row 2
+        8: on loan to Museo B since 2026-01-05, OVERDUE (was due 2026-11-29)
+          register row 2
+
+      """
+  })
+}
+
 test "a loan that wasn't open on the day needs no attention, whatever it names" {
   with_tool(() => {
     loans = loan_book("1,M,2026-12-01,,\n9,M,2026-01-05,2026-02-01,2026-11-30\n")

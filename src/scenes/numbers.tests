@@ -21,6 +21,46 @@ test "a renumbered piece is shown under its current and its registered number" {
   })
 }
 
+test "two entries that were given one new number are in doubt, whatever the tag says" {
+  with_tool(() => {
+    result = run_on(
+      "number,fiber\n7,lana\n8,seda\n",
+      "tag,location,fiber\n7,Drawer 1,lana\n",
+      renumberings: "old,new\n7,T-9\n8,T-9\n",
+    )
+    expect result.exit_code == 1 and result.stderr == ""
+    expect result.stdout == """
+      Registered pieces: 2 (0 found, 0 on loan, 2 in doubt, 0 missing)
+      Surveyed pieces: 1 (0 matched, 0 untagged, 1 with unmatched tags)
+      Outfits: 0 (0 complete, 0 incomplete)
+
+      IN DOUBT: ENTRIES THAT SHARE A NUMBER (2)
+        T-9 (registered as 7): in doubt
+          register row 2: lana
+        T-9 (registered as 8): in doubt
+          register row 3: seda
+
+      UNMATCHED TAGS (1)
+        Drawer 1: tag "7" leads to a number that several entries share
+          survey row 2: lana
+          suggestion only: T-9 (registered as 7)? fiber agrees, technique not recorded, size not recorded
+            register row 2: lana
+
+      """
+  })
+}
+
+test "a number that's changed back to what it was is refused as a circle" {
+  with_tool(() => {
+    result =
+      run_on("number\n7\n", "tag,location\n7,Drawer 1\n", renumberings: "old,new\n7,T-7\nT-7,7\n")
+    expect result == CommandResult {
+      exit_code: 2,
+      stderr: "reconcile: renumberings.csv, row 2: following 7 goes round in a circle through 7\n",
+    }
+  })
+}
+
 test "a registered outfit's old number is said to lack a letter, and matches nothing" {
   with_tool(() => {
     changes = "old,new\n{each("45,T-45", "45a-b,T-45a-b")}\nT-45a-b,1998.1a-b\n46a,T-46a\n"
@@ -54,6 +94,28 @@ test "a registered outfit's old number is said to lack a letter, and matches not
         exit_code: 2,
         stderr: "reconcile: deaccessions.csv, row 2: number \"45\" is an outfit's number, with no part letter\n",
       }
+  })
+}
+
+test "a number that became an outfit's needs a letter, though its own parts went elsewhere" {
+  with_tool(() => {
+    result = run_on(
+      "number\n45a-b\n",
+      "tag,location\n45a,Drawer 1\n45b,Drawer 1\n9,Drawer 2\n",
+      renumberings: "old,new\n9,45\n9a-b,70-71\n",
+    )
+    expect result.exit_code == 1 and result.stderr == ""
+    expect result.stdout == """
+      Registered pieces: 2 (2 found, 0 on loan, 0 in doubt, 0 missing)
+      Surveyed pieces: 3 (2 matched, 0 untagged, 1 with unmatched tags)
+      Outfits: 1 (1 complete, 0 incomplete)
+
+      UNMATCHED TAGS (1)
+        Drawer 2: tag "9" is an outfit's number, with no part letter
+          survey row 4
+          no candidates
+
+      """
   })
 }
 

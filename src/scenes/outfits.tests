@@ -35,6 +35,41 @@ test "a part that's in doubt isn't counted as accounted for" {
   })
 }
 
+test "two outfits are judged as one if a part has moved between them" {
+  with_tool(() => {
+    result = run_on(
+      "number\n45a-b\n46a-b\n",
+      "tag,location\n45a,Drawer 1\n46a,Drawer 2\n46b,Drawer 2\n",
+      renumberings: "old,new\n45b,46c\n",
+    )
+    expect result.exit_code == 1 and result.stderr == ""
+    expect result.stdout == """
+      Registered pieces: 4 (3 found, 0 on loan, 0 in doubt, 1 missing)
+      Surveyed pieces: 3 (3 matched, 0 untagged, 0 with unmatched tags)
+      Outfits: 1 (0 complete, 1 incomplete)
+
+      INCOMPLETE OUTFITS (1)
+        45: 3 of 4 parts accounted for
+          45a: found in Drawer 1
+            register row 2
+            survey row 2
+          46c (registered as 45b): missing
+            register row 2
+          46a: found in Drawer 2
+            register row 3
+            survey row 3
+          46b: found in Drawer 2
+            register row 3
+            survey row 4
+
+      MISSING (1)
+        46c (registered as 45b): missing
+          register row 2
+
+      """
+  })
+}
+
 test "an incomplete outfit says where to look for each part that's a shown candidate" {
   with_tool(() => {
     result = run_on(
