@@ -2,7 +2,7 @@
 import ./catalog { Catalog, Lookup, Unmatched, has_rival }
 import ./deaccessions { Deaccession, all_name_pieces }
 import ./garments { are_different }
-import ./loans { OpenLoan, Return, is_late }
+import ./loans { LoanBook, OpenLoan, Return, is_late }
 import ./numbers { Label }
 import ./register { Piece }
 import ./survey { Find }
@@ -145,9 +145,8 @@ pub spec fn reason_of(catalog: Catalog, deaccessions: [Deaccession], at: Int) ->
 pub fn draw_up(
   catalog: Catalog,
   finds: [Find],
-  loans: [OpenLoan],
-  all_returns: [Return] = [],
-  deaccessions: [Deaccession] = [],
+  book: LoanBook,
+  deaccessions: [Deaccession],
 ) -> Ledger {
   proved require all_name_pieces(catalog, deaccessions)
 
@@ -159,15 +158,15 @@ pub fn draw_up(
       and account.current == catalog.currents[at]
       and account.is_number_shared == has_rival(catalog.currents, at)
       and account.finds == finds_of(catalog, finds, at)
-      and account.loans == loans_of(catalog, loans, at)
-      and account.returns == returns_of(catalog, all_returns, at)
+      and account.loans == loans_of(catalog, book.open_loans, at)
+      and account.returns == returns_of(catalog, book.returns, at)
       and account.deaccession == reason_of(catalog, deaccessions, at)
   }
 
   // Every other find or loan is a stray.
   claim result.strays.map(stray => stray.find) == finds.filter(find => is_stray(catalog, find))
   claim result.stray_loans.map(stray => stray.open)
-    == loans.filter(open => is_stray_loan(catalog, open))
+    == book.open_loans.filter(open => is_stray_loan(catalog, open))
 
   // No untagged piece is given a number, and no one piece of cloth is counted for two.
   claim every account in result.accounts {
@@ -206,13 +205,13 @@ pub fn draw_up(
   }
 
   var stray_loans = List<StrayLoan>()
-  for done, open in loans {
+  for done, open in book.open_loans {
     invariant every at, account in accounts {
-      account.loans == loans_of(catalog, loans[..done], at)
+      account.loans == loans_of(catalog, book.open_loans[..done], at)
     }
 
     invariant stray_loans.map(stray => stray.open)
-      == loans[..done].filter(each => is_stray_loan(catalog, each))
+      == book.open_loans[..done].filter(each => is_stray_loan(catalog, each))
 
     match catalog.look_up(open.loan.label) {
       :piece(at) => accounts[at].loans.push(open)
@@ -220,9 +219,9 @@ pub fn draw_up(
     }
   }
 
-  for done, back in all_returns {
+  for done, back in book.returns {
     invariant every at, account in accounts {
-      account.returns == returns_of(catalog, all_returns[..done], at)
+      account.returns == returns_of(catalog, book.returns[..done], at)
     }
 
     if catalog.piece_named(back.label) is some(at) { accounts[at].returns.push(back) }
@@ -247,8 +246,7 @@ pub proof fn only_numbers_and_tags_count(
   finds: [Find],
   other_catalog: Catalog,
   other_finds: [Find],
-  loans: [OpenLoan],
-  all_returns: [Return],
+  book: LoanBook,
   deaccessions: [Deaccession],
 ) {
   require identical(catalog.renumberings, other_catalog.renumberings)
@@ -257,9 +255,9 @@ pub proof fn only_numbers_and_tags_count(
   require every at, find in finds { find.tag == other_finds[at].tag }
   require all_name_pieces(catalog, deaccessions)
 
-  claim every at, account in draw_up(catalog, finds, loans, all_returns, deaccessions).accounts {
+  claim every at, account in draw_up(catalog, finds, book, deaccessions).accounts {
     account.status()
-      == draw_up(other_catalog, other_finds, loans, all_returns, deaccessions).accounts[at].status()
+      == draw_up(other_catalog, other_finds, book, deaccessions).accounts[at].status()
   }
 
   claim every at, find in finds {

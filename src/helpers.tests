@@ -1,6 +1,7 @@
 // Helpers that several modules' tests share. Those that run the whole command are in main.tests.
 import ./accounts { Ledger }
 import ./catalog { Catalog }
+import ./loans { LoanBook }
 import ./register
 import ./renumberings { Renumberings }
 import ./sheets { Mistakes }
@@ -27,5 +28,5 @@ pub fn catalog_of(entries: Str, changes: Str) -> Catalog {
 
 pub fn ledger_of(entries: Str, tags: Str, changes: Str) -> Ledger {
   finds = survey.read("location,tag\nD,{tags.replace(" ", "\nD,")}\n").contents
-  accounts.draw_up(catalog_of(entries, changes), finds, [])
+  accounts.draw_up(catalog_of(entries, changes), finds, LoanBook.empty(), [])
 }

@@ -1,6 +1,7 @@
 // The loan book, and which of its loans were open, or had ended, on the day of the survey.
 import time { Date }
 import unicode
+import ./catalog { Catalog }
 import ./numbers { Label }
 import ./sheets { Columns, Row, Sheet }
 
@@ -14,6 +15,24 @@ pub type OpenLoan { pub readonly loan: Loan, pub readonly day: Date }
 
 // One piece's coming back from a loan.
 pub data Return { row: Size, label: Label, day: Date }
+
+// The loan book as it stood on one day: the loans that were open, and the returns up to then.
+pub type LoanBook { pub readonly open_loans: List<OpenLoan>, pub readonly returns: List<Return> }
+
+// By that day, some piece had come back after one of its open loans went out. That loan may never
+// have been closed, and so could hide a lost piece. This is about the rows as they were read, so
+// that a claim which uses it checks `LoanBook` too.
+pub spec fn has_return_while_lent(catalog: Catalog, loans: [Loan], day: Date) -> Bool {
+  any open in loans {
+    any closed in loans {
+      not (open.returned is some(end) and end <= day)
+        and (closed.returned is some(back) and open.out < back <= day)
+        and any at in 0..catalog.pieces.size {
+          catalog.stands_for(open.label.number, at) and catalog.stands_for(closed.label.number, at)
+        }
+    }
+  }
+}
 
 // A piece may be kept until the end of the day that it's due.
 pub spec fn is_late(open: OpenLoan) -> Bool { open.day > (open.loan.due else open.day) }
@@ -41,33 +60,35 @@ pub fn Loan.open_on(self, day: Date) -> OpenLoan? {
   OpenLoan { loan: self, day }
 }
 
-pub fn all_open_on(book: [Loan], day: Date) -> List<OpenLoan> {
-  claim result.map(open => open.loan)
-    == book.filter(loan => loan.out <= day and not (loan.returned is some(back) and back <= day))
-  claim every open in result { open.day == day }
-
-  book.filter_map(loan => loan.open_on(day))
-}
-
 fn Loan.return_by(self, day: Date) -> Return? {
   back = try @returned
   if back <= day { Return { row: @row, label: @label, day: back } } else { none }
 }
 
-pub fn all_returns_by(book: [Loan], day: Date) -> List<Return> {
-  claim every loan in book {
+pub fn LoanBook.empty() -> LoanBook { LoanBook { open_loans: [], returns: [] } }
+
+pub fn LoanBook.as_of(day: Date, loans: [Loan]) -> LoanBook {
+  claim result.open_loans.map(open => open.loan)
+    == loans.filter(loan => loan.out <= day and not (loan.returned is some(back) and back <= day))
+  claim every open in result.open_loans { open.day == day }
+
+  // It has every return up to that day, and no other.
+  claim every loan in loans {
     if loan.returned is some(back) and back <= day {
-      result.has(Return { row: loan.row, label: loan.label, day: back })
+      result.returns.has(Return { row: loan.row, label: loan.label, day: back })
     }
   }
 
-  claim every back in result {
-    back.day <= day and any loan in book {
+  claim every back in result.returns {
+    back.day <= day and any loan in loans {
       loan.row == back.row and loan.label == back.label and loan.returned == back.day
     }
   }
 
-  book.filter_map(loan => loan.return_by(day))
+  LoanBook {
+    open_loans: loans.filter_map(loan => loan.open_on(day)),
+    returns: loans.filter_map(loan => loan.return_by(day)),
+  }
 }
 
 pub fn read(text: Str, longest_range: Int, today: Date) -> Sheet<List<Loan>> {

@@ -6,7 +6,7 @@ import ./catalog { Catalog }
 import ./deaccessions { Deaccession, all_name_pieces }
 import ./export
 import ./garments { Glossary }
-import ./loans { Loan, OpenLoan, Return }
+import ./loans { LoanBook, has_return_while_lent }
 import ./page
 import ./reconciliation { Reconciliation }
 import ./register { Piece }
@@ -94,18 +94,6 @@ fn main() -> u8 {
   if reconciled.ledger.is_settled() { all_settled } else { needs_attention }
 }
 
-spec fn has_return_while_lent(catalog: Catalog, book: [Loan], day: Date) -> Bool {
-  any open in book {
-    any closed in book {
-      not (open.returned is some(end) and end <= day)
-        and (closed.returned is some(back) and open.out < back <= day)
-        and any at in 0..catalog.pieces.size {
-          catalog.stands_for(open.label.number, at) and catalog.stands_for(closed.label.number, at)
-        }
-    }
-  }
-}
-
 // Every file is read before giving up, so that one run shows the mistakes in all of them.
 fn reconcile(options: Options) -> Reconciliation? {
   // Nothing is reconciled from a part of the records.
@@ -139,9 +127,9 @@ fn reconcile(options: Options) -> Reconciliation? {
   claim if result is some(reconciled)
       and reconciled.ledger.is_settled()
       and options.on is some(day) {
-    every loans.read(_, _, _) returned book {
+    every loans.read(_, _, _) returned sheet {
       every catalog_of(_, _) returned built {
-        built is some(catalog) and not has_return_while_lent(catalog, book.contents, day)
+        built is some(catalog) and not has_return_while_lent(catalog, sheet.contents, day)
       }
     }
   }
@@ -154,17 +142,10 @@ fn reconcile(options: Options) -> Reconciliation? {
   lending = load_loans(options)
   listed = load_deaccessions(options, catalog)
   if glossary is none { return none }
-  (open_loans, all_returns) = try lending
-  made = Reconciliation.new(
-    try catalog,
-    try finds,
-    open_loans,
-    all_returns,
-    try listed,
-    options.suggestions,
-  )
+  book = try lending
+  made = Reconciliation.new(try catalog, try finds, book, try listed, options.suggestions)
   prove every account in made.ledger.accounts {
-    every open in account.loans { open_loans.has(open) }
+    every open in account.loans { book.open_loans.has(open) }
   }
 
   made
@@ -184,28 +165,25 @@ fn load_renumberings(options: Options) -> Renumberings? {
   load(file, text => renumberings.read(text, options.longest_range))
 }
 
-fn load_loans(options: Options) -> (List<OpenLoan>, List<Return>)? {
-  claim if result is some((lent, _)) {
-    every open in lent {
+fn load_loans(options: Options) -> LoanBook? {
+  claim if result is some(book) {
+    every open in book.open_loans {
       if open.loan.returned is some(back) {
         any Clock.now() returned now { back <= time.date(now) }
       }
     }
   }
 
-  // Both lists come from the whole book, as it stood on the day of the survey.
-  claim if result is some((lent, all_returns)) and options.on is some(on) {
-    every loans.read(_, _, _) returned sheet {
-      lent == loans.all_open_on(sheet.contents, on)
-        and all_returns == loans.all_returns_by(sheet.contents, on)
-    }
+  // It's the whole book, as it stood on the day of the survey.
+  claim if result is some(book) and options.on is some(on) {
+    every loans.read(_, _, _) returned sheet { book == LoanBook.as_of(on, sheet.contents) }
   }
 
-  file = options.loans else return (List<OpenLoan>(), List<Return>())
+  file = options.loans else return LoanBook.empty()
   day = options.on else panic("Options has a day whenever it has loans")
   today = time.date(Clock.now())
-  book = try load(file, text => loans.read(text, options.longest_range, today))
-  (loans.all_open_on(book, day), loans.all_returns_by(book, day))
+  all_loans = try load(file, text => loans.read(text, options.longest_range, today))
+  LoanBook.as_of(day, all_loans)
 }
 
 fn load_deaccessions(options: Options, catalog: Catalog?) -> List<Deaccession>? {

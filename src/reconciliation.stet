@@ -2,7 +2,7 @@
 import ./accounts { Ledger }
 import ./catalog { Catalog }
 import ./deaccessions { Deaccession, all_name_pieces }
-import ./loans { OpenLoan, Return, is_late }
+import ./loans { LoanBook, is_late }
 import ./neighbors
 import ./outfits { Outfit }
 import ./suggestions { Lead }
@@ -13,8 +13,7 @@ pub data Reconciliation { ledger: Ledger, outfits: List<Outfit>, leads: List<Lea
 pub fn Reconciliation.new(
   catalog: Catalog,
   finds: [Find],
-  loans: [OpenLoan],
-  all_returns: [Return],
+  book: LoanBook,
   deaccessions: [Deaccession],
   most_suggestions: Size,
 ) -> Reconciliation {
@@ -29,7 +28,7 @@ pub fn Reconciliation.new(
           if piece.label.number.base == part.piece.label.number.base
               or outfits.belong_together(catalog.renumberings, part.piece, piece) {
             accounts.finds_of(catalog, finds, at).size > 0
-              or accounts.loans_of(catalog, loans, at).size > 0
+              or accounts.loans_of(catalog, book.open_loans, at).size > 0
           }
         }
       }
@@ -43,12 +42,12 @@ pub fn Reconciliation.new(
     == ((every at in 0..catalog.pieces.size {
       accounts.place_count(
         accounts.finds_of(catalog, finds, at),
-        accounts.loans_of(catalog, loans, at),
+        accounts.loans_of(catalog, book.open_loans, at),
         accounts.reason_of(catalog, deaccessions, at),
       ) == 1
         and not accounts.came_back_while_lent(
-          accounts.loans_of(catalog, loans, at),
-          accounts.returns_of(catalog, all_returns, at),
+          accounts.loans_of(catalog, book.open_loans, at),
+          accounts.returns_of(catalog, book.returns, at),
         )
         and not accounts.is_on_another_garment(
           catalog.pieces[at],
@@ -56,7 +55,7 @@ pub fn Reconciliation.new(
         )
     })
       and (every find in finds { not accounts.is_stray(catalog, find) })
-      and every open in loans {
+      and every open in book.open_loans {
         not accounts.is_stray_loan(catalog, open) and not is_late(open)
       })
 
@@ -69,28 +68,14 @@ pub fn Reconciliation.new(
     }
   }
 
-  // If all is settled, no piece has come back since one of its open loans went out.
-  claim if result.ledger.is_settled() {
-    every open in loans {
-      every back in all_returns {
-        every at in 0..catalog.pieces.size {
-          if catalog.stands_for(open.loan.label.number, at)
-              and catalog.stands_for(back.label.number, at) {
-            back.day <= open.loan.out
-          }
-        }
-      }
-    }
-  }
-
   // Every piece has its own finds, loans, returns and deaccession, and no outfit is left out.
   claim result.ledger.accounts.size == catalog.pieces.size
   claim every at, account in result.ledger.accounts {
     account.piece == catalog.pieces[at]
       and account.current == catalog.currents[at]
       and account.finds == accounts.finds_of(catalog, finds, at)
-      and account.loans == accounts.loans_of(catalog, loans, at)
-      and account.returns == accounts.returns_of(catalog, all_returns, at)
+      and account.loans == accounts.loans_of(catalog, book.open_loans, at)
+      and account.returns == accounts.returns_of(catalog, book.returns, at)
       and account.deaccession == accounts.reason_of(catalog, deaccessions, at)
   }
 
@@ -118,7 +103,7 @@ pub fn Reconciliation.new(
     }
   }
 
-  ledger = accounts.draw_up(catalog, finds, loans, all_returns, deaccessions)
+  ledger = accounts.draw_up(catalog, finds, book, deaccessions)
   gathered = outfits.gather(ledger.accounts, catalog.renumberings)
   leads = suggestions.for_strays(ledger, gathered, most_suggestions)
   prove every lead in leads {

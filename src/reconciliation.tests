@@ -242,12 +242,11 @@ fn expect_agreement(records: [Record]) {
   day = Date.of(2026, 1, survey_day) else panic("that's a date")
   today = Date.of(2026, 1, 3) else panic("that's a date")
   catalog = Catalog.new(register.read(world.register_file, 9).contents, numbering)
-  book = loans.read(world.loans_file, 9, today).contents
+  book = LoanBook.as_of(day, loans.read(world.loans_file, 9, today).contents)
   result = Reconciliation.new(
     catalog,
     survey.read(world.survey_file).contents,
-    loans.all_open_on(book, day),
-    loans.all_returns_by(book, day),
+    book,
     world.mended_deaccessions(catalog),
     1000,
   )

@@ -2,7 +2,7 @@ import time { Date }
 import ./catalog { Catalog }
 import ./deaccessions
 import ./garments
-import ./loans
+import ./loans { LoanBook }
 import ./outfits
 import ./register
 import ./renumberings { Renumberings }
@@ -22,7 +22,7 @@ const entries = """
 fn suggested(rows: Str, most: Size) -> List<Text> {
   catalog = Catalog.new(register.read(entries, 100).contents, Renumberings.empty())
   finds = survey.read("tag,location,fiber,technique,length_cm,width_cm\n8,A,,,,\n{rows}").contents
-  for_strays(accounts.draw_up(catalog, finds, []), [], most).map(lead => {
+  for_strays(accounts.draw_up(catalog, finds, LoanBook.empty(), []), [], most).map(lead => {
     "{lead.candidates.map(each => each.account.current.text()).join(" ")} +{lead.left_out}"
   })
 }
@@ -211,8 +211,8 @@ fn expect_agreement(pieces: [Registered], strays: [Cloth], most: Size) {
   ledger = accounts.draw_up(
     catalog,
     survey.read(survey_file, glossary).contents,
-    loans.all_open_on(loans.read(loans_file, 1, day).contents, day),
-    deaccessions: deaccessions.read(deaccessions_file, 1, catalog).contents,
+    LoanBook.as_of(day, loans.read(loans_file, 1, day).contents),
+    deaccessions.read(deaccessions_file, 1, catalog).contents,
   )
 
   leads = for_strays(ledger, outfits.gather(ledger.accounts, Renumberings.empty()), most)
