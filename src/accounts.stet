@@ -185,6 +185,18 @@ pub fn draw_up(
     is_number_shared: catalog.is_shared(at),
   })
 
+  strays = enter_finds(edit accounts, catalog, finds)
+  stray_loans = enter_loans(edit accounts, catalog, book.open_loans)
+  enter_returns(edit accounts, catalog, book.returns)
+  enter_deaccessions(edit accounts, catalog, deaccessions)
+  Ledger { accounts, strays, stray_loans }
+}
+
+// Gives back the finds that belong in no account.
+fn enter_finds(edit accounts: [Account], catalog: Catalog, finds: [Find]) -> List<Stray> {
+  proved require accounts.size == catalog.pieces.size
+  proved require every account in accounts { account.finds.is_empty() }
+
   var strays = List<Stray>()
   for done, find in finds {
     invariant every at, account in accounts {
@@ -204,28 +216,63 @@ pub fn draw_up(
     }
   }
 
-  var stray_loans = List<StrayLoan>()
-  for done, open in book.open_loans {
+  strays
+}
+
+// Only the tag is looked at. However well a piece fits a description, that confirms nothing.
+fn identify(catalog: Catalog, find: Find) -> Lookup {
+  claim every at in 0..catalog.pieces.size {
+    (result is :piece(named) and named == at) == is_tagged_as(catalog, find, at)
+  }
+
+  claim (result is :unmatched(_)) == is_stray(catalog, find)
+  claim if result is :piece(at) { at < catalog.pieces.size and not find.is_untagged() }
+
+  label = find.label() else return :unmatched(:not_one_number)
+  catalog.look_up(label)
+}
+
+// Gives back the loans that belong in no account.
+fn enter_loans(edit accounts: [Account], catalog: Catalog, loans: [OpenLoan]) -> List<StrayLoan> {
+  proved require accounts.size == catalog.pieces.size
+  proved require every account in accounts { account.loans.is_empty() }
+
+  var strays = List<StrayLoan>()
+  for done, open in loans {
     invariant every at, account in accounts {
-      account.loans == loans_of(catalog, book.open_loans[..done], at)
+      account.loans == loans_of(catalog, loans[..done], at)
     }
 
-    invariant stray_loans.map(stray => stray.open)
-      == book.open_loans[..done].filter(each => is_stray_loan(catalog, each))
+    invariant strays.map(stray => stray.open)
+      == loans[..done].filter(each => is_stray_loan(catalog, each))
 
     match catalog.look_up(open.loan.label) {
       :piece(at) => accounts[at].loans.push(open)
-      :unmatched(why) => stray_loans.push(StrayLoan { open, why })
+      :unmatched(why) => strays.push(StrayLoan { open, why })
     }
   }
 
-  for done, back in book.returns {
+  strays
+}
+
+// A return that names no piece needs no attention, so it's dropped.
+fn enter_returns(edit accounts: [Account], catalog: Catalog, all_returns: [Return]) {
+  proved require accounts.size == catalog.pieces.size
+  proved require every account in accounts { account.returns.is_empty() }
+
+  for done, back in all_returns {
     invariant every at, account in accounts {
-      account.returns == returns_of(catalog, book.returns[..done], at)
+      account.returns == returns_of(catalog, all_returns[..done], at)
     }
 
     if catalog.piece_named(back.label) is some(at) { accounts[at].returns.push(back) }
   }
+}
+
+fn enter_deaccessions(edit accounts: [Account], catalog: Catalog, deaccessions: [Deaccession]) {
+  proved require accounts.size == catalog.pieces.size
+  proved require every account in accounts { account.deaccession is none }
+  proved require all_name_pieces(catalog, deaccessions)
 
   for done, each in deaccessions {
     invariant every at, account in accounts {
@@ -235,8 +282,6 @@ pub fn draw_up(
     :piece(at) = catalog.look_up(each.label) else panic("a deaccession of no piece is refused")
     if accounts[at].deaccession is none { accounts[at].deaccession = each.reason }
   }
-
-  Ledger { accounts, strays, stray_loans }
 }
 
 // Change all but the numbers and the tags, garments and locations included. Each registered piece
@@ -269,17 +314,4 @@ pub proof fn only_numbers_and_tags_count(
   prove every at in 0..catalog.pieces.size {
     finds_of(catalog, finds, at).is_empty() == finds_of(other_catalog, other_finds, at).is_empty()
   }
-}
-
-// Only the tag is looked at. However well a piece fits a description, that confirms nothing.
-fn identify(catalog: Catalog, find: Find) -> Lookup {
-  claim every at in 0..catalog.pieces.size {
-    (result is :piece(named) and named == at) == is_tagged_as(catalog, find, at)
-  }
-
-  claim (result is :unmatched(_)) == is_stray(catalog, find)
-  claim if result is :piece(at) { at < catalog.pieces.size and not find.is_untagged() }
-
-  label = find.label() else return :unmatched(:not_one_number)
-  catalog.look_up(label)
 }
