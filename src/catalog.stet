@@ -17,7 +17,7 @@ pub type Catalog {
   pub readonly currents: List<Label>,  // each piece's number today
   pub readonly renumberings: Renumberings,
   holders: Holders,
-  lettered_bases: Set<Text>,
+  lettered_bases: Set<Text>,  // of the parts' numbers, as registered and as they are today
 }
   claim @currents.size == @pieces.size
   claim every at, piece in @pieces {
@@ -115,12 +115,8 @@ pub fn Catalog.look_up(self, label: Label) -> Lookup {
 
   if @piece_named(label) is some(at) { return :piece(at) }
   current = @current_of(label)
-  match @holders.get(current)?.size {
-    some(count) if count > 1 => :unmatched(:in_doubt)
-    none if current.part is none and @lettered_bases.has(current.base) => :unmatched(:needs_letter)
-    _ if @has_had_a_part(label) => :unmatched(:needs_letter)
-    else => :unmatched(:unregistered)
-  }
+  if @holders.get(current) is some([_, _, ..]) { return :unmatched(:in_doubt) }
+  :unmatched(if @needs_letter(label, current) { :needs_letter } else { :unregistered })
 }
 
 // This is for when the reason isn't wanted, which takes longer to find.
@@ -134,19 +130,32 @@ pub fn Catalog.piece_named(self, label: Label) -> Size? {
   if @renumberings.are_linked(label.number, @pieces[at].label.number) { at } else { none }
 }
 
-fn Catalog.has_had_a_part(self, label: Label) -> Bool {
+// The two tests mostly agree, but each catches numbers that the other misses, since parts may have
+// rows of their own in the renumberings. With 45a-b in the register:
+// - after 9 to 45 and 9a-b to 70-71, only the first catches 9, as 9a never became 45a;
+// - after 45a-b to T-45a-b and then to 1998.1a-b, only the second catches T-45, which has no row.
+fn Catalog.needs_letter(self, label: Label, current: Number) -> Bool {
+  @is_only_an_outfits_number(current) or @is_registered_with_some_letter(label)
+}
+
+// It's an outfit's number, as that was registered or as it is today, and no entry's current one.
+fn Catalog.is_only_an_outfits_number(self, current: Number) -> Bool {
+  current.part is none and @lettered_bases.has(current.base) and not @holders.has(current)
+}
+
+fn Catalog.is_registered_with_some_letter(self, label: Label) -> Bool {
   claim result == @lacks_only_a_letter(label.number)
 
   if label.number.part is not none { return false }
   for letter in u8('a')..u8('z') + 1 {
-    if @has_had(label.with_part(letter)) { return true }
+    if @is_registered(label.with_part(letter)) { return true }
   }
 
   false
 }
 
-// Pieces that are in doubt count too.
-fn Catalog.has_had(self, label: Label) -> Bool {
+// Any of a piece's numbers counts, older or newer, even if the piece is in doubt.
+fn Catalog.is_registered(self, label: Label) -> Bool {
   claim result == @was_registered(label.number)
 
   positions = @holders.get(@current_of(label)) else return false
