@@ -6,29 +6,45 @@ import unicode
 pub const complaint =
   "ditto marks (\") seem to join this row to later ones; write out what they stand for"
 
-pub fn have_joined_rows(cells: [Text], separator: Separator) -> Bool {
-  cells.any(cell => has_line_break(cell))
-    and (cells.any(cell => spans_rows(cell, separator)) or are_whole_rows(cells, separator))
+// What gives such a row away.
+pub type Sign = cell_spans_rows | lines_are_whole_rows
+
+pub fn sign_in(cells: [Text], separator: Separator) -> Sign? {
+  if not cells.any(cell => has_line_break(cell)) { return none }
+  if cells.any(cell => spans_rows(cell, separator)) { return :cell_spans_rows }
+  if are_whole_rows(cells, separator) { :lines_are_whole_rows } else { none }
 }
 
-pub fn spans_rows(cell: Str, separator: Separator) -> Bool {
+fn spans_rows(cell: Str, separator: Separator) -> Bool {
   has_line_break(cell) and cell.has(separator) and lies_between_marks(cell, separator)
 }
 
 // Marks that end one row and begin the next have only a line break between them. That mostly leaves
 // too many cells, but other pairs of marks may have swallowed just enough separators to hide it.
+// These two rows of four cells are read as one row of four:
+//
+//     typed       read
+//     ",",8,"     [,] [8] [line break] [,9,]
+//     ",",9,"
+//
+// So this cuts the row at such line breaks, and asks whether each line, as it was typed, had as
+// many cells as the whole row has now.
 fn are_whole_rows(cells: [Text], separator: Separator) -> Bool {
   lines = cells.split_where(cell => has_line_break(cell) and unicode.trim(cell).is_empty())
   if lines.size == 1 or cells.size == 1 { return false }
   for at, line in lines {
-    marks_at_breaks = if at == 0 or at == lines.size - 1 { 1 } else { 2 }
-    swallowed = line
-      .filter(cell => lies_between_marks(cell, separator))
-      .sum(cell => cell.bytes.count(c => c == separator))
-    if line.size + marks_at_breaks + swallowed != cells.size { return false }
+    var typed = line.sum(cell => cells_as_typed(cell, separator))
+    if at > 0 { typed += 1 }               // The line began with a mark.
+    if at < lines.size - 1 { typed += 1 }  // It ended with one.
+    if typed != cells.size { return false }
   }
 
   true
+}
+
+// The cell [,9,] was typed as three: a mark, a 9 and another mark.
+fn cells_as_typed(cell: Str, separator: Separator) -> Int {
+  if lies_between_marks(cell, separator) { cell.bytes.count(c => c == separator) + 1 } else { 1 }
 }
 
 // A mark fills its cell, so what follows one, and what comes before the next, is a cell's edge.

@@ -68,13 +68,13 @@ pub fn read<T: Owned>(
   names = read_header(edit reader, separator, columns)
   var rows = List<T>(), mistakes = List<Mistake>(), is_filled = List.filled(names.size, false)
   loop {
-    has_row = next_filled_row(edit reader, separator) catch e {
+    next = next_row(edit reader, separator) catch e {
       mistakes.push(Mistake { row: reader.row_number, message: "{e.kind.message()}" })
       break
     }
 
-    if not has_row { break }
-    if dittos.have_joined_rows(reader.row, separator) {
+    if next is :end { break }
+    if next is :joined_by_dittos(_) {
       mistakes.push(Mistake { row: reader.row_number, message: dittos.complaint })
       continue
     }
@@ -118,13 +118,12 @@ fn Columns.ignored(self, names: [Text], is_filled: [Bool]) -> List<IgnoredColumn
 }
 
 fn read_header(edit reader: csv.Reader, separator: csv.Separator, columns: Columns) -> List<Text> {
-  names = read_names(edit reader, separator) catch e {
+  (names, first) = read_names(edit reader, separator) catch e {
     fail bad_header(reader, "{e.kind.message()}")
   }
 
-  if reader.row.any(cell => dittos.spans_rows(cell, separator)) {
-    fail bad_header(reader, dittos.complaint)
-  }
+  // The other sign compares lines with the file's width, which only the header can give.
+  if first is :joined_by_dittos(:cell_spans_rows) { fail bad_header(reader, dittos.complaint) }
 
   if names.any(name => columns.has(name) and names.count(other => other == name) > 1) {
     fail bad_header(reader, "two columns have the same name")
@@ -138,20 +137,23 @@ fn read_header(edit reader: csv.Reader, separator: csv.Separator, columns: Colum
   names
 }
 
-fn read_names(edit reader: csv.Reader, separator: csv.Separator) -> List<Text> {
-  if not next_filled_row(edit reader, separator) { return [] }
-  reader.row.map(name => unicode.trim(name).lower_ascii())
+fn read_names(edit reader: csv.Reader, separator: csv.Separator) -> (List<Text>, NextRow) {
+  first = next_row(edit reader, separator)
+  if first is :end { return ([], first) }
+  (reader.row.map(name => unicode.trim(name).lower_ascii()), first)
 }
 
-fn next_filled_row(edit reader: csv.Reader, separator: csv.Separator) -> Bool {
-  while reader.next() {
-    if not reader.row.all(cell => is_blank(cell)) { return true }
+type NextRow = filled | joined_by_dittos(dittos.Sign) | end
 
-    // In a file with tabs, what lies between two ditto marks may look blank.
-    if dittos.have_joined_rows(reader.row, separator) { return true }
+// Skips blank rows. Ditto marks are looked for first, since in a file with tabs what lies between
+// two of them may look blank.
+fn next_row(edit reader: csv.Reader, separator: csv.Separator) -> NextRow {
+  while reader.next() {
+    if dittos.sign_in(reader.row, separator) is some(sign) { return :joined_by_dittos(sign) }
+    if not reader.row.all(cell => is_blank(cell)) { return :filled }
   }
 
-  false
+  :end
 }
 
 // A register of one column fits them all. It's read with the first, since 45a,c has a comma.
@@ -165,7 +167,7 @@ fn separator_of(text: Str, columns: Columns) -> csv.Separator {
   var best = csv.guess_separator(text), best_fit = (false, 0)
   for candidate in separators {
     var reader = csv.reader(text, candidate)
-    names = read_names(edit reader, candidate) catch _ { continue }
+    (names, _) = read_names(edit reader, candidate) catch _ { continue }
     fit = (columns.required.all(name => names.has(name)), names.count(name => columns.has(name)))
     if fit > best_fit {
       best = candidate

@@ -127,6 +127,11 @@ test "each pair of ditto marks is reported, even if it leaves the wrong number o
   expect ditto_rows_of("number,a,b\n1,\",x\n2,x,\"\n3,x,x\n4,\",x\n5,\",x\n") == [2, 4]
 }
 
+test "marks that join three whole rows end to end are refused" {
+  rows = [`",1,x,","`, `",",2,","`, `",",3,x,"`]
+  expect ditto_rows_of("number,a,b,c,d\n{rows.join("\n")}\n") == [2]
+}
+
 // What a person may type in a cell, with no CSV writer to quote it.
 table Typed   | text: Str {
   word        | "x"
