@@ -26,10 +26,7 @@ pub fn read(text: Str, longest_range: Int, catalog: Catalog?) -> Sheet<List<Deac
     labels.map(label => Deaccession { label, reason })
   })
 
-  Sheet {
-    contents: sheet.contents.flat_map(deaccessions => deaccessions),
-    ignored_columns: sheet.ignored_columns,
-  }
+  sheets.flattened(sheet)
 }
 
 fn check_registered(row: Row, labels: [Label], catalog: Catalog) {

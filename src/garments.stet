@@ -18,7 +18,7 @@ pub fn Glossary.empty() -> Glossary { Glossary { meanings: Map(), most_words: 0 
 pub fn read(text: Str) -> Sheet<Glossary> {
   var glossary = Glossary.empty()
   sheet = sheets.read(text, Columns { required: ["word", "garment"] }, row => glossary.add(row))
-  Sheet { contents: glossary, ignored_columns: sheet.ignored_columns }
+  sheet.with_contents(glossary)
 }
 
 fn Glossary.add(edit self, row: Row) {

@@ -111,10 +111,7 @@ pub fn read(text: Str, longest_range: Int, today: Date) -> Sheet<List<Loan>> {
     labels.map(label => Loan { row: row.number(), label, borrower, out, due, returned })
   })
 
-  Sheet {
-    contents: sheet.contents.flat_map(loans => loans),
-    ignored_columns: sheet.ignored_columns,
-  }
+  sheets.flattened(sheet)
 }
 
 fn read_date(row: Row, column: Str) -> Date {

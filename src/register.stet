@@ -24,10 +24,7 @@ pub fn read(
     },
   )
 
-  Sheet {
-    contents: sheet.contents.flat_map(pieces => pieces),
-    ignored_columns: sheet.ignored_columns,
-  }
+  sheets.flattened(sheet)
 }
 
 // An outfit's parts get a garment each. With too many or too few, any pairing would be a guess.

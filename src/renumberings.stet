@@ -93,8 +93,7 @@ pub fn read(text: Str, longest_range: Int) -> Sheet<Renumberings> {
     List.filled_by(olds.size, at => Change { row: row.number(), from: olds[at], to: news[at] })
   })
 
-  contents = Renumberings.new(sheet.contents.flat_map(changes => changes))
-  Sheet { contents, ignored_columns: sheet.ignored_columns }
+  sheet.with_contents(Renumberings.new(sheets.flattened(sheet).contents))
 }
 
 pub fn Renumberings.empty() -> Renumberings { Renumberings { changes: Map() } }

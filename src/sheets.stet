@@ -16,6 +16,15 @@ pub type IgnoredColumn = named(Text) | unnamed(Int)
 
 pub data Sheet<T> { contents: T, ignored_columns: List<IgnoredColumn> }
 
+pub fn Sheet.with_contents<T, U>(self, take contents: U) -> Sheet<U> {
+  Sheet { contents, ignored_columns: @ignored_columns }
+}
+
+// This is for a file in which one row may stand for several pieces.
+pub fn flattened<T: Copy>(sheet: Sheet<List<List<T>>>) -> Sheet<List<T>> {
+  sheet.with_contents(sheet.contents.flat_map(items => items))
+}
+
 pub type Row { names: [Text], reader: read csv.Reader } where names.size == reader.row.size
 
 pub fn Row.number(self) -> Size { @reader.row_number }
