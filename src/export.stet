@@ -5,7 +5,7 @@ import csv
 import ./accounts { Account, StrayLoan }
 import ./descriptions { Description }
 import ./numbers { Number }
-import ./outfits { Outfit, outfit_of }
+import ./outfits { Outfit, index_by_part, outfit_of }
 import ./reconciliation { Reconciliation }
 import ./register { Entry }
 import ./suggestions { Lead }
@@ -143,28 +143,10 @@ fn memberships(outfits: [Outfit]) -> Map<Number, Membership> {
     (result.get(number)?.status else "") == verdict(outfit_of(outfits, number))
   }
 
-  var by_number = Map<Number, Membership>()
-  for done, outfit in outfits {
-    invariant every number: Number {
-      (by_number.get(number)?.status else "") == verdict(outfit_of(outfits[..done], number))
-    }
-
-    status = if outfit.is_complete() { "complete" } else { "incomplete" }
-    spec earlier = by_number
-    for at, part in outfit.parts {
-      invariant every number: Number {
-        if any each in outfit.parts[..at] { each.piece.label.number == number } {
-          by_number.get(number)?.status == status
-        } else {
-          by_number.get(number) == earlier.get(number)
-        }
-      }
-
-      by_number[part.piece.label.number] = Membership { outfit: outfit.name, status }
-    }
-  }
-
-  by_number
+  index_by_part(outfits, outfits.map(outfit => Membership {
+    outfit: outfit.name,
+    status: if outfit.is_complete() { "complete" } else { "incomplete" },
+  }))
 }
 
 fn account_line(account: Account, membership: Membership) -> Line {

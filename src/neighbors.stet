@@ -2,7 +2,7 @@
 // the others.
 import ./accounts { Account }
 import ./numbers { Label, Number }
-import ./outfits { Outfit, outfit_of }
+import ./outfits { Outfit, index_by_part, outfit_of }
 
 // For each place, the current number of the outfit's first part that was found there.
 pub type Neighbors = Map<Text, Label>
@@ -61,28 +61,7 @@ pub fn by_part(outfits: [Outfit]) -> Map<Number, Frozen<Neighbors>> {
   }
 
   incomplete = outfits.filter(each => not each.is_complete())
-  var by_number = Map<Number, Frozen<Neighbors>>()
-  for done, outfit in incomplete {
-    invariant every number: Number {
-      are_those_of(by_number.get(number), outfit_of(incomplete[..done], number))
-    }
-
-    neighbors = Frozen.of(among(outfit.parts))
-    spec earlier = by_number
-    for at, part in outfit.parts {
-      invariant every number: Number {
-        if any each in outfit.parts[..at] { each.piece.label.number == number } {
-          are_those_of(by_number.get(number), outfit)
-        } else {
-          identical(by_number.get(number), earlier.get(number))
-        }
-      }
-
-      by_number[part.piece.label.number] = neighbors
-    }
-  }
-
-  by_number
+  index_by_part(incomplete, incomplete.map(outfit => Frozen.of(among(outfit.parts))))
 }
 
 fn among(parts: [Account]) -> Neighbors {

@@ -30,6 +30,44 @@ pub spec fn outfit_of(outfits: [Outfit], number: Number) -> Outfit? {
   outfit_of(outfits[..outfits.size - 1], number)
 }
 
+// Each part's number has the value that goes with its outfit, and no other number has one.
+spec fn is_index<T>(by_number: Map<Number, T>, outfits: [Outfit], values: [T]) -> Bool {
+  every number: Number {
+    match outfit_of(outfits, number) {
+      some(own) => any at, outfit in outfits {
+        outfit == own and identical(by_number.get(number), values.get(at))
+      }
+      none => not by_number.has(number)
+    }
+  }
+}
+
+// Takes a value for each outfit, and files it under the registered number of each of its parts.
+pub fn index_by_part<T: Copy>(outfits: [Outfit], values: [T]) -> Map<Number, T> {
+  require values.size == outfits.size
+  claim is_index(result, outfits, values)
+
+  var by_number = Map<Number, T>()
+  for done, outfit in outfits {
+    invariant is_index(by_number, outfits[..done], values)
+
+    spec earlier = by_number
+    for at, part in outfit.parts {
+      invariant every number: Number {
+        if any each in outfit.parts[..at] { each.piece.label.number == number } {
+          identical(by_number.get(number), values.get(done))
+        } else {
+          identical(by_number.get(number), earlier.get(number))
+        }
+      }
+
+      by_number[part.piece.label.number] = values[done]
+    }
+  }
+
+  by_number
+}
+
 // Two bases are joined if they're the same, or if these rows lead from one to the other. A row
 // counts in either direction, and whatever its letters are.
 pub spec fn are_joined(changes: [Change], one: Text, other: Text) -> Bool {
