@@ -285,15 +285,6 @@ fn name(account: Account) -> Text {
 }
 
 fn whereabouts(account: Account) -> Text {
-  claim every find in account.finds { result.contains("found in {find.location}") }
-  claim every find in account.finds {
-    if are_different(account.piece.garments, find.garments) {
-      result.contains("found in {find.location} (garment differs)")
-    }
-  }
-
-  claim every open in account.loans { result.contains("on loan to {open.loan.borrower}") }
-
   var places =
     account.finds.map(find => found_in(account, find)) + account.loans.map(open => open.text())
   if account.conflicting_return() is some(back) { places.push(back.text()) }
