@@ -80,7 +80,8 @@ pub fn Account.conflicting_return(self) -> Return? {
   if @loans.any(open => open.loan.out < latest.day) { latest } else { none }
 }
 
-// A piece can only be in one place, and a tag on a different garment may have been swapped.
+// The records disagree if they put the piece in two places, counting a deaccession as one, if it
+// came back after an open loan went out, or if its tag is on a different garment.
 pub fn Account.has_conflict(self) -> Bool {
   claim result
     == (place_count(@finds, @loans, @deaccession) > 1

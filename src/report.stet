@@ -1,4 +1,5 @@
-// The report that people read. It lists what needs attention, and only counts the rest.
+// The report that people read. It lists what needs attention, and also every incomplete outfit,
+// open loan and deaccession. Any other piece was simply found, and is only counted.
 import ./accounts { Account, Ledger, Status, Stray, StrayLoan, is_sought }
 import ./descriptions { Description, Measure }
 import ./garments { are_different }

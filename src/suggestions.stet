@@ -15,20 +15,20 @@ pub data Lead { stray: Stray, candidates: List<Candidate>, left_out: Int }
 
 // The two sides of a comparison, each with what can be worked out beforehand.
 data Unidentified { traits: Traits, place: Text?, garments: List<Garment> }
-data Unaccounted { account: Account, traits: Traits, neighbors: Frozen<Neighbors>? }
+data Sought { account: Account, traits: Traits, neighbors: Frozen<Neighbors>? }
 
-fn Unaccounted.neighbor_in(self, place: Text?) -> read Label? { (try @neighbors).get(try place) }
+fn Sought.neighbor_in(self, place: Text?) -> read Label? { (try @neighbors).get(try place) }
 
-fn Unidentified.likeness(self, other: Unaccounted) -> Likeness {
+fn Unidentified.likeness(self, other: Sought) -> Likeness {
   is_beside_outfit = other.neighbor_in(@place) is not none
   Likeness { ..@traits.likeness(other.traits), is_beside_outfit }
 }
 
-fn Unidentified.could_be(self, other: Unaccounted) -> Bool {
+fn Unidentified.could_be(self, other: Sought) -> Bool {
   not garments.differ(other.account.piece.garments, @garments)
 }
 
-spec fn Unidentified.accepts(self, other: Unaccounted) -> Bool {
+spec fn Unidentified.accepts(self, other: Sought) -> Bool {
   @could_be(other) and @likeness(other).is_plausible()
 }
 
@@ -96,7 +96,7 @@ pub fn for_strays(ledger: Ledger, outfits: [Outfit], most: Size) -> List<Lead> {
   claim every lead in result { lists_the_closest(lead, ledger.accounts, outfits, most) }
 
   by_part = neighbors.by_part(outfits)
-  pool = ledger.accounts.filter(account => account.status().is_sought).map(account => Unaccounted {
+  pool = ledger.accounts.filter(account => account.status().is_sought).map(account => Sought {
     account,
     traits: Traits.new(account.piece.entry.description),
     neighbors: by_part.get(account.piece.label.number),
@@ -104,7 +104,7 @@ pub fn for_strays(ledger: Ledger, outfits: [Outfit], most: Size) -> List<Lead> {
 
   gathered: ProofOnly<List<Outfit>> = proof_only(outfits)
   leads = ledger.strays.map(stray => lead_for(stray, pool, gathered, most))
-  prove pool.map(each => each.account) == unaccounted(ledger.accounts)
+  prove pool.map(each => each.account) == sought(ledger.accounts)
   prove every lead in leads { lists_the_closest(lead, ledger.accounts, outfits, most) } by {
     the_rest_are_no_candidates(lead, ledger.accounts, outfits, most)
   }
@@ -112,21 +112,14 @@ pub fn for_strays(ledger: Ledger, outfits: [Outfit], most: Size) -> List<Lead> {
   leads
 }
 
-spec fn unaccounted(accounts: [Account]) -> [Account] {
-  accounts.filter(account => is_sought(account))
-}
+spec fn sought(accounts: [Account]) -> [Account] { accounts.filter(account => is_sought(account)) }
 
 proof fn the_rest_are_no_candidates(lead: Lead, accounts: [Account], outfits: [Outfit], most: Int) {
-  require lists_the_closest(lead, unaccounted(accounts), outfits, most)
+  require lists_the_closest(lead, sought(accounts), outfits, most)
   claim lists_the_closest(lead, accounts, outfits, most)
 }
 
-fn lead_for(
-  stray: Stray,
-  pool: [Unaccounted],
-  outfits: ProofOnly<List<Outfit>>,
-  most: Size,
-) -> Lead {
+fn lead_for(stray: Stray, pool: [Sought], outfits: ProofOnly<List<Outfit>>, most: Size) -> Lead {
   proved require every each in pool {
     is_sought(each.account)
       and each.traits == Traits.new(each.account.piece.entry.description)
@@ -166,7 +159,7 @@ spec fn precedes(one: (Int, Likeness), other: (Int, Likeness)) -> Bool {
 spec fn are_closest(
   best: [(Size, Likeness)],
   piece: Unidentified,
-  pool: [Unaccounted],
+  pool: [Sought],
   is_cut_short: Bool,
 ) -> Bool {
   (every place, (at, likeness) in best {
@@ -187,9 +180,9 @@ spec fn are_closest(
 // still there, with the same likeness and in the same order, and only different garments are added.
 pub proof fn garments_only_rule_out(
   piece: Unidentified,
-  pool: [Unaccounted],
+  pool: [Sought],
   bare_piece: Unidentified,
-  bare_pool: [Unaccounted],
+  bare_pool: [Sought],
   most: Size,
 ) {
   require bare_piece.traits == piece.traits, bare_piece.place == piece.place
@@ -217,7 +210,7 @@ pub proof fn garments_only_rule_out(
 }
 
 // Returns the best few, with their positions in the pool, and how many are plausible in all.
-fn closest(piece: Unidentified, pool: [Unaccounted], most: Size) -> (List<(Size, Likeness)>, Int) {
+fn closest(piece: Unidentified, pool: [Sought], most: Size) -> (List<(Size, Likeness)>, Int) {
   claim result.1 == pool.count(other => piece.accepts(other))
   claim result.0.size == min(result.1, most) and are_closest(result.0, piece, pool, result.1 > most)
 
