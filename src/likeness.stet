@@ -109,26 +109,34 @@ pub proof fn closer_ranks_first(one: Likeness, other: Likeness) {
   claim one.rank() < other.rank()
 }
 
-const item_marks = ascii_set(",;")  // A slash can't set off "s/d", which has one of its own.
-const list_marks = ascii_set(",;/+&")
+const item_marks = ascii_set(",;")     // A slash can't set off "s/d", which has one of its own.
+const list_marks = ascii_set(",;/+&")  // Folding can turn other punctuation into any of these.
 const conjunctions: List<Text> = ["y", "e", "con", "and", "with"]
 
 // Turns "Algodón y seda cruda" into " algodon " and " seda cruda ". The outer spaces let
 // `contains` match whole words only.
 fn phrases(cell: Str) -> List<Text> {
   if not descriptions.is_recorded(cell) { return [] }
-  recorded = cell.split_in(item_marks).filter(item => descriptions.is_recorded(item)).join(",")
   var found = List<Text>()
-  for item in text_search.fold(recorded).split_in(list_marks) {
-    words = unicode.split_where(item, c => not unicode.is_letter(c) and not c.is_digit())
-    for phrase in words
-        .filter(word => not word.is_empty())
-        .split_where(word => conjunctions.has(word)) {
-      if not phrase.is_empty() { _ = found.push_unique(" {phrase.join(" ")} ") }
-    }
+  for item in cell.split_in(item_marks) {
+    if descriptions.is_recorded(item) { add_phrases(edit found, item) }
   }
 
   found.sorted()
+}
+
+fn add_phrases(edit found: List<Text>, item: Str) {
+  // This isn't `spelling.folded`, and swapping them would change the candidates. It also turns ɨ
+  // into i, and the glottal stop ʼ into an apostrophe, which then separates words.
+  folded = text_search.fold(item)
+  for listed in folded.split_in(list_marks) {
+    words = unicode
+      .split_where(listed, c => not unicode.is_letter(c) and not c.is_digit())
+      .filter(word => not word.is_empty())
+    for phrase in words.split_where(word => conjunctions.has(word)) {
+      if not phrase.is_empty() { _ = found.push_unique(" {phrase.join(" ")} ") }
+    }
+  }
 }
 
 fn compare_phrases(these: [Text], those: [Text]) -> Agreement {

@@ -13,6 +13,12 @@ test "case, accents and the order of a list don't matter" {
     == :agrees
 }
 
+test "fibers are folded further than locations and garments are" {
+  expect fibers("ɨxtle", "ixtle") == :agrees
+  expect fibers("ndaʼ", "nda") == :agrees
+  expect fibers("lana\u{ff0c}seda", "seda y lana") == :agrees  // That's a full-width comma.
+}
+
 test "a list may be joined by any of its usual marks and words" {
   joint = each(",", ";", "/", "+", "&", " y ", " e ", " con ", " and ", " with ")
   expect fibers("seda{joint}ixtle", "ixtle y seda") == :agrees

@@ -1,8 +1,9 @@
 // The form in which locations and garments' words are compared. It's never shown.
 import unicode
 
-// Drops case and accents, and nothing else. `text_search.fold` would also turn one letter for a
-// glottal stop into an apostrophe, and leave the other's capital as it is.
+// Drops case and accents, and nothing else. `text_search.fold`, which is used for fibers and
+// techniques, would also turn one letter for a glottal stop into an apostrophe, and leave the
+// other's capital as it is.
 pub fn folded(text: Str) -> Text {
   var plain = ""
   for c in unicode.nfd(unicode.fold_full(text)).chars {
