@@ -8,15 +8,16 @@
 5. A loan accounts for a piece only if the piece was out on the day of the survey, and never if its return is dated after today.
 6. Nothing drops out: every registered piece, surveyed piece and open loan is in the reconciliation, and none is made if a file was refused. Ditto marks that are alone in their cells never make a piece vanish from a file that's accepted.
 7. A reconciliation exits with 0 only if nothing needs attention. So it never does if a tag is on a different garment, if a piece in the table of deaccessions is found or on loan, or if, by the survey's day, a piece came back after one of its open loans went out.
-8. Writing "not recorded" in one of README.md's ways gives the same candidates, in the same order, as leaving the cell blank. An item that's written so, and set off by commas or semicolons, counts for nothing. A location that's written so is beside nothing.
+8. Writing "not recorded" in one of RULES.md's ways gives the same candidates, in the same order, as leaving the cell blank. An item that's written so, and set off by commas or semicolons, counts for nothing. A location that's written so is beside nothing.
 9. Garments only rule candidates out: the rest are the same, in the same order, as without the table.
 10. A deaccessioned piece is never suggested.
 11. A number that lacks only its part's letter is never called unregistered.
 
 ## Other rules
+These add to README.md and the finer rules that it links to, in RULES.md.
 
 ### Reading files
-- An unknown column is ignored, with a note on standard error, as is a column that has no name but isn't empty. Neither changes the exit code, so with `due` headed `vence`, no loan is overdue. Only a known column is refused for appearing twice. Blank rows are skipped, even above the header.
+- An unknown column is ignored, with a note on standard error, as is a column that has no name but isn't empty. Neither changes the exit code. Only a known column is refused for appearing twice. Blank rows are skipped, even above the header.
 - Rows that ditto marks have joined count as one in a message's row number, as they do in a spreadsheet. In a register of one column, two ditto marks in place of numbers are skipped as a blank row is, since they name no other number.
 - A size is above zero, and has at most two decimal places, after a point or a comma. If only one side can be compared, it partly agrees at best, and isn't tried the other way round.
 - An entry's description applies to each piece that it covers. To give parts their own sizes, enter them in rows of their own.

@@ -60,7 +60,7 @@ test "a row may be repeated, however it's spelled" {
   expect mistakes(() => read("word,garment\nceñidor,faja\nCENIDOR, Faja.\nfaja,faja\n")) == []
 }
 
-// The rest is a slow model of README.md's rules. It's told which word each spelling is.
+// The rest is a slow model of RULES.md. It's told which word each spelling is.
 table Word    | cell: Str | letter: Str {
   skirt       | "falda"   | "f"
   skirt_again | "FALDÁ"   | "f"

@@ -1,4 +1,4 @@
-// Compares the reconciliation with a slow model of README.md's rules, in a world of few numbers.
+// Compares the reconciliation with a slow model of RULES.md, in a world of few numbers.
 import time { Date }
 import ./catalog { Unmatched }
 import ./deaccessions

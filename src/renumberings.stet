@@ -10,7 +10,7 @@ pub data Change { row: Size, from: Label, to: Label }
 pub type Renumberings { pub readonly changes: Map<Number, Change> }
   claim every number, change in @changes { change.from.number == number }
 
-// These terms put README.md's rules into claims, and share no code with what they check.
+// These terms put the rules in RULES.md into claims, and share no code with what they check.
 pub spec data Steps { count: Int }
 
 // A number's own row decides. Without one, a part follows its outfit, unless that became a part.

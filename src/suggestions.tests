@@ -42,7 +42,7 @@ test "a suggestion doesn't use a candidate up" {
 
 test "a piece with no description gets no suggestions" { expect suggested(",B,,,,", 9) == [" +0"] }
 
-// The rest is a slow model of README.md's rules for candidates. It's told what each cell means.
+// The rest is a slow model of the rules for candidates. It's told what each cell means.
 table Words    | cell: Str         | items: Str {
   blank        | ""                | ""
   no_data      | "S/D"             | ""
