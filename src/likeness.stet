@@ -130,9 +130,8 @@ fn add_phrases(edit found: List<Text>, item: Str) {
   // into i, and the glottal stop ʼ into an apostrophe, which then separates words.
   folded = text_search.fold(item)
   for listed in folded.split_in(list_marks) {
-    words = unicode
-      .split_where(listed, c => not unicode.is_letter(c) and not c.is_digit())
-      .filter(word => not word.is_empty())
+    var words = unicode.split_where(listed, c => not unicode.is_letter(c) and not c.is_digit())
+    words.retain(word => not word.is_empty())
     for phrase in words.split_where(word => conjunctions.has(word)) {
       if not phrase.is_empty() { _ = found.push_unique(" {phrase.join(" ")} ") }
     }
