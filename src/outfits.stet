@@ -49,6 +49,7 @@ pub fn index_by_part<T: Copy>(outfits: [Outfit], values: [T]) -> Map<Number, T> 
 
   var by_number = Map<Number, T>()
   for done, outfit in outfits {
+    // The outfits so far are indexed, and the loop below adds just this one's parts.
     invariant is_index(by_number, outfits[..done], values)
 
     spec earlier = by_number
